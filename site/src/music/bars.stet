@@ -1,0 +1,116 @@
+// Divides notes into bars, and into tied pieces where one symbol won't do.
+import ./meter { Meter }
+import ./pitch { Pitch }
+import ./rhythm { Stretch }
+import ./value { Ticks, Value }
+
+// A note as it was typed. One that has no pitch is a rest.
+pub data Note { pitch: Pitch?, ticks: Ticks }
+
+// One symbol on the staff. `note` is the index of the note that it's a part of, and `elapsed` is
+// how much of that note has gone before it. `start` counts ticks from the downbeat.
+pub data Piece { note: Int, pitch: Pitch?, value: Value, elapsed: Int, start: Int }
+
+pub fn Piece.end(self) -> Int { @start + @value.ticks }
+
+// Whether this carries on a note that an earlier piece began.
+pub fn Piece.is_continuation(self) -> Bool { @elapsed > 0 }
+
+pub data Bar { pieces: List<Piece> = [] }
+
+pub fn Bar.ticks(self) -> Int { @pieces.sum(piece => piece.value.ticks) }
+
+spec fn ticks_of(pieces: [Piece], note: Int) -> Int {
+  pieces.sum(piece => if piece.note == note { piece.value.ticks } else { 0 })
+}
+
+spec fn has_pitches_of(pieces: [Piece], notes: [Note]) -> Bool {
+  every piece in pieces {
+    0 <= piece.note < notes.size and piece.pitch == notes[piece.note].pitch
+  }
+}
+
+// `first_bar` is the length of the pickup, or of a full bar if there's none.
+pub fn divide(notes: [Note], meter: Meter, first_bar: Ticks) -> List<Bar> {
+  require first_bar <= meter.bar_ticks()
+
+  // A note's pieces add up to exactly its typed length, and each of them has its pitch.
+  claim every i, note in notes { result.sum(bar => ticks_of(bar.pieces, i)) == note.ticks }
+  claim every bar in result { has_pitches_of(bar.pieces, notes) }
+
+  // Every inner bar holds exactly its meter, and the first one holds exactly the pickup.
+  claim every i in 1..result.size - 1 { result[i].ticks() == meter.bar_ticks() }
+  claim if result.size > 1 { result[0].ticks() == first_bar }
+
+  // Even the last bar is never empty or too full.
+  claim every bar in result { 0 < bar.ticks() <= meter.bar_ticks() }
+
+  var writer = Writer { meter, first_bar, position: meter.bar_ticks() - first_bar }
+  for index in 0..notes.size {
+    invariant writer.meter == meter and writer.first_bar == first_bar and writer.follows(notes)
+    invariant every i, other in notes {
+      writer.written(i) == if i < index { other.ticks } else { 0 }
+    }
+
+    writer.add_note(notes, index)
+  }
+
+  if writer.open.pieces.is_empty() { writer.full } else { writer.full + [writer.open] }
+}
+
+// The bars that are full, and the open one, in which `position` ticks have gone by.
+type Writer {
+  meter: Meter,
+  first_bar: Ticks,
+  position: Int,
+  full: List<Bar> = [],
+  open: Bar = Bar {},
+}
+  claim 0 <= @position < @meter.bar_ticks() and @first_bar <= @meter.bar_ticks()
+  claim every i, bar in @full {
+    bar.ticks() == if i == 0 { @first_bar } else { @meter.bar_ticks() }
+  }
+  claim @position
+    == @open.ticks() + if @full.is_empty() { @meter.bar_ticks() - @first_bar } else { 0 }
+
+spec fn Writer.written(self, note: Int) -> Int {
+  @full.sum(bar => ticks_of(bar.pieces, note)) + ticks_of(@open.pieces, note)
+}
+
+spec fn Writer.follows(self, notes: [Note]) -> Bool {
+  has_pitches_of(@open.pieces, notes) and every bar in @full { has_pitches_of(bar.pieces, notes) }
+}
+
+fn Writer.add_note(edit self, notes: [Note], index: Int) {
+  proved require 0 <= index < notes.size and @follows(notes)
+  claim @meter == old @meter and @first_bar == old @first_bar and @follows(notes)
+  claim every i: Int {
+    @written(i) == (old self).written(i) + if i == index { notes[index].ticks } else { 0 }
+  }
+
+  note = notes[index]
+  var elapsed = 0
+  while elapsed < note.ticks {
+    invariant elapsed <= note.ticks
+    invariant @meter == old @meter and @first_bar == old @first_bar and @follows(notes)
+    invariant every i: Int {
+      @written(i) == (old self).written(i) + if i == index { elapsed } else { 0 }
+    }
+
+    ticks = min(note.ticks - elapsed, @meter.bar_ticks() - @position)
+    value = rhythm.first_value(@meter, Stretch { start: @position, ticks }, note.pitch is none)
+    @add_piece(Piece { note: index, pitch: note.pitch, value, elapsed, start: @position })
+    elapsed += value.ticks
+  }
+}
+
+fn Writer.add_piece(edit self, piece: Piece) {
+  proved require @position + piece.value.ticks <= @meter.bar_ticks()
+
+  @open.pieces.push(piece)
+  @position += piece.value.ticks
+  if @position == @meter.bar_ticks() {
+    @full.push(replace(edit @open, Bar {}))
+    @position = 0
+  }
+}
