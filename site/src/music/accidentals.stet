@@ -1,0 +1,76 @@
+// Decides which notes of a bar get a sharp, a flat or a natural.
+import ./bars { Piece }
+import ./key { Key }
+import ./pitch { Accidental, Pitch }
+
+// A piece, and the sign that's printed before it.
+pub data Signed { piece: Piece, sign: Accidental? }
+
+spec fn is_level_with(piece: Piece, pitch: Pitch) -> Bool {
+  piece.pitch is some(other) and other.letter == pitch.letter and other.octave == pitch.octave
+}
+
+// How a musician reads a note that has no sign of its own: by the bar's latest sign on that line or
+// space, or else by the printed key signature.
+spec fn as_read(key: Key, earlier: [Signed], pitch: Pitch) -> Accidental {
+  last = earlier.last()
+    else return if key.signature().has(pitch.letter) { key.sign() } else { :natural }
+  if last.sign is some(sign) and is_level_with(last.piece, pitch) { return sign }
+  as_read(key, earlier[..earlier.size - 1], pitch)
+}
+
+// A note is read at the pitch that was typed. It has a sign only if it would be misread without
+// one, or to tell it from the last note on its line or space. A rest has no sign, and nor has a
+// continuation, which gets its pitch through its tie.
+spec fn is_right(key: Key, earlier: [Signed], signed: Signed) -> Bool {
+  pitch = signed.piece.pitch else return signed.sign is none
+  if signed.piece.is_continuation() { return signed.sign is none }
+  implied = as_read(key, earlier, pitch)
+  (signed.sign else implied) == pitch.accidental
+    and (signed.sign is not none)
+      == (implied != pitch.accidental or differs_from_last(earlier, pitch))
+}
+
+// Gives the pieces of one bar their signs.
+pub fn add_signs(key: Key, pieces: [Piece]) -> List<Signed> {
+  claim result.map(signed => signed.piece) == pieces
+  claim every i, signed in result { is_right(key, result[..i], signed) }
+
+  var done = List<Signed>()
+  for piece in pieces {
+    invariant every i, signed in done { is_right(key, done[..i], signed) }
+
+    done.push(Signed { piece, sign: sign_for(key, done, piece) })
+  }
+
+  done
+}
+
+fn sign_for(key: Key, earlier: [Signed], piece: Piece) -> Accidental? {
+  pitch = try piece.pitch
+  if piece.is_continuation() { return none }
+  is_needed = in_force(key, earlier, pitch) != pitch.accidental or differs_from_last(earlier, pitch)
+  if is_needed { pitch.accidental } else { none }
+}
+
+fn in_force(key: Key, earlier: [Signed], pitch: Pitch) -> Accidental {
+  claim result == as_read(key, earlier, pitch)
+
+  var accidental = key.accidental_of(pitch.letter)
+  for i, signed in earlier {
+    invariant accidental == as_read(key, earlier[..i], pitch)
+
+    if signed.sign is some(sign) and signed.piece.pitch?.step() == pitch.step() {
+      accidental = sign
+    }
+  }
+
+  accidental
+}
+
+// A sharp that's tied over a bar line isn't in force in the new bar, but the reader still has it in
+// mind. So the next note on that line or space gets a sign if it differs.
+fn differs_from_last(earlier: [Signed], pitch: Pitch) -> Bool {
+  last = earlier.last_where(signed => signed.piece.pitch?.step() == pitch.step()) else return false
+  last.piece.pitch != pitch
+}
