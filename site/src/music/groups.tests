@@ -1,0 +1,37 @@
+import ./bars { Note }
+import ./pitch { Pitch }
+
+// The first bar of notes with these lengths, where a negative length is a rest.
+fn bar_of(meter: Meter, lengths: [Int]) -> List<Piece> {
+  notes = lengths.map(ticks => Note {
+    pitch: if ticks > 0 { Pitch { letter: :c } } else { none },
+    ticks: ticks.abs(),
+  })
+
+  bars.divide(notes, meter, meter.bar_ticks())[0].pieces
+}
+
+fn beamed(meter: Meter, lengths: [Int]) -> List<(Int, Int)> {
+  beams(meter, bar_of(meter, lengths)).map(group => (group.first, group.last))
+}
+
+fn bracketed(lengths: [Int]) -> List<(Int, Int)> {
+  triplets(bar_of(:four_four, lengths)).map(group => (group.first, group.last))
+}
+
+test "the same eighths are beamed by each meter's own beats" {
+  expect beamed(:three_four, [12; 6]) == [(0, 1), (2, 3), (4, 5)]
+  expect beamed(:six_eight, [12; 6]) == [(0, 2), (3, 5)]
+  expect beamed(:two_two, [12; 6]) == [(0, 3), (4, 5)]
+  expect beamed(:seven_eight, [12; 7]) == [(0, 1), (2, 3), (4, 6)]
+}
+
+test "a rest or a long note ends a beam, and a note that's left alone has none" {
+  expect beamed(:four_four, [6, -6, 6, 6, 18, 6, 36, 12]) == [(2, 3), (4, 5)]
+  expect beamed(:six_eight, [24, 12, 12, 24]) == []
+}
+
+test "each triplet has its own bracket, even one that's unfinished" {
+  expect bracketed([8, 8, 8, 16, 8, 24, 8]) == [(0, 2), (3, 4), (6, 6)]
+  expect bracketed([48, 16, 16, 16]) == [(1, 3)]
+}
