@@ -1,0 +1,52 @@
+// Each note as it was typed, with what's sung to it in each verse.
+fn underlay(text: Str) -> Text {
+  read_tune(text, :treble).notes
+    .map(typed => text[typed.span.start..typed.span.end] + typed.lyrics.map(describe).join(""))
+    .join(" ")
+}
+
+fn describe(lyric: Lyric) -> Text {
+  sung = match lyric.sung {
+    :syllable(text, is_hyphenated) => if is_hyphenated { "{text}-" } else { text }
+    :held => "_"
+    :nothing => ""
+  }
+
+  "({lyric.verse}:{sung})"
+}
+
+fn problems(text: Str) -> List<Text> {
+  read_tune(text, :treble).problems.map(problem => "{text[problem.span.start..problem.span.end]}")
+}
+
+test "syllables go to the notes above them, and pass over rests" {
+  expect underlay("C R D | E F\nhap-py | day") == "C(0:hap-) R D(0:py) E(0:day) F"
+}
+
+test "a short line of words doesn't shift the next line's" {
+  expect underlay("C D\nla\n\nE F\nmi fa") == "C(0:la) D E(0:mi) F(0:fa)"
+}
+
+test "more lines of words are more verses" {
+  expect underlay("C D\none two\nun deux") == "C(0:one)(1:un) D(0:two)(1:deux)"
+}
+
+test "a syllable can be held, skipped or joined to the next" {
+  expect underlay("C D E F G\nA_-men * of~the") == "C(0:A-) D(0:_) E(0:men) F(0:) G(0:of the)"
+}
+
+test "notes and words are told apart" {
+  expect underlay("C D\nE H G") == "C D E G"
+  expect underlay("C D\na bed") == "C(0:a) D(0:bed)"
+  expect underlay("C C\n Words: A B") == "C(0:A) C(0:B)"
+  expect problems("C D\nE/5 F/5") == ["E/5", "F/5"]
+}
+
+test "a problem points at its own text" {
+  expect problems("C H D\nçà et là-bas") == ["H", "là-bas"]
+}
+
+test "the caret finds a note by its letter or its syllable" {
+  tune = read_tune("C2  D\nla-di", :treble)
+  expect [0, 2, 3, 4, 7, 9].map(offset => tune.note_at(offset) else -1) == [0, 0, -1, 1, 0, 1]
+}

@@ -1,0 +1,48 @@
+// Cuts typed text into lines and words, and remembers where each one was.
+
+// A part of the typed text, in bytes.
+pub data Span { start: Int, end: Int }
+
+pub data Word { text: Str, start: Int }
+
+pub fn Word.span(self) -> Span { Span { start: @start, end: @start + @text.size } }
+
+pub fn Word.slice(self, from: Int, to: Int) -> Word {
+  Word { text: @text[from..to], start: @start + from }
+}
+
+pub fn lines_of(text: Str) -> List<Word> {
+  var lines = List<Word>(), start = 0
+  for line in text.split('\n') {
+    lines.push(Word { text: line, start })
+    start += line.size + 1
+  }
+
+  lines
+}
+
+// Spaces separate words, and each of `symbols` is a word by itself wherever it stands.
+pub fn words_of(line: Word, symbols: [Char]) -> List<Word> {
+  var words = List<Word>(), start = 0, at = 0
+  for character in line.text.chars {
+    next = at + character.utf8_size()
+    if is_space(character) or symbols.has(character) {
+      if start < at { words.push(line.slice(start, at)) }
+      if symbols.has(character) { words.push(line.slice(at, next)) }
+      start = next
+    }
+
+    at = next
+  }
+
+  if start < at { words.push(line.slice(start, at)) }
+  words
+}
+
+// Pasted text often has no-break spaces, and East Asian keyboards type a wide one.
+fn is_space(character: Char) -> Bool { character.is_space() or character is '\u{a0}' | '\u{3000}' }
+
+test "a word knows its place in the whole text" {
+  found = words_of(lines_of("é\n C|D\u{a0}E")[1], ['|'])
+  expect found.map(word => "{word.text}@{word.start}") == ["C@4", "|@5", "D@6", "E@9"]
+}
