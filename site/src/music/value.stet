@@ -55,5 +55,26 @@ pub fn Value.label(self) -> Text {
   if @form is :plain { @shape.label } else { "{@form.name} {@shape.label}" }
 }
 
+// A length in the unit that it's typed in, such as "1½ quarters".
+pub fn in_quarters(ticks: Int) -> Text {
+  (quarters, rest) = (ticks / ticks_per_quarter, ticks % ticks_per_quarter)
+  if rest == 0 { return quarters.with_noun("quarter", "quarters") }
+  fraction = fraction_sign(rest) else " {rest}/{ticks_per_quarter}"
+  if quarters == 0 { "{fraction.trim()} of a quarter" } else { "{quarters}{fraction} quarters" }
+}
+
+table fraction_sign(ticks: Int) -> Text? {
+  3    => "⅛"
+  4    => "⅙"
+  6    => "¼"
+  8    => "⅓"
+  9    => "⅜"
+  12   => "½"
+  16   => "⅔"
+  18   => "¾"
+  else => none
+}
+
+expect [48, 8, 47].map(in_quarters) == ["2 quarters", "⅓ of a quarter", "1 23/24 quarters"]
 expect Value.all.sorted_by(value => -value.ticks) == Value.all
 expect Value.dotted_half.label() == "dotted half"

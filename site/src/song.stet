@@ -1,0 +1,31 @@
+// Everything that a person types or chooses for one tune. The rest is worked out from this.
+import ./music/clef { Clef }
+import ./music/key { Key }
+import ./music/meter { Meter }
+import ./music/value { Ticks }
+
+// Quarter notes per minute.
+pub type Tempo = Int where 40 <= it <= 220
+
+pub data Song {
+  title: Text = "",
+  text: Text = "",
+  key: Key = Key {},
+  meter: Meter = :four_four,
+  clef: Clef = :treble,
+  // The ticks that come before the first full bar.
+  pickup: Int = 0,
+  tempo: Tempo = 100,
+}
+
+// A pickup that was chosen for a longer meter is ignored while it doesn't fit.
+pub fn Song.first_bar(self) -> Ticks {
+  claim result <= @meter.bar_ticks()
+
+  if 0 < @pickup < @meter.bar_ticks() { @pickup } else { @meter.bar_ticks() }
+}
+
+// Bars are numbered from the first full one, so a pickup is bar 0.
+pub fn Song.bar_number(self, index: Int) -> Int {
+  if @first_bar() < @meter.bar_ticks() { index } else { index + 1 }
+}
