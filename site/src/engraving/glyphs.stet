@@ -1,4 +1,6 @@
 // The page's own musical symbols. A staff space is 100 units, and y grows downward.
+import ../music/pitch { Accidental }
+import ../music/value { Shape }
 import ./pen { box, dot, hole, oval, slanted, stroke }
 
 // A clef's origin is at its left edge, on the line that it names.
@@ -95,6 +97,27 @@ pub table Glyph      | width: Int | top: Int | bottom: Int | outline: Text {
   sixteenth_rest     | 140        | -80      | 200         | hooked_rest(2)
   thirty_second_rest | 170        | -180     | 200         | hooked_rest(3)
   sixty_fourth_rest  | 200        | -180     | 300         | hooked_rest(4)
+}
+
+pub table of_sign(sign: Accidental) -> Glyph {
+  :double_flat  => :double_flat
+  :flat         => :flat
+  :natural      => :natural
+  :sharp        => :sharp
+  :double_sharp => :double_sharp
+}
+
+pub table of_shape(shape: Shape, is_rest: Bool) -> Glyph {
+  :whole         | false => :whole_head
+  :half          | false => :half_head
+  _              | false => :black_head
+  :whole         | true  => :whole_rest
+  :half          | true  => :half_rest
+  :quarter       | true  => :quarter_rest
+  :eighth        | true  => :eighth_rest
+  :sixteenth     | true  => :sixteenth_rest
+  :thirty_second | true  => :thirty_second_rest
+  :sixty_fourth  | true  => :sixty_fourth_rest
 }
 
 expect Glyph.all.all(glyph => glyph.outline.ends_with("z") and not glyph.outline.contains("NaN"))

@@ -1,0 +1,55 @@
+// Deals the bars out to lines, and gives each note its place along its line.
+import ../score { Score }
+import ./justify
+import ./measures { Column, Measure }
+import ./staff { Opening }
+
+// A last line that fills this much of the width counts as full, and is stretched like the others.
+const full_percent = 75
+
+// `end` is where its bar line stands.
+pub data PlacedBar { columns: List<Column>, end: Int }
+
+pub data Line { opening: Opening, bars: List<PlacedBar>, end: Int, is_last: Bool }
+
+pub fn lay_out(score: Score, width: Int) -> List<Line> {
+  if score.bars.is_empty() {
+    return [Line { opening: staff.opening(score.song, 0), bars: [], end: width, is_last: true }]
+  }
+
+  all = score.bars.map(bar => Measure(score, bar))
+  widths = all.map(measure => justify.natural_width(measure.gaps))
+  var lines = List<Line>(), first = 0
+  while first < all.size {
+    opening = staff.opening(score.song, first)
+    next = first + justify.bars_that_fit(widths[first..], width - opening.width)
+    lines.push(place(opening, all[first..next], width, next == all.size))
+    first = next
+  }
+
+  lines
+}
+
+fn place(opening: Opening, chosen: [Measure], width: Int, is_last: Bool) -> Line {
+  gaps = chosen.flat_map(measure => measure.gaps)
+  natural = opening.width + justify.natural_width(gaps)
+  is_full = not is_last or natural * 100 >= width * full_percent
+  end = if is_full { max(width, natural) } else { natural }
+  widths = justify.stretch_to(gaps, end - opening.width)
+
+  var bars = List<PlacedBar>(), x = opening.width, gap = 0
+  for measure in chosen {
+    var columns = measure.columns
+    for edit column in columns {
+      x += widths[gap]
+      gap += 1
+      column.x = x
+    }
+
+    x += widths[gap]
+    gap += 1
+    bars.push(PlacedBar { columns, end: x })
+  }
+
+  Line { opening, bars, end, is_last }
+}

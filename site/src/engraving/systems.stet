@@ -1,0 +1,53 @@
+// Engraves a score. A system is one line of music, with all that belongs to it.
+import ../score { Score }
+import ./heads
+import ./ink { Ink }
+import ./lines { Line }
+import ./staff
+
+// Every system reaches at least this far from its middle line, so that the page doesn't jump about
+// as notes are typed.
+const least_reach = 480
+const edge_margin = 70
+
+// What's drawn for one piece of a note, and lights up with that note.
+pub data DrawnPiece { note: Int, x: Int, ink: Ink }
+
+// A system is wider than was asked for only if a single bar doesn't fit. It's then to be shrunk.
+pub data System { width: Int, top: Int, height: Int, ink: Ink, pieces: List<DrawnPiece> }
+
+pub fn engrave(score: Score, width: Int) -> List<System> {
+  lines.lay_out(score, width).map(line => draw(line, width))
+}
+
+fn draw(line: Line, width: Int) -> System {
+  columns = line.bars.flat_map(bar => bar.columns)
+  pieces = columns.map(column => DrawnPiece {
+    note: column.piece.note,
+    x: column.x,
+    ink: Ink { marks: heads.draw(column) },
+  })
+
+  framed(draw_staff(line), pieces, max(width, line.end))
+}
+
+fn draw_staff(line: Line) -> Ink {
+  var drawn = Ink { marks: staff.lines(line.end) }
+  drawn.add(line.opening.ink)
+  for bar in line.bars {
+    drawn.marks.append(staff.bar_line(bar.end, line.is_last and bar.end == line.end))
+  }
+
+  drawn
+}
+
+fn framed(take shared: Ink, take pieces: List<DrawnPiece>, width: Int) -> System {
+  highest = min(shared.top(), pieces.map(piece => piece.ink.top()).min() else 0)
+  top = min(highest, -least_reach) - edge_margin
+  bottom = max(lowest(shared, pieces), least_reach) + edge_margin
+  System { width, top, height: bottom - top, ink: shared, pieces }
+}
+
+fn lowest(shared: Ink, pieces: [DrawnPiece]) -> Int {
+  max(shared.bottom(), pieces.map(piece => piece.ink.bottom()).max() else 0)
+}

@@ -1,0 +1,37 @@
+import ../song { Song }
+import ./ink { Mark }
+
+fn engraved(text: Str, width: Int = 9000) -> List<System> { engrave(Score(Song { text }), width) }
+
+fn System.marks(self, name: Str) -> List<Mark> {
+  (@ink.marks + @pieces.flat_map(piece => piece.ink.marks)).filter(mark => mark.name == name)
+}
+
+fn marks(text: Str, name: Str) -> List<Mark> { engraved(text)[0].marks(name) }
+
+test "full lines end at the margin, and a short last line doesn't" {
+  ends = engraved("C D E F ".repeat(7), width: 6000)
+    .map(system => system.marks("bar_line").last()?.x else 0)
+  expect ends[..2] == [5993, 5993] and ends.size == 3 and ends[2] < 3000
+}
+
+test "a bar that's too wide widens its own system only" {
+  systems = engraved("C#/4 C/4 ".repeat(8) + "C4", width: 3000)
+  expect systems[0].width > 3000 and systems[1].width == 3000
+}
+
+test "notes off the staff get ledger lines" {
+  expect marks("D G'", "ledger_line") == []
+  expect marks("C G, A' C''", "ledger_line").map(mark => mark.y)
+    == [300, 300, 400, -300, -300, -400]
+}
+
+test "a dot is always in a space" {
+  expect marks("G. F/ F. F/ C.", "dot").map(mark => mark.y) == [50, 150, 250]
+}
+
+test "a bar of silence is a whole rest in any meter" {
+  system = engrave(Score(Song { text: "R7", meter: :three_four }), 9000)[0]
+  expect system.pieces.flat_map(piece => piece.ink.marks).map(mark => mark.name)
+    == ["whole_rest", "whole_rest", "quarter_rest"]
+}
