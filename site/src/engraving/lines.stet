@@ -1,14 +1,17 @@
 // Deals the bars out to lines, and gives each note its place along its line.
+import ../music/meter { Meter }
 import ../score { Score }
+import ./ink { Mark }
 import ./justify
 import ./measures { Column, Measure }
 import ./staff { Opening }
+import ./stems
 
 // A last line that fills this much of the width counts as full, and is stretched like the others.
 const full_percent = 75
 
 // `end` is where its bar line stands.
-pub data PlacedBar { columns: List<Column>, end: Int }
+pub data PlacedBar { columns: List<Column>, beams: List<Mark>, end: Int }
 
 pub data Line { opening: Opening, bars: List<PlacedBar>, end: Int, is_last: Bool }
 
@@ -23,14 +26,14 @@ pub fn lay_out(score: Score, width: Int) -> List<Line> {
   while first < all.size {
     opening = staff.opening(score.song, first)
     next = first + justify.bars_that_fit(widths[first..], width - opening.width)
-    lines.push(place(opening, all[first..next], width, next == all.size))
+    lines.push(place(opening, all[first..next], score.song.meter, width, next == all.size))
     first = next
   }
 
   lines
 }
 
-fn place(opening: Opening, chosen: [Measure], width: Int, is_last: Bool) -> Line {
+fn place(opening: Opening, chosen: [Measure], meter: Meter, width: Int, is_last: Bool) -> Line {
   gaps = chosen.flat_map(measure => measure.gaps)
   natural = opening.width + justify.natural_width(gaps)
   is_full = not is_last or natural * 100 >= width * full_percent
@@ -48,7 +51,8 @@ fn place(opening: Opening, chosen: [Measure], width: Int, is_last: Bool) -> Line
 
     x += widths[gap]
     gap += 1
-    bars.push(PlacedBar { columns, end: x })
+    beams = stems.add_stems(edit columns, meter)
+    bars.push(PlacedBar { columns, beams, end: x })
   }
 
   Line { opening, bars, end, is_last }

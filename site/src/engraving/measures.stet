@@ -12,8 +12,19 @@ const flag_room = 40
 const note_margin = 50
 const bar_margin = 120
 
-// A note's head or a rest, centered on `x`. A rest's place is the middle line.
-pub data Column { piece: Piece, symbol: Glyph, sign: Glyph?, place: Int, x: Int = 0 }
+// `tip` is the y of a stem's far end. One that's beamed has no flags.
+pub data Stem { is_up: Bool, x: Int, tip: Int, flags: Int }
+
+// A note's head or a rest, centered on `x`. A rest's place is the middle line. The last two fields
+// are filled in once the bar has its place on a line.
+pub data Column {
+  piece: Piece,
+  symbol: Glyph,
+  sign: Glyph?,
+  place: Int,
+  x: Int = 0,
+  stem: Stem? = none,
+}
 
 pub fn Column.is_rest(self) -> Bool { @piece.pitch is none }
 

@@ -4,6 +4,7 @@ import ./heads
 import ./ink { Ink }
 import ./lines { Line }
 import ./staff
+import ./stems
 
 // Every system reaches at least this far from its middle line, so that the page doesn't jump about
 // as notes are typed.
@@ -25,7 +26,7 @@ fn draw(line: Line, width: Int) -> System {
   pieces = columns.map(column => DrawnPiece {
     note: column.piece.note,
     x: column.x,
-    ink: Ink { marks: heads.draw(column) },
+    ink: Ink { marks: heads.draw(column) + stems.draw(column) },
   })
 
   framed(draw_staff(line), pieces, max(width, line.end))
@@ -35,6 +36,7 @@ fn draw_staff(line: Line) -> Ink {
   var drawn = Ink { marks: staff.lines(line.end) }
   drawn.add(line.opening.ink)
   for bar in line.bars {
+    drawn.marks.extend(bar.beams)
     drawn.marks.append(staff.bar_line(bar.end, line.is_last and bar.end == line.end))
   }
 

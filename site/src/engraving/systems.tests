@@ -35,3 +35,27 @@ test "a bar of silence is a whole rest in any meter" {
   expect system.pieces.flat_map(piece => piece.ink.marks).map(mark => mark.name)
     == ["whole_rest", "whole_rest", "quarter_rest"]
 }
+
+fn stems_of(text: Str) -> List<(Int, Int)> {
+  marks(text, "stem").map(mark => (mark.top, mark.bottom))
+}
+
+test "stems go down from the middle line and above, and always reach that line" {
+  expect stems_of("A B F, R C4") == [(-300, 34), (16, 350), (0, 484)]
+}
+
+test "a beam's stems all go the way that its farthest note asks for" {
+  expect stems_of("C/ C'/").map(stem => stem.1) == [284, -66]
+  expect stems_of("A/ G'/").map(stem => stem.0) == [66, -234]
+}
+
+test "notes have a beam or a flag for each halving" {
+  expect ["C/ D/ E/ F/", "C/4 D/4 E/", "C/4 D/ E/4"].map(text => marks(text, "beam").size)
+    == [2, 2, 3]
+  expect ["C/ D/", "C. D/", "C/8"].map(text => marks(text, "flag_up").size) == [0, 1, 3]
+}
+
+test "a sixteenth's stub points at its dotted eighth" {
+  expect marks("G/. G/4", "beam")[1].x < marks("G/. G/4", "stem")[1].x
+  expect marks("G/4 G/.", "beam")[1].x == marks("G/4 G/.", "stem")[0].x
+}
