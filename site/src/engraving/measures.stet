@@ -22,6 +22,8 @@ pub data Column {
   symbol: Glyph,
   sign: Glyph?,
   place: Int,
+  // Whether a tie leads on from this to the next column.
+  is_tied: Bool,
   x: Int = 0,
   stem: Stem? = none,
 }
@@ -33,6 +35,11 @@ pub fn Column.y(self) -> Int { ink.y_of(@place) }
 pub fn Column.left(self) -> Int { @x - @symbol.width / 2 }
 
 pub fn Column.right(self) -> Int { @x + @symbol.width / 2 }
+
+// A whole note has no stem, but its ties are drawn as if it had.
+pub fn Column.is_stem_up(self) -> Bool { @stem?.is_up else (@place < 0) }
+
+pub fn Column.top(self) -> Int { min(@y() + (@sign else @symbol).top, @stem?.tip else @y()) }
 
 // There's a gap before each column, and one more before the bar line.
 pub data Measure { columns: List<Column>, gaps: List<Gap> }
@@ -55,11 +62,13 @@ pub fn Measure.new(score: Score, bar: [Signed]) -> Measure {
 
 fn column_for(score: Score, signed: Signed) -> Column {
   piece = signed.piece
+  typed = score.tune.notes[piece.note]
   Column {
     piece,
     symbol: glyphs.of_shape(piece.value.shape, piece.pitch is none),
     sign: signed.sign.map(glyphs.of_sign),
     place: piece.pitch.map(pitch => score.song.clef.place_of(pitch)) else 0,
+    is_tied: piece.pitch is not none and piece.elapsed + piece.value.ticks < typed.note.ticks,
   }
 }
 

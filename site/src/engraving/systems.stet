@@ -1,10 +1,14 @@
 // Engraves a score. A system is one line of music, with all that belongs to it.
+import ../music/meter { Meter }
 import ../score { Score }
+import ./curves
 import ./heads
 import ./ink { Ink }
 import ./lines { Line }
+import ./measures { Column }
 import ./staff
 import ./stems
+import ./triplets
 
 // Every system reaches at least this far from its middle line, so that the page doesn't jump about
 // as notes are typed.
@@ -18,24 +22,26 @@ pub data DrawnPiece { note: Int, x: Int, ink: Ink }
 pub data System { width: Int, top: Int, height: Int, ink: Ink, pieces: List<DrawnPiece> }
 
 pub fn engrave(score: Score, width: Int) -> List<System> {
-  lines.lay_out(score, width).map(line => draw(line, width))
+  lines.lay_out(score, width).map(line => draw(line, score.song.meter, width))
 }
 
-fn draw(line: Line, width: Int) -> System {
+fn draw(line: Line, meter: Meter, width: Int) -> System {
   columns = line.bars.flat_map(bar => bar.columns)
-  pieces = columns.map(column => DrawnPiece {
-    note: column.piece.note,
-    x: column.x,
-    ink: Ink { marks: heads.draw(column) + stems.draw(column) },
-  })
-
-  framed(draw_staff(line), pieces, max(width, line.end))
+  pieces = List.filled_by(columns.size, i => draw_piece(columns, i, line.end))
+  framed(draw_staff(line, meter), pieces, max(width, line.end))
 }
 
-fn draw_staff(line: Line) -> Ink {
+fn draw_piece(columns: [Column], index: Int, line_end: Int) -> DrawnPiece {
+  column = columns[index]
+  marks = heads.draw(column) + stems.draw(column) + curves.ties(columns, index, line_end)
+  DrawnPiece { note: column.piece.note, x: column.x, ink: Ink { marks } }
+}
+
+fn draw_staff(line: Line, meter: Meter) -> Ink {
   var drawn = Ink { marks: staff.lines(line.end) }
   drawn.add(line.opening.ink)
   for bar in line.bars {
+    drawn.add(triplets.draw(bar.columns, meter))
     drawn.marks.extend(bar.beams)
     drawn.marks.append(staff.bar_line(bar.end, line.is_last and bar.end == line.end))
   }

@@ -59,3 +59,24 @@ test "a sixteenth's stub points at its dotted eighth" {
   expect marks("G/. G/4", "beam")[1].x < marks("G/. G/4", "stem")[1].x
   expect marks("G/4 G/.", "beam")[1].x == marks("G/4 G/.", "stem")[0].x
 }
+
+test "ties join a note's own pieces, and not repeated notes or rests" {
+  expect ["C9", "C4 C4", "C R8"].map(text => marks(text, "tie").size) == [2, 0, 0]
+}
+
+test "a tie curves away from the stem" {
+  expect marks("R3 G2 R2 D'2", "tie").map(mark => mark.y) == [172, -172]
+}
+
+test "a tie that's cut by a line break shows on both lines" {
+  systems = engraved("C C C C2 C C C", width: 3000)
+  expect systems.map(system => system.marks("tie").size) == [1, 1]
+}
+
+test "a triplet has a 3, and a bracket unless its beam is under the number" {
+  expect engraved("C/3 D/3 E/3 ".repeat(2))[0].ink.labels
+      .count(label => label.lettering is :triplet)
+    == 2
+  expect marks("C/3 D/3 E/3", "bracket") == []
+  expect marks("C2/3 D/3", "bracket").size == 4
+}

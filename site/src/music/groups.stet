@@ -6,8 +6,6 @@ import ./rhythm
 // A run of pieces, by their indexes in the bar. It includes both ends.
 pub data Group { first: Int, last: Int }
 
-pub fn Group.has(self, index: Int) -> Bool { @first <= index <= @last }
-
 // Short notes that follow each other within a beat share a beam.
 pub fn beams(meter: Meter, pieces: [Piece]) -> List<Group> {
   var groups = List<Group>(), first = 0
