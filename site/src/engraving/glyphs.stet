@@ -53,7 +53,7 @@ const double_sharp = "M0 -50h32l3 26 15 14 15 -14 3 -26h32v32l-26 3 -14 15 14 15
 
 // A flag's origin is the tip of its stem.
 const flag_up = "M0 0h8c6 62 40 88 68 130c36 54 34 122 6 186l-11 -4c20 -62 14 -110 -16 -150c-16 -22 -34 -38 -55 -48z"
-const flag_down = "M0 0h8c6 -58 44 -80 76 -118c40 -48 40 -106 18 -160l-11 4c14 -52 6 -92 -28 -124c-18 -18 -40 -32 -63 -40z"
+const flag_down = "M0 0h8c6 -58 44 -80 76 -118c40 -48 40 -106 18 -160l-11 4c14 52 6 92 -28 124c-18 18 -40 32 -63 40z"
 
 // A rest's origin is on the middle line.
 const quarter_rest = stroke("-24,-150,8 38,-72,12")

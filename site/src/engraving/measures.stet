@@ -1,6 +1,7 @@
 // Decides what stands in each bar, and how much room it needs.
 import ../music/accidentals { Signed }
 import ../music/bars { Piece }
+import ../music/groups
 import ../score { Score }
 import ./glyphs { Glyph }
 import ./ink
@@ -8,9 +9,9 @@ import ./justify { Gap }
 
 pub const sign_margin = 36
 const dot_room = 80
-const flag_room = 40
+const flag_room = 90
 const note_margin = 50
-const bar_margin = 120
+const bar_margin = 140
 
 // `tip` is the y of a stem's far end. One that's beamed has no flags.
 pub data Stem { is_up: Bool, x: Int, tip: Int, flags: Int }
@@ -48,12 +49,14 @@ pub fn Measure.new(score: Score, bar: [Signed]) -> Measure {
   columns = bar.map(signed => column_for(score, signed))
   if is_one_rest(columns, score.song.meter.bar_ticks()) { return silent_measure(columns[0]) }
 
+  beams = groups.beams(score.song.meter, columns.map(column => column.piece))
   var gaps: List<Gap> = [Gap { ideal: 0, least: bar_margin + reach_left(columns[0]) }]
   for i, column in columns {
+    is_beamed = beams.any(group => group.first <= i <= group.last)
     next = columns.get(i + 1).map(next => note_margin + reach_left(next)) else bar_margin
     gaps.push(Gap {
       ideal: ideal_room(column.piece.value.ticks),
-      least: reach_right(column) + next,
+      least: reach_right(column, is_beamed) + next,
     })
   }
 
@@ -93,9 +96,10 @@ fn reach_left(column: Column) -> Int {
   column.symbol.width / 2 + (column.sign.map(sign => sign.width + sign_margin) else 0)
 }
 
-fn reach_right(column: Column) -> Int {
+fn reach_right(column: Column, is_beamed: Bool) -> Int {
   value = column.piece.value
+  flag_sticks_out = value.shape.flags > 0 and not is_beamed and column.is_stem_up()
   column.symbol.width / 2
     + (if value.form is :dotted { dot_room } else { 0 })
-    + (if value.shape.flags > 0 { flag_room } else { 0 })
+    + (if flag_sticks_out { flag_room } else { 0 })
 }

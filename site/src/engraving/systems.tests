@@ -80,3 +80,8 @@ test "a triplet has a 3, and a bracket unless its beam is under the number" {
   expect marks("C/3 D/3 E/3", "bracket") == []
   expect marks("C2/3 D/3", "bracket").size == 4
 }
+
+test "a flag is clear of the next note's sign" {
+  system = engraved("R/ R/4 E/4 F#")[0]
+  expect system.marks("flag_up")[0].x + 105 < system.marks("sharp")[0].x
+}
