@@ -1,6 +1,6 @@
 // Draws ties.
 import ./ink { Mark }
-import ./measures { Column }
+import ./columns { Column }
 
 const thickness = 20
 

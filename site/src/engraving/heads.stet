@@ -1,6 +1,7 @@
 // Draws a note's head or a rest, with its sign, its dot and its ledger lines.
 import ./ink { Mark }
-import ./measures { Column, sign_margin }
+import ./columns { Column }
+import ./measures { sign_margin }
 
 const first_ledger = 6
 const ledger_overhang = 28

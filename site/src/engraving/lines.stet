@@ -3,7 +3,8 @@ import ../music/meter { Meter }
 import ../score { Score }
 import ./ink { Mark }
 import ./justify
-import ./measures { Column, Measure }
+import ./columns { Column }
+import ./measures { Measure }
 import ./staff { Opening }
 import ./stems
 

@@ -3,8 +3,7 @@ import ../music/accidentals { Signed }
 import ../music/bars { Piece }
 import ../music/groups
 import ../score { Score }
-import ./glyphs { Glyph }
-import ./ink
+import ./columns { Column, Syllable }
 import ./justify { Gap }
 
 pub const sign_margin = 36
@@ -12,67 +11,28 @@ const dot_room = 80
 const flag_room = 90
 const note_margin = 50
 const bar_margin = 140
-
-// `tip` is the y of a stem's far end. One that's beamed has no flags.
-pub data Stem { is_up: Bool, x: Int, tip: Int, flags: Int }
-
-// A note's head or a rest, centered on `x`. A rest's place is the middle line. The last two fields
-// are filled in once the bar has its place on a line.
-pub data Column {
-  piece: Piece,
-  symbol: Glyph,
-  sign: Glyph?,
-  place: Int,
-  // Whether a tie leads on from this to the next column.
-  is_tied: Bool,
-  x: Int = 0,
-  stem: Stem? = none,
-}
-
-pub fn Column.is_rest(self) -> Bool { @piece.pitch is none }
-
-pub fn Column.y(self) -> Int { ink.y_of(@place) }
-
-pub fn Column.left(self) -> Int { @x - @symbol.width / 2 }
-
-pub fn Column.right(self) -> Int { @x + @symbol.width / 2 }
-
-// A whole note has no stem, but its ties are drawn as if it had.
-pub fn Column.is_stem_up(self) -> Bool { @stem?.is_up else (@place < 0) }
-
-pub fn Column.top(self) -> Int { min(@y() + (@sign else @symbol).top, @stem?.tip else @y()) }
+const word_margin = 70
+const hyphen_margin = 120
 
 // There's a gap before each column, and one more before the bar line.
 pub data Measure { columns: List<Column>, gaps: List<Gap> }
 
 pub fn Measure.new(score: Score, bar: [Signed]) -> Measure {
-  columns = bar.map(signed => column_for(score, signed))
+  columns = bar.map(signed => Column(score, signed))
   if is_one_rest(columns, score.song.meter.bar_ticks()) { return silent_measure(columns[0]) }
 
   beams = groups.beams(score.song.meter, columns.map(column => column.piece))
-  var gaps: List<Gap> = [Gap { ideal: 0, least: bar_margin + reach_left(columns[0]) }]
+  var gaps: List<Gap> = [Gap { ideal: 0, least: room_before(columns[0]) }]
   for i, column in columns {
     is_beamed = beams.any(group => group.first <= i <= group.last)
-    next = columns.get(i + 1).map(next => note_margin + reach_left(next)) else bar_margin
-    gaps.push(Gap {
-      ideal: ideal_room(column.piece.value.ticks),
-      least: reach_right(column, is_beamed) + next,
-    })
+    least = max(
+      room_for_symbols(column, columns.get(i + 1), is_beamed),
+      room_for_words(column, columns.get(i + 1)),
+    )
+    gaps.push(Gap { ideal: ideal_room(column.piece.value.ticks), least })
   }
 
   Measure { columns, gaps }
-}
-
-fn column_for(score: Score, signed: Signed) -> Column {
-  piece = signed.piece
-  typed = score.tune.notes[piece.note]
-  Column {
-    piece,
-    symbol: glyphs.of_shape(piece.value.shape, piece.pitch is none),
-    sign: signed.sign.map(glyphs.of_sign),
-    place: piece.pitch.map(pitch => score.song.clef.place_of(pitch)) else 0,
-    is_tied: piece.pitch is not none and piece.elapsed + piece.value.ticks < typed.note.ticks,
-  }
 }
 
 fn is_one_rest(columns: [Column], bar_ticks: Int) -> Bool {
@@ -90,6 +50,30 @@ fn silent_measure(first: Column) -> Measure {
 // As in engraved music, a note that's four times as long gets twice the room.
 fn ideal_room(ticks: Int) -> Int {
   (68.0 * F64(ticks).sqrt()).to_int() else panic("a length is finite")
+}
+
+fn room_before(first: Column) -> Int {
+  widest = first.syllables.map(syllable => syllable.width).max() else 0
+  max(bar_margin + reach_left(first), widest / 2)
+}
+
+// With no next column, these two give the room up to the bar line.
+fn room_for_symbols(column: Column, next: Column?, is_beamed: Bool) -> Int {
+  reach_right(column, is_beamed)
+    + (next.map(other => note_margin + reach_left(other)) else bar_margin)
+}
+
+fn room_for_words(column: Column, next: Column?) -> Int {
+  needs = column.syllables.map(syllable => {
+    next_width = next?.syllable(syllable.verse)?.width else 0
+    (syllable.width + next_width) / 2 + margin_after(syllable)
+  })
+
+  needs.max() else 0
+}
+
+fn margin_after(syllable: Syllable) -> Int {
+  if syllable.is_hyphenated { hyphen_margin } else { word_margin }
 }
 
 fn reach_left(column: Column) -> Int {

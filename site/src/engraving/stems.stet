@@ -2,7 +2,7 @@
 import ../music/groups
 import ../music/meter { Meter }
 import ./ink { Mark }
-import ./measures { Column, Stem }
+import ./columns { Column, Stem }
 import ./pen
 
 const stem_length = 350

@@ -5,15 +5,17 @@ import ./curves
 import ./heads
 import ./ink { Ink }
 import ./lines { Line }
-import ./measures { Column }
+import ./columns { Column }
 import ./staff
 import ./stems
 import ./triplets
+import ./underlay
 
 // Every system reaches at least this far from its middle line, so that the page doesn't jump about
 // as notes are typed.
 const least_reach = 480
 const edge_margin = 70
+const lyric_drop = 190
 
 // What's drawn for one piece of a note, and lights up with that note.
 pub data DrawnPiece { note: Int, x: Int, ink: Ink }
@@ -27,8 +29,16 @@ pub fn engrave(score: Score, width: Int) -> List<System> {
 
 fn draw(line: Line, meter: Meter, width: Int) -> System {
   columns = line.bars.flat_map(bar => bar.columns)
-  pieces = List.filled_by(columns.size, i => draw_piece(columns, i, line.end))
-  framed(draw_staff(line, meter), pieces, max(width, line.end))
+  shared = draw_staff(line, meter)
+  var pieces = List.filled_by(columns.size, i => draw_piece(columns, i, line.end))
+
+  // The lyrics come last, since they go below everything else.
+  baseline = max(lowest(shared, pieces), ink.staff_bottom + ink.staff_space) + lyric_drop
+  for i in 0..pieces.size {
+    pieces[i].ink.add(underlay.draw(columns, i, baseline, line.end))
+  }
+
+  framed(shared, pieces, max(width, line.end))
 }
 
 fn draw_piece(columns: [Column], index: Int, line_end: Int) -> DrawnPiece {

@@ -85,3 +85,26 @@ test "a flag is clear of the next note's sign" {
   system = engraved("R/ R/4 E/4 F#")[0]
   expect system.marks("flag_up")[0].x + 105 < system.marks("sharp")[0].x
 }
+
+fn System.lyrics(self) -> List<ink.Label> { @pieces.flat_map(piece => piece.ink.labels) }
+
+test "a syllable is under the first piece of its note, and each verse is below the last" {
+  system = engraved("C5 R D\nla di\nho")[0]
+  note_xs = system.pieces.map(piece => piece.x)
+  [la, ho, di] = system.lyrics() else panic("there are three syllables")
+  expect [la.x, ho.x, di.x] == [note_xs[0], note_xs[0], note_xs[3]]
+  expect la.y == di.y and la.y > 480 and ho.y > la.y + 175
+}
+
+test "long syllables push short notes apart" {
+  syllables = engraved("C/4 D/4\nstrengths through")[0].lyrics()
+
+  // In Times at this size, the two words are 642 and 544 units wide.
+  expect syllables[1].x - syllables[0].x > (642 + 544) / 2
+}
+
+test "a hyphen joins a word's syllables, and a line follows its last one while that's held" {
+  system = engraved("C D E F G\nA-_men _ so")[0]
+  expect system.marks("hyphen").size == 1 and system.marks("extender").size == 1
+  expect system.pieces[2].x < system.marks("extender")[0].x < system.pieces[3].x
+}

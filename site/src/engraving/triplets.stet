@@ -2,7 +2,7 @@
 import ../music/groups
 import ../music/meter { Meter }
 import ./ink { Ink, Label, Mark }
-import ./measures { Column }
+import ./columns { Column }
 
 const clearance = 120
 const hook = 60

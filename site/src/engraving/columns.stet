@@ -1,0 +1,74 @@
+// A column is what stands at one moment of a bar: a note or a rest, and the syllables under it.
+import ../music/accidentals { Signed }
+import ../music/bars { Piece }
+import ../reading/lyrics { Lyric }
+import ../score { Score }
+import ./glyphs { Glyph }
+import ./ink { Lettering }
+import ./text_width { text_width }
+
+pub data Syllable { verse: Int, text: Text, width: Int, is_hyphenated: Bool }
+
+// `tip` is the y of a stem's far end. One that's beamed has no flags.
+pub data Stem { is_up: Bool, x: Int, tip: Int, flags: Int }
+
+// A note's head or a rest, centered on `x`. A rest's place is the middle line. The last two fields
+// are filled in once the bar has its place on a line.
+pub data Column {
+  piece: Piece,
+  symbol: Glyph,
+  sign: Glyph?,
+  place: Int,
+  // Whether a tie leads on from this to the next column.
+  is_tied: Bool,
+  syllables: List<Syllable>,
+  held_verses: List<Int>,
+  x: Int = 0,
+  stem: Stem? = none,
+}
+
+pub fn Column.new(score: Score, signed: Signed) -> Column {
+  piece = signed.piece
+  typed = score.tune.notes[piece.note]
+  Column {
+    piece,
+    symbol: glyphs.of_shape(piece.value.shape, piece.pitch is none),
+    sign: signed.sign.map(glyphs.of_sign),
+    place: piece.pitch.map(pitch => score.song.clef.place_of(pitch)) else 0,
+    is_tied: piece.pitch is not none and piece.elapsed + piece.value.ticks < typed.note.ticks,
+    syllables: if piece.is_continuation() { [] } else { typed.lyrics.filter_map(syllable_of) },
+    held_verses: typed.lyrics.filter(lyric => lyric.sung is :held).map(lyric => lyric.verse),
+  }
+}
+
+fn syllable_of(lyric: Lyric) -> Syllable? {
+  :syllable(text, is_hyphenated) = lyric.sung else return none
+  Syllable {
+    verse: lyric.verse,
+    text,
+    width: text_width(text, Lettering.lyric.size),
+    is_hyphenated,
+  }
+}
+
+pub fn Column.is_rest(self) -> Bool { @piece.pitch is none }
+
+pub fn Column.y(self) -> Int { ink.y_of(@place) }
+
+pub fn Column.left(self) -> Int { @x - @symbol.width / 2 }
+
+pub fn Column.right(self) -> Int { @x + @symbol.width / 2 }
+
+// A whole note has no stem, but its ties are drawn as if it had.
+pub fn Column.is_stem_up(self) -> Bool { @stem?.is_up else (@place < 0) }
+
+pub fn Column.top(self) -> Int { min(@y() + (@sign else @symbol).top, @stem?.tip else @y()) }
+
+pub fn Column.syllable(self, verse: Int) -> Syllable? {
+  @syllables.first_where(syllable => syllable.verse == verse)
+}
+
+// Whether the syllable before this column is still being sung.
+pub fn Column.holds_syllable(self, verse: Int) -> Bool {
+  @piece.is_continuation() or @held_verses.has(verse)
+}
