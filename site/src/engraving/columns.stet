@@ -19,8 +19,9 @@ pub data Column {
   symbol: Glyph,
   sign: Glyph?,
   place: Int,
-  // Whether a tie leads on from this to the next column.
+  // Whether a tie, and whether a slur, leads on from this to the next column.
   is_tied: Bool,
+  is_slurred: Bool,
   syllables: List<Syllable>,
   held_verses: List<Int>,
   x: Int = 0,
@@ -30,15 +31,26 @@ pub data Column {
 pub fn Column.new(score: Score, signed: Signed) -> Column {
   piece = signed.piece
   typed = score.tune.notes[piece.note]
+  is_tied = piece.pitch is not none and piece.elapsed + piece.value.ticks < typed.note.ticks
   Column {
     piece,
     symbol: glyphs.of_shape(piece.value.shape, piece.pitch is none),
     sign: signed.sign.map(glyphs.of_sign),
     place: piece.pitch.map(pitch => score.song.clef.place_of(pitch)) else 0,
-    is_tied: piece.pitch is not none and piece.elapsed + piece.value.ticks < typed.note.ticks,
+    is_tied,
+    is_slurred: is_slurred_to(score, piece.note + 1)
+      or (is_tied and is_slurred_to(score, piece.note)),
     syllables: if piece.is_continuation() { [] } else { typed.lyrics.filter_map(syllable_of) },
     held_verses: typed.lyrics.filter(lyric => lyric.sung is :held).map(lyric => lyric.verse),
   }
+}
+
+// Notes that share a syllable of the first verse are slurred, unless a rest comes between them.
+fn is_slurred_to(score: Score, note: Int) -> Bool {
+  notes = score.tune.notes
+  0 < note < notes.size
+    and notes[note - 1].note.pitch is not none
+    and notes[note].lyrics.any(lyric => lyric.verse == 0 and lyric.sung is :held)
 }
 
 fn syllable_of(lyric: Lyric) -> Syllable? {

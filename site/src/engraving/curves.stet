@@ -1,8 +1,9 @@
-// Draws ties.
+// Draws ties and slurs.
 import ./ink { Mark }
 import ./columns { Column }
 
 const thickness = 20
+const slur_clearance = 60
 
 // A curve that goes on to another line ends this far from its note.
 const loose_end = 190
@@ -34,6 +35,48 @@ fn tie(column: Column, left: Int, right: Int) -> Mark {
     Point { x: right, y },
     side * min(25 + (right - left) / 14, 60),
   )
+}
+
+pub fn slurs(columns: [Column], line_end: Int) -> List<Mark> {
+  var marks = List<Mark>(), first = 0
+  for i, column in columns {
+    if column.is_slurred and i + 1 < columns.size { continue }
+    if first < i or column.is_slurred or (i == 0 and column.held_verses.has(0)) {
+      comes_in = first == 0 and columns[0].holds_syllable(0)
+      left = columns[first].x - if comes_in { loose_end } else { 0 }
+      marks.push(
+        slur(columns[first..=i], left, if column.is_slurred { line_end - 30 } else { column.x })
+      )
+    }
+
+    first = i + 1
+  }
+
+  marks
+}
+
+// A slur goes under the heads if all their stems go up, and otherwise over everything.
+fn slur(notes: [Column], left: Int, right: Int) -> Mark {
+  side = if notes.all(note => note.is_stem_up()) { 1 } else { -1 }
+  from = Point { x: left, y: slur_height(notes[0], side) }
+  to = Point { x: right, y: slur_height(notes[notes.size - 1], side) }
+
+  // It bends further if a note sticks out past the straight line between its ends.
+  overshoots = notes.map(note => {
+    straight = from.y + (to.y - from.y) * (note.x - left) / (right - left)
+    side * (slur_height(note, side) - straight)
+  })
+
+  bend = min(30 + (right - left) / 20, 80) + max(overshoots.max() else 0, 0)
+  curve("slur", from, to, side * bend)
+}
+
+fn slur_height(note: Column, side: Int) -> Int {
+  if side > 0 {
+    note.y() + note.symbol.bottom + slur_clearance
+  } else {
+    note.top() - slur_clearance
+  }
 }
 
 // A crescent whose middle lies `sag` below the straight line between its ends.

@@ -29,7 +29,8 @@ pub fn engrave(score: Score, width: Int) -> List<System> {
 
 fn draw(line: Line, meter: Meter, width: Int) -> System {
   columns = line.bars.flat_map(bar => bar.columns)
-  shared = draw_staff(line, meter)
+  var shared = draw_staff(line, meter)
+  shared.marks.append(curves.slurs(columns, line.end))
   var pieces = List.filled_by(columns.size, i => draw_piece(columns, i, line.end))
 
   // The lyrics come last, since they go below everything else.

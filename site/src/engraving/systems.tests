@@ -108,3 +108,11 @@ test "a hyphen joins a word's syllables, and a line follows its last one while t
   expect system.marks("hyphen").size == 1 and system.marks("extender").size == 1
   expect system.pieces[2].x < system.marks("extender")[0].x < system.pieces[3].x
 }
+
+test "notes that share a syllable are slurred, even over a line break" {
+  expect marks("C D E F G A\nA-_ _ men so _", "slur").size == 2
+  expect marks("C R D\nah _", "slur") == []
+  expect engraved("C C C C D E F G\nso la la la _", width: 3000)
+      .map(system => system.marks("slur").size)
+    == [1, 1]
+}
