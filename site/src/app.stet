@@ -1,6 +1,7 @@
 import icons { Icon }
 import extra/panes { Pane, Panes }
 import ./page/desk
+import ./page/settings { Settings }
 import ./page/sheet { Sheet }
 import ./song { Song }
 
@@ -43,6 +44,7 @@ view Page() {
 
 view TextPane() {
   <section class="text-pane">
+    <Settings/>
     <textarea
       aria-label="Notes and lyrics"
       value={desk.song.text}

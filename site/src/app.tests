@@ -18,3 +18,30 @@ test "with no notes, there's an empty staff and an invitation" {
   expect count_marks(tab, "staff_line") == 5 and tab.count(css(".note")) == 0
   expect tab.has_text(css(".sheet"), "Type a few notes")
 }
+
+test "the key, the time, the clef and the pickup each change what's drawn" {
+  tab = open_tab("/")
+  tab.type(editor, "F# Bb C C2")
+  expect ["sharp", "flat", "tie"].map(name => count_marks(tab, name)) == [1, 1, 1]
+
+  tab.type("Key", "G minor")
+  expect ["sharp", "flat"].map(name => count_marks(tab, name)) == [1, 2]
+
+  tab.type("Pickup", "None")
+  expect count_marks(tab, "tie") == 0
+
+  tab.type("Time", "2/4")
+  expect tab.texts(css("text.meter")) == ["2", "4"] and count_marks(tab, "bar_line") == 3
+
+  tab.type("Clef", "Bass")
+  expect ["treble_clef", "bass_clef", "ledger_line"].map(name => count_marks(tab, name))
+    == [0, 1, 0]
+}
+
+test "a pickup that's too long for a new meter shows as none" {
+  tab = open_tab("/")
+  tab.type(editor, "C2 D2")
+  tab.type("Pickup", "2½ quarters")
+  tab.type("Time", "2/4")
+  expect tab.value("Pickup") == "0" and count_marks(tab, "tie") == 0
+}

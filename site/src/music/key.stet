@@ -10,6 +10,8 @@ pub type Fifths = Int where -7 <= it <= 7
 pub type Mode = major | minor
 pub data Key { fifths: Fifths = 0, mode: Mode = :major }
 
+pub fn Key.all(mode: Mode) -> List<Key> { List.filled_by(15, i => Key { fifths: i - 7, mode }) }
+
 // The letters that the signature alters, in the order in which it's printed.
 pub fn Key.signature(self) -> List<Letter> {
   if @fifths >= 0 { order_of_sharps[..@fifths] } else { order_of_flats[..-@fifths] }

@@ -1,0 +1,70 @@
+// The fields for a song's title, key, meter, clef and pickup.
+import ../music/clef { Clef }
+import ../music/key { Key, Mode }
+import ../music/meter { Meter }
+import ../music/value { Value, in_quarters }
+import ../song { Song }
+import ./desk
+
+pub view Settings() {
+  song = desk.song
+
+  <div class="settings">
+    <label class="title">
+      "Title"
+      <input
+        value={song.title}
+        placeholder="Untitled"
+        on.input={desk.revise(Song { ..desk.song, title: value })}
+      />
+    </label>
+    <label>
+      "Clef"
+      <select value={song.clef} on.change={desk.revise(Song { ..desk.song, clef: value })}>
+        for clef in Clef.all { <option value={clef.name}>{clef.label}</option> }
+      </select>
+    </label>
+    <label>
+      "Key"
+      <select value={song.key.label()} on.change={choose_key(value)}>
+        for mode in Mode.all {
+          for choice in Key.all(mode) key choice.fifths {
+            <option value={choice.label()}>{choice.label()}</option>
+          }
+        }
+      </select>
+    </label>
+    <label>
+      "Time"
+      <select value={song.meter} on.change={desk.revise(Song { ..desk.song, meter: value })}>
+        for meter in Meter.all { <option value={meter.name}>{meter.label()}</option> }
+      </select>
+    </label>
+    <label>
+      "Pickup"
+      <select
+        value={song.first_bar() % song.meter.bar_ticks()}
+        on.change={desk.revise(Song { ..desk.song, pickup: value })}
+      >
+        <option value="0">"None"</option>
+        for ticks in pickups(song.meter) { <option value="{ticks}">{in_quarters(ticks)}</option> }
+      </select>
+    </label>
+  </div>
+}
+
+fn choose_key(label: Str) {
+  chosen = Mode.all.flat_map(Key.all).first_where(choice => choice.label() == label) else return
+  desk.revise(Song { ..desk.song, key: chosen })
+}
+
+// A pickup goes up in sixteenths to a quarter, and from there in eighths.
+fn pickups(meter: Meter) -> List<Int> {
+  var lengths = List<Int>(), ticks = Value.sixteenth.ticks
+  while ticks < meter.bar_ticks() {
+    lengths.push(ticks)
+    ticks += if ticks < Value.quarter.ticks { Value.sixteenth.ticks } else { Value.eighth.ticks }
+  }
+
+  lengths
+}
