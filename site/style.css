@@ -5,6 +5,14 @@
 :root {
   --font-heading: "Iowan Old Style", "Palatino Linotype", Palatino, "Liberation Serif", serif;
   --font-notes: ui-monospace, "SF Mono", Menlo, Consolas, "Liberation Mono", monospace;
+  --notes-size: 0.875rem;
+  --lit-ink: #a63a08;
+  --lit-paper: #ffe3bd;
+}
+
+/* A phone zooms in on any field whose text is smaller than this. */
+@media (pointer: coarse) {
+  :root { --notes-size: 16px; }
 }
 
 .toolbar {

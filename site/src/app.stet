@@ -1,9 +1,8 @@
 import icons { Icon }
 import extra/panes { Pane, Panes }
-import ./page/desk
+import ./page/editor { Editor, Problems }
 import ./page/settings { Settings }
 import ./page/sheet { Sheet }
-import ./song { Song }
 
 const narrow = "(width < 800px)"
 
@@ -45,11 +44,8 @@ view Page() {
 view TextPane() {
   <section class="text-pane">
     <Settings/>
-    <textarea
-      aria-label="Notes and lyrics"
-      value={desk.song.text}
-      on.input={desk.revise(Song { ..desk.song, text: value })}
-    ></textarea>
+    <Editor/>
+    <Problems/>
   </section>
 }
 

@@ -1,0 +1,30 @@
+import test_tabs { css, open_tab }
+import ../helpers { editor }
+
+with test_tabs
+
+test "a mistake is marked and explained, and the other notes are still drawn" {
+  tab = open_tab("/")
+  tab.type(editor, "C H2 E\nlà 🎵")
+  expect tab.texts(css(".copy .problem")) == ["H2"]
+  expect tab.count(css(".note")) == 2
+
+  tab.click("“H2” isn’t a note. Use the letters A to G, or R for a rest.")
+  tab.press("d")
+  expect tab.value(editor) == "C d E\nlà 🎵"
+  expect tab.count(css(".problems button")) == 0
+}
+
+test "a long list of mistakes is cut short" {
+  tab = open_tab("/")
+  tab.type(editor, "H I J K L")
+  expect tab.count(css(".problems button")) == 3 and tab.is_visible("and 2 more")
+}
+
+test "the caret lights its note and its syllable" {
+  tab = open_tab("/")
+  tab.type(editor, "C D\nçà là")
+  expect tab.texts(css(".lit_note, .lit_lyric")) == ["D", "là"]
+  for _ in 0..3 { tab.press("left") }
+  expect tab.texts(css(".lit_note, .lit_lyric")) == ["C", "çà"]
+}

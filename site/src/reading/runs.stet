@@ -1,0 +1,44 @@
+// Cuts the typed text into runs that the editor can color.
+import ./tune { Tune }
+import ./words { Span }
+
+pub type Tint = notes | lyrics | problem | lit_note | lit_lyric
+
+pub data Run { text: Text, tint: Tint }
+
+// `lit` is the index of a note to pick out, along with its syllables.
+pub fn runs_of(text: Str, tune: Tune, lit: Int?) -> List<Run> {
+  var tints = List.filled(text.size, Tint.notes)
+  for line in tune.lyric_lines { paint(edit tints, line, :lyrics) }
+  for problem in tune.problems { paint(edit tints, problem.span, :problem) }
+  if lit is some(index) and tune.notes.get(index) is some(typed) {
+    paint(edit tints, typed.span, :lit_note)
+    for lyric in typed.lyrics { paint(edit tints, lyric.span, :lit_lyric) }
+  }
+
+  var runs = List<Run>(), start = 0
+  for i, tint in tints {
+    if tints.get(i + 1) == tint { continue }
+    runs.push(Run { text: text[start..=i], tint })
+    start = i + 1
+  }
+
+  runs
+}
+
+fn paint(edit tints: List<Tint>, span: Span, tint: Tint) {
+  for i in span.start..span.end { tints[i] = tint }
+}
+
+test "a lit note, its syllable and a mistake each get a run" {
+  text = "C D2 H\nFrè-re"
+  runs = runs_of(text, tune.read_tune(text, :treble), 1).filter(run => run.tint is not :notes)
+  expect runs.map(run => "{run.tint.name} {run.text}")
+    == ["lit_note D2", "problem H", "lyrics Frè-", "lit_lyric re"]
+}
+
+// The editor draws these behind the real text, so a lost character would put the caret out of step.
+test "the runs spell out the whole text" (notes: Text, lyrics: Text) {
+  text = "C {notes}\n{lyrics}"
+  expect runs_of(text, tune.read_tune(text, :treble), 0).map(run => run.text).join("") == text
+}
