@@ -3,6 +3,9 @@ import extra/panes { Pane, Panes }
 import ./page/editor { Editor, Problems }
 import ./page/settings { Settings }
 import ./page/sheet { Sheet }
+import ./page/speaker { Speaker, WebSpeaker }
+
+with Speaker = WebSpeaker {}
 
 const narrow = "(width < 800px)"
 

@@ -1,6 +1,22 @@
 // Reads the drawn page back, for the page tests.
 import test_tabs { BrowserTab, css }
+import ./page/speaker { Speaker }
 
 pub const editor = "Notes and lyrics"
 
 pub fn count_marks(tab: BrowserTab, name: Str) -> Int { tab.count(css("[data-mark={name}]")) }
+
+pub fn note(index: Int) -> Text { css("[data-note='{index}']") }
+
+// The letter and the syllables that are lit in the text.
+pub fn lit_text(tab: BrowserTab) -> List<Text> { tab.texts(css(".lit_note, .lit_lyric")) }
+
+// The syllable under each piece that's lit on the staff.
+pub fn lit_notes(tab: BrowserTab) -> List<Text> { tab.texts(css(".note.lit")) }
+
+pub data SilentSpeaker {}
+
+pub SilentSpeaker is Speaker {
+  fn reset(self) {}
+  fn play(self, _midi: Int, _start: Duration, _end: Duration) {}
+}

@@ -1,5 +1,5 @@
 import test_tabs { css, open_tab }
-import ../helpers { editor }
+import ../helpers { editor, lit_text }
 
 with test_tabs
 
@@ -24,7 +24,7 @@ test "a long list of mistakes is cut short" {
 test "the caret lights its note and its syllable" {
   tab = open_tab("/")
   tab.type(editor, "C D\nçà là")
-  expect tab.texts(css(".lit_note, .lit_lyric")) == ["D", "là"]
+  expect lit_text(tab) == ["D", "là"]
   for _ in 0..3 { tab.press("left") }
-  expect tab.texts(css(".lit_note, .lit_lyric")) == ["C", "çà"]
+  expect lit_text(tab) == ["C", "çà"]
 }

@@ -25,6 +25,18 @@ svg {
   user-select: none;
 }
 
+.note { cursor: pointer; }
+.note rect { fill: transparent; }
+
+@media screen and (hover: hover) {
+  .note:hover rect { fill: #1d1a170d; }
+}
+
+@media screen {
+  .note.lit { fill: var(--lit-ink); }
+  .note.lit rect { fill: #ffa32b38; }
+}
+
 .invitation {
   margin: 1rem 0;
   color: #6b6259;

@@ -3,11 +3,25 @@ import browser
 import ../engraving/ink { Ink }
 import ../engraving/systems { System }
 import ./desk
+import ./editor
+import ./player
 
 // How many of the engraver's units go into a pixel. A narrow sheet is drawn smaller than that, so
 // that its lines still hold a few bars.
 const units_per_pixel = 10
 const least_width = 4400
+
+// A note can be clicked anywhere in a strip this wide, from the top of its line to the bottom.
+const strip_width = 230
+
+fn pick_note(index: Int, is_touch: Bool) {
+  span = desk.score.tune.notes.get(index)?.span else return
+  desk.move_caret(span.start)
+  player.sound_note(index)
+
+  // On a touch screen, moving the focus would bring up a keyboard that covers the music.
+  if not is_touch { editor.select_text(span) }
+}
 
 pub view Sheet() {
   var pixels = 720
@@ -36,7 +50,21 @@ view Staff(system: System, number: Int) {
   >
     <Inked drawn={system.ink}/>
     for i, piece in system.pieces key i {
-      <g class="note" data-note={piece.note}><Inked drawn={piece.ink}/></g>
+      <g
+        class="note"
+        class.lit={piece.note == desk.selected}
+        data-note={piece.note}
+        on.click={pick_note(piece.note, event.touch)}
+      >
+        <rect
+          x={piece.x - strip_width / 2}
+          y={system.top + 60}
+          width={strip_width}
+          height={system.height - 80}
+          rx="50"
+        />
+        <Inked drawn={piece.ink}/>
+      </g>
     }
   </svg>
 }
