@@ -43,6 +43,14 @@
   overflow-y: auto;
 }
 
+.music-pane > footer {
+  display: flex;
+  align-items: center;
+  gap: 0.25rem 1.25rem;
+  padding: 0.5rem 1rem;
+  border-top: 1px solid var(--border);
+}
+
 @media screen {
   .app {
     display: grid;

@@ -1,9 +1,12 @@
 import icons { Icon }
 import extra/panes { Pane, Panes }
+import widgets/shortcuts { Command }
 import ./page/editor { Editor, Problems }
+import ./page/player
 import ./page/settings { Settings }
 import ./page/sheet { Sheet }
 import ./page/speaker { Speaker, WebSpeaker }
+import ./page/transport { Transport }
 
 with Speaker = WebSpeaker {}
 
@@ -16,6 +19,14 @@ const side_by_side = [
 
 const stacked = [Pane { label: "Text", least: 100 }, Pane { label: "Music", least: 100 }]
 
+type Shortcut = play | stop
+
+const commands = [
+  Command { id: Shortcut.play, label: "Play or stop", keys: "mod+enter" },
+  Command { id: Shortcut.stop, label: "Stop", keys: "escape" },
+]
+
+var listener = shortcuts.Listener()
 var is_narrow = Window.matches_media(narrow)
 
 task follow_window_width {
@@ -25,8 +36,16 @@ task follow_window_width {
   }
 }
 
+fn press(event: KeyEvent) {
+  shortcut = @listener.press(event, commands) else return
+  match shortcut {
+    :play => player.toggle()
+    :stop => player.stop()
+  }
+}
+
 view Page() {
-  <div class="app">
+  <div class="app" on.keydown={press(event)}>
     <header class="toolbar">
       <h1><Icon name={icons.music}/>"Melody to Staff"</h1>
     </header>
@@ -55,5 +74,6 @@ view TextPane() {
 view MusicPane() {
   <section class="music-pane">
     <div class="stand"><Sheet/></div>
+    <footer><Transport/></footer>
   </section>
 }

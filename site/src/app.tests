@@ -1,4 +1,4 @@
-import test_tabs { css, open_tab }
+import test_tabs { becomes_true, css, open_tab }
 import ./helpers { count_marks, editor }
 
 with test_tabs
@@ -44,4 +44,12 @@ test "a pickup that's too long for a new meter shows as none" {
   tab.type("Pickup", "2½ quarters")
   tab.type("Time", "2/4")
   expect tab.value("Pickup") == "0" and count_marks(tab, "tie") == 0
+}
+
+test "the browser's own audio plays a tune to its end" {
+  tab = open_tab("/")
+  tab.type(editor, "C/24 R D")
+  tab.click("Play")
+  expect tab.is_visible("Stop")
+  expect becomes_true(2s, () => tab.is_visible("Play"))
 }

@@ -5,12 +5,13 @@ import ../reading/runs { runs_of }
 import ../reading/words { Span }
 import ../song { Song }
 import ./desk
+import ./player
 
 const placeholder = "C C G G A A G2\nTwin-kle, twin-kle, lit-tle star"
 const max_problems_shown = 3
 
 pub view Editor() {
-  live colored = runs_of(desk.song.text, desk.score.tune, desk.selected)
+  live colored = runs_of(desk.song.text, desk.score.tune, player.lit)
 
   <div class="editor">
     <div class="layers">

@@ -1,4 +1,4 @@
-import test_tabs { css, open_tab }
+import test_tabs { css, open_tab, wait }
 import ../helpers { SilentSpeaker, editor, lit_notes, lit_text, note }
 
 with test_tabs, Speaker = SilentSpeaker {}
@@ -37,4 +37,69 @@ test "a tap selects a note without bringing up the keyboard" {
   tab = open_tab("/")
   tab.tap(note(1))
   expect lit_text(tab) == ["G2", "maz", "grace"] and not tab.is_focused(editor)
+}
+
+const tempo = "Quarter notes per minute"
+
+test "playback follows along in both panes, and sounds a tied note once" {
+  tab = open_tab("/")
+  tab.type(editor, "G3 R Bb/ C'/\none two three ")
+  tab.type(tempo, "60")
+  tab.click("Play")
+  expect lit_text(tab) == ["G3", "one"] and tab.count(css(".note.lit")) == 2
+  wait(3200ms)
+  expect lit_text(tab) == ["R"]
+  wait(1s)
+  expect lit_text(tab) == ["Bb/", "two"] and lit_notes(tab) == ["two"]
+  wait(1s)
+  expect lit_text(tab) == [] and tab.is_visible("Play")
+  expect played() == [(67, 0, 3000), (70, 4000, 4500), (72, 4500, 5000)]
+}
+
+type Interruption = button | escape | shortcut | typing | clicking
+
+test "playback falls silent when it's interrupted" {
+  tab = open_tab("/")
+  tab.type(editor, "R C6 D6 E6")
+  tab.press("ctrl+enter")
+  expect tab.is_visible("Stop")
+  match each(Interruption.all) {
+    :button => tab.click("Stop")
+    :escape => tab.press("escape")
+    :shortcut => tab.press("ctrl+enter")
+    :typing => tab.press("backspace")
+    :clicking => tab.click(note(0))
+  }
+
+  expect tab.is_visible("Play") and Speaker.reset.calls.size == 2
+  wait(20s)
+  expect played() == [(60, 666, 4666)]
+}
+
+test "a new tempo takes over from the note that's sounding" {
+  tab = open_tab("/")
+  tab.type(editor, "C3 D3 E3")
+  tab.click("Play")
+  wait(2500ms)
+  tab.type(tempo, "180")
+  wait(3s)
+  expect played()[3..] == [(62, 0, 1000), (64, 1000, 2000)]
+}
+
+test "both panes scroll to keep up with a long tune" {
+  tab = open_tab("/")
+  tab.type(editor, "")
+  tab.paste(editor, "C\n" + "D E F\n".repeat(70))
+  tab.click("Play")
+  wait(130s)
+  for target in [css(".lit_note"), css(".note.lit")] {
+    expect 50.0 < tab.bounding_box(target).y < 750.0
+  }
+}
+
+test "there's nothing to play without notes" {
+  tab = open_tab("/")
+  tab.type(editor, "")
+  tab.press("ctrl+enter")
+  expect tab.is_disabled("Play")
 }

@@ -5,6 +5,7 @@ import ../engraving/systems { System }
 import ./desk
 import ./editor
 import ./player
+import ./scrolling
 
 // How many of the engraver's units go into a pixel. A narrow sheet is drawn smaller than that, so
 // that its lines still hold a few bars.
@@ -18,9 +19,16 @@ fn pick_note(index: Int, is_touch: Bool) {
   span = desk.score.tune.notes.get(index)?.span else return
   desk.move_caret(span.start)
   player.sound_note(index)
+  scrolling.bring_into_view(".lit_note")
 
   // On a touch screen, moving the focus would bring up a keyboard that covers the music.
   if not is_touch { editor.select_text(span) }
+}
+
+task follow_lit_note {
+  restart on player.lit
+
+  scrolling.bring_into_view(".note.lit")
 }
 
 pub view Sheet() {
@@ -52,7 +60,7 @@ view Staff(system: System, number: Int) {
     for i, piece in system.pieces key i {
       <g
         class="note"
-        class.lit={piece.note == desk.selected}
+        class.lit={piece.note == player.lit}
         data-note={piece.note}
         on.click={pick_note(piece.note, event.touch)}
       >
