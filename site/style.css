@@ -45,6 +45,7 @@
 
 .music-pane > footer {
   display: flex;
+  flex-wrap: wrap;
   align-items: center;
   gap: 0.25rem 1.25rem;
   padding: 0.5rem 1rem;

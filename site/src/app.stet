@@ -2,6 +2,7 @@ import icons { Icon }
 import extra/panes { Pane, Panes }
 import widgets/shortcuts { Command }
 import ./page/editor { Editor, Problems }
+import ./page/inspector { Inspector }
 import ./page/player
 import ./page/settings { Settings }
 import ./page/sheet { Sheet }
@@ -74,6 +75,6 @@ view TextPane() {
 view MusicPane() {
   <section class="music-pane">
     <div class="stand"><Sheet/></div>
-    <footer><Transport/></footer>
+    <footer><Transport/><Inspector/></footer>
   </section>
 }

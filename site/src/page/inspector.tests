@@ -1,0 +1,33 @@
+import test_tabs { css, open_tab, wait }
+import ../helpers { SilentSpeaker, editor, note }
+import ./speaker { Speaker }
+
+with test_tabs, Speaker = SilentSpeaker {}
+
+test "the note at the caret is explained" {
+  tab = open_tab("/")
+  expect tab.is_visible("Click a note to hear it and find its letter.")
+  for (text, expected) in [
+    ("F#/", "F♯ Pickup: eighth note."),
+    ("C D3 E5", "E Bar 2: dotted half note tied to half note."),
+    ("C E12", "E Bar 1: 12 quarters, as 4 tied notes."),
+    ("C R.", "Rest Bar 1: 1½ quarters."),
+    ("C F", "F Bar 1: quarter note. It needs a natural because G major has F♯."),
+    ("C F F#", "F♯ Bar 1: quarter note. It needs a sharp because of an earlier note in the bar."),
+  ] {
+    tab.type(editor, text)
+    expect tab.texts(css(".inspector strong, .inspector p")).join(" ") == expected
+  }
+}
+
+test "playback can start from a note that was clicked" {
+  tab = open_tab("/")
+  tab.type(editor, "C D3 E3")
+  tab.click(note(1))
+  tab.click("Play from here")
+  wait(5s)
+
+  // The click itself sounds the first of these.
+  expect Speaker.play.calls.map(call => (call.args.midi, call.args.start))
+    == [(62, 0s), (62, 0s), (64, 2s)]
+}
