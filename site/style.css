@@ -27,7 +27,7 @@
   display: flex;
   align-items: center;
   gap: 0.5rem;
-  margin: 0 0.75rem 0 0;
+  margin: 0 auto 0 0;
   font-size: 1.3rem;
   white-space: nowrap;
 }

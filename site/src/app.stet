@@ -1,9 +1,9 @@
 import icons { Icon }
 import extra/panes { Pane, Panes }
-import widgets/shortcuts { Command }
 import ./page/editor { Editor, Problems }
+import ./page/guide { Essentials, HelpButton }
 import ./page/inspector { Inspector }
-import ./page/player
+import ./page/keys
 import ./page/settings { Settings }
 import ./page/sheet { Sheet }
 import ./page/speaker { Speaker, WebSpeaker }
@@ -20,14 +20,6 @@ const side_by_side = [
 
 const stacked = [Pane { label: "Text", least: 100 }, Pane { label: "Music", least: 100 }]
 
-type Shortcut = play | stop
-
-const commands = [
-  Command { id: Shortcut.play, label: "Play or stop", keys: "mod+enter" },
-  Command { id: Shortcut.stop, label: "Stop", keys: "escape" },
-]
-
-var listener = shortcuts.Listener()
 var is_narrow = Window.matches_media(narrow)
 
 task follow_window_width {
@@ -37,18 +29,11 @@ task follow_window_width {
   }
 }
 
-fn press(event: KeyEvent) {
-  shortcut = @listener.press(event, commands) else return
-  match shortcut {
-    :play => player.toggle()
-    :stop => player.stop()
-  }
-}
-
 view Page() {
-  <div class="app" on.keydown={press(event)}>
+  <div class="app" on.keydown={keys.press(event)}>
     <header class="toolbar">
       <h1><Icon name={icons.music}/>"Melody to Staff"</h1>
+      <HelpButton/>
     </header>
     <main>
       <Panes
@@ -69,6 +54,7 @@ view TextPane() {
     <Settings/>
     <Editor/>
     <Problems/>
+    <Essentials/>
   </section>
 }
 

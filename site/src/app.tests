@@ -53,3 +53,11 @@ test "the browser's own audio plays a tune to its end" {
   expect tab.is_visible("Stop")
   expect becomes_true(2s, () => tab.is_visible("Play"))
 }
+
+test "help opens and closes" {
+  tab = open_tab("/")
+  tab.click("Help")
+  expect tab.is_visible("A triplet")
+  tab.press("escape")
+  expect not tab.is_visible("A triplet")
+}

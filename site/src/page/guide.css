@@ -1,0 +1,34 @@
+dl {
+  display: grid;
+  grid-template-columns: 7.5rem 1fr;
+  align-items: baseline;
+  gap: 0.25rem 0.75rem;
+  margin: 0;
+  font-size: 0.875rem;
+}
+
+dt {
+  color: var(--primary-text);
+  font-family: var(--font-notes);
+  font-weight: 600;
+  white-space: nowrap;
+}
+
+dd { margin: 0; }
+
+.essentials dl {
+  grid-template-columns: auto 1fr auto 1fr;
+  gap: 0.125rem 0.625rem;
+  color: var(--muted-foreground);
+  font-size: 0.8rem;
+}
+
+.help { width: min(40rem, 100vw - 2rem); }
+
+header {
+  display: flex;
+  align-items: center;
+  justify-content: space-between;
+}
+
+h3 { margin: 1rem 0 0.375rem; }
