@@ -1,5 +1,6 @@
 import icons { Icon }
 import extra/panes { Pane, Panes }
+import widgets/toasts
 import ./page/editor { Editor, Problems }
 import ./page/guide { Essentials, HelpButton }
 import ./page/inspector { Inspector }
@@ -8,6 +9,7 @@ import ./page/settings { Settings }
 import ./page/sheet { Sheet }
 import ./page/speaker { Speaker, WebSpeaker }
 import ./page/transport { Transport }
+import ./page/tunes_menu { NewButton, TunesMenu }
 
 with Speaker = WebSpeaker {}
 
@@ -33,6 +35,8 @@ view Page() {
   <div class="app" on.keydown={keys.press(event)}>
     <header class="toolbar">
       <h1><Icon name={icons.music}/>"Melody to Staff"</h1>
+      <NewButton/>
+      <TunesMenu/>
       <HelpButton/>
     </header>
     <main>
@@ -46,6 +50,7 @@ view Page() {
         }
       </Panes>
     </main>
+    <toasts.ToastList/>
   </div>
 }
 

@@ -1,5 +1,5 @@
 // Reads the drawn page back, for the page tests.
-import test_tabs { BrowserTab, css }
+import test_tabs { BrowserTab, css, role }
 import ./page/speaker { Speaker }
 
 pub const editor = "Notes and lyrics"
@@ -13,6 +13,13 @@ pub fn lit_text(tab: BrowserTab) -> List<Text> { tab.texts(css(".lit_note, .lit_
 
 // The syllable under each piece that's lit on the staff.
 pub fn lit_notes(tab: BrowserTab) -> List<Text> { tab.texts(css(".note.lit")) }
+
+pub fn saved_titles(tab: BrowserTab) -> List<Text> {
+  tab.click("Tunes")
+  titles = tab.texts(role(:menuitemradio))
+  tab.press("escape")
+  titles
+}
 
 pub data SilentSpeaker {}
 

@@ -1,4 +1,5 @@
 // Everything that a person types or chooses for one tune. The rest is worked out from this.
+import json { Json }
 import ./music/clef { Clef }
 import ./music/key { Key }
 import ./music/meter { Meter }
@@ -16,6 +17,12 @@ pub data Song {
   // The ticks that come before the first full bar.
   pickup: Int = 0,
   tempo: Tempo = 100,
+}
+
+Song is Json
+
+pub fn Song.name(self) -> Text {
+  if @title.is_blank() { "Untitled" } else { @title.trim() }
 }
 
 // A pickup that was chosen for a longer meter is ignored while it doesn't fit.

@@ -1,9 +1,18 @@
-// The song that's open, and what's worked out from it.
+// The song that's open, and the songbook that it's saved in.
+import page
+import storage
 import ../examples
 import ../score { Score }
 import ../song { Song }
+import ../songbook { Entry, Songbook }
 
-pub var song = examples.amazing_grace
+live book = storage.slot("songbook", Songbook {}, on.outside_change: follow_other_tab())
+pub live entries = @book.value.entries
+
+// An example or a blank tune joins the songbook only when it's first changed.
+pub var current = latest()
+pub live is_saved = @book.value.find(@current.id) is not none
+pub live song = @current.song
 pub live score = Score(@song)
 
 // The selected note is the one at the caret, which is counted in bytes of the text.
@@ -12,4 +21,37 @@ pub live selected = if @caret is some(offset) { @score.tune.note_at(offset) } el
 
 pub fn move_caret(offset: Int) { @caret = offset }
 
-pub fn revise(revised: Song) { @song = revised }
+pub fn open(entry: Entry) {
+  @current = entry
+  @caret = none
+  if @is_saved { save() }
+}
+
+pub fn open_copy(original: Song) { open(Entry { id: page.uuid(), song: original }) }
+
+pub fn revise(revised: Song) {
+  // Trying an example at another speed isn't worth a copy of it.
+  is_worth_saving = @is_saved or revised != Song { ..@song, tempo: revised.tempo }
+  @current.song = revised
+  if is_worth_saving { save() }
+}
+
+pub fn save() {
+  entry = @current
+  @book.change(it => it.save(entry))
+}
+
+pub fn delete_current() {
+  id = @current.id
+  @book.change(it => it.remove(id))
+  open(latest())
+}
+
+fn latest() -> Entry {
+  @book.value.latest() else Entry { id: page.uuid(), song: examples.amazing_grace }
+}
+
+// Without this, the next key press here would save over what the other tab has typed.
+fn follow_other_tab() {
+  if @book.value.find(@current.id) is some(entry) { @current = entry }
+}

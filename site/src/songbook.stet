@@ -1,0 +1,28 @@
+// The tunes that a person has made, as they're kept in the browser.
+import json { Json }
+import ./song { Song }
+
+pub data Entry { key id: Text, song: Song }
+Entry is Json
+
+// The newest entry is first.
+pub data Songbook { entries: List<Entry> = [], last_opened: Text = "" }
+Songbook is Json
+
+pub fn Songbook.find(self, id: Str) -> Entry? { @entries.first_where(entry => entry.id == id) }
+
+// The entry to show when the page opens.
+pub fn Songbook.latest(self) -> Entry? { @find(@last_opened) else try @entries.first() }
+
+pub fn Songbook.save(edit self, saved: Entry) {
+  claim @entries.has(saved)
+  claim every other in old @entries { other.id == saved.id or @entries.has(other) }
+
+  @last_opened = saved.id
+  match @entries.find_where(entry => entry.id == saved.id) {
+    some(index) => @entries[index] = saved
+    none => @entries.insert(0, saved)
+  }
+}
+
+pub fn Songbook.remove(edit self, id: Str) { @entries.retain(entry => entry.id != id) }
