@@ -1,6 +1,7 @@
 import icons { Icon }
 import extra/panes { Pane, Panes }
 import widgets/toasts
+import widgets/tooltips
 import ./page/editor { Editor, Problems }
 import ./page/guide { Essentials, HelpButton }
 import ./page/inspector { Inspector }
@@ -16,7 +17,7 @@ with Speaker = WebSpeaker {}
 const narrow = "(width < 800px)"
 
 const side_by_side = [
-  Pane { label: "Text", size: 430, least: 300 },
+  Pane { label: "Text", size: 450, least: 300 },
   Pane { label: "Music", least: 320 },
 ]
 
@@ -51,6 +52,7 @@ view Page() {
       </Panes>
     </main>
     <toasts.ToastList/>
+    <tooltips.Tooltips/>
   </div>
 }
 

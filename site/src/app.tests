@@ -1,5 +1,5 @@
 import test_tabs { becomes_true, css, open_tab }
-import ./helpers { count_marks, editor }
+import ./helpers { count_marks, editor, lit_text }
 
 with test_tabs
 
@@ -60,4 +60,17 @@ test "help opens and closes" {
   expect tab.is_visible("A triplet")
   tab.press("escape")
   expect not tab.is_visible("A triplet")
+}
+
+test "transposing rewrites the letters and the key, and keeps the selection" {
+  tab = open_tab("/")
+  tab.type(editor, "G A B")
+  tab.click("Up a semitone")
+  expect tab.value(editor) == "Ab Bb C'" and tab.value("Key") == "A♭ major"
+  expect lit_text(tab) == ["C'"]
+
+  tab.type(editor, "C,,")
+  tab.click("Down a semitone")
+  expect tab.is_visible("That would take a note too far from the staff.")
+  expect tab.value(editor) == "C,," and tab.value("Key") == "A♭ major"
 }

@@ -1,12 +1,23 @@
 .settings {
   display: grid;
-  grid-template-columns: minmax(0, 4fr) minmax(0, 3fr) minmax(0, 4.5fr);
-  gap: 0.5rem 0.625rem;
+  grid-template-columns: minmax(0, 4fr) minmax(0, 2.8fr) minmax(0, 4.4fr) 4.25rem;
+  gap: 0.5rem;
 }
 
-.title { grid-column: span 2; }
+.half { grid-column: span 2; }
 
-label {
+.transposer {
+  display: grid;
+  grid-template: auto 1fr / 1fr 1fr;
+}
+
+.transposer button {
+  min-width: 0;
+  padding: 0;
+}
+
+label,
+.transposer {
   gap: 0.125rem;
   color: var(--muted-foreground);
   font-size: 0.8rem;

@@ -1,16 +1,19 @@
-// The fields for a song's title, key, meter, clef and pickup.
+// The fields for a song's title, key, meter, clef and pickup, and the buttons that transpose it.
+import icons { Icon }
+import widgets/toasts
 import ../music/clef { Clef }
 import ../music/key { Key, Mode }
 import ../music/meter { Meter }
 import ../music/value { Value, in_quarters }
 import ../song { Song }
+import ../transpose { transposed }
 import ./desk
 
 pub view Settings() {
   song = desk.song
 
   <div class="settings">
-    <label class="title">
+    <label class="half">
       "Title"
       <input
         value={song.title}
@@ -18,7 +21,7 @@ pub view Settings() {
         on.input={desk.revise(Song { ..desk.song, title: value })}
       />
     </label>
-    <label>
+    <label class="half">
       "Clef"
       <select value={song.clef} on.change={desk.revise(Song { ..desk.song, clef: value })}>
         for clef in Clef.all { <option value={clef.name}>{clef.label}</option> }
@@ -50,7 +53,32 @@ pub view Settings() {
         for ticks in pickups(song.meter) { <option value="{ticks}">{in_quarters(ticks)}</option> }
       </select>
     </label>
+    <Transposer/>
   </div>
+}
+
+view Transposer() {
+  <div class="transposer">
+    <span class="half">"Transpose"</span>
+    <button aria-label="Down a semitone" data-tip="Down a semitone" on.click={transpose_by(-1)}>
+      <Icon name={icons.arrow_down}/>
+    </button>
+    <button aria-label="Up a semitone" data-tip="Up a semitone" on.click={transpose_by(1)}>
+      <Icon name={icons.arrow_up}/>
+    </button>
+  </div>
+}
+
+fn transpose_by(semitones: Int) {
+  moved = transposed(desk.song, semitones) else {
+    toasts.show("That would take a note too far from the staff.", kind: :warning)
+    return
+  }
+
+  // The letters change in length, so the caret has to follow its note.
+  selected = desk.selected
+  desk.revise(moved)
+  if selected is some(index) { desk.move_caret(desk.score.tune.notes[index].span.start) }
 }
 
 fn choose_key(label: Str) {

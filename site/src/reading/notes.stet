@@ -38,6 +38,15 @@ pub fn split_pitch(word: Str, home_octave: Int) -> (Pitch?, Str) {
   (Pitch { letter, accidental, octave: home_octave + octaves }, length)
 }
 
+// Retypes a note with another pitch, and leaves its length as it was typed.
+pub fn with_pitch(word: Str, pitch: Pitch, home_octave: Int) -> Text? {
+  (_, length) = split_pitch(word, home_octave) catch _ { return none }
+  octaves = pitch.octave - home_octave
+  if octaves.abs() > max_octave_marks { return none }
+  mark = if octaves > 0 { "'" } else { "," }
+  "{pitch.letter.label}{pitch.accidental.typed}{mark.repeat(octaves.abs())}{length}"
+}
+
 fn split_sign(text: Str) -> (Accidental, Str) {
   for (typed, accidental) in signs {
     if text.strip_prefix(typed) is some(rest) { return (accidental, rest) }
