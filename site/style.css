@@ -74,3 +74,16 @@
     background: light-dark(#e9e4da, #171513);
   }
 }
+
+@page { margin: 16mm; }
+
+/* On paper there's only the sheet, and what's round it mustn't stop it running over several pages. */
+@media print {
+  .app :not(:has(.sheet), .sheet, .sheet *) { display: none !important; }
+
+  .app :has(.sheet) {
+    display: block !important;
+    height: auto !important;
+    overflow: visible !important;
+  }
+}

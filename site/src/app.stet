@@ -7,6 +7,7 @@ import ./page/guide { Essentials, HelpButton }
 import ./page/inspector { Inspector }
 import ./page/keys
 import ./page/settings { Settings }
+import ./page/share_menu { ShareMenu }
 import ./page/sheet { Sheet }
 import ./page/speaker { Speaker, WebSpeaker }
 import ./page/transport { Transport }
@@ -38,6 +39,7 @@ view Page() {
       <h1><Icon name={icons.music}/>"Melody to Staff"</h1>
       <NewButton/>
       <TunesMenu/>
+      <ShareMenu/>
       <HelpButton/>
     </header>
     <main>

@@ -38,6 +38,7 @@ pub const font = "'Times New Roman', 'Liberation Serif', Tinos, Times, serif"
 
 pub table Lettering | size: Int | weight: Str | slant: Str {
   meter             | 290       | "bold"      | "normal"
+  title             | 340       | "normal"    | "normal"
   lyric             | 175       | "normal"    | "normal"
   triplet           | 160       | "bold"      | "italic"
   bar_number        | 125       | "normal"    | "italic"

@@ -11,6 +11,11 @@ import ./stems
 import ./triplets
 import ./underlay
 
+pub const units_per_pixel = 10
+
+// Across a sheet of paper, this gives a staff that's about 8 mm high.
+pub const page_width = 8800
+
 // Every system reaches at least this far from its middle line, so that the page doesn't jump about
 // as notes are typed.
 const least_reach = 480

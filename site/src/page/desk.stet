@@ -29,6 +29,13 @@ pub fn open(entry: Entry) {
 
 pub fn open_copy(original: Song) { open(Entry { id: page.uuid(), song: original }) }
 
+// A tune that comes by a link is kept, though only once.
+pub fn receive(shared: Song) {
+  open(@entries.first_where(entry => entry.song == shared)
+    else Entry { id: page.uuid(), song: shared })
+  save()
+}
+
 pub fn revise(revised: Song) {
   // Trying an example at another speed isn't worth a copy of it.
   is_worth_saving = @is_saved or revised != Song { ..@song, tempo: revised.tempo }

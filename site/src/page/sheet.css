@@ -42,3 +42,16 @@ svg {
   color: #6b6259;
   text-align: center;
 }
+
+@media print {
+  .sheet {
+    max-width: none;
+    padding: 0;
+    background: none;
+    color: black;
+    box-shadow: none;
+  }
+
+  svg { break-inside: avoid; }
+  .invitation { display: none; }
+}

@@ -1,16 +1,14 @@
 // The sheet of music.
 import browser
 import ../engraving/ink { Ink }
-import ../engraving/systems { System }
+import ../engraving/systems { System, page_width, units_per_pixel }
 import ./desk
 import ./editor
 import ./player
 import ./scrolling
 
-// How many of the engraver's units go into a pixel. A narrow sheet is drawn smaller than that, so
-// that its lines still hold a few bars.
-const units_per_pixel = 10
-const least_width = 4400
+// A sheet that's narrower than this is drawn smaller, so that its lines still hold a few bars.
+const least_width = 4800
 
 // A note can be clicked anywhere in a strip this wide, from the top of its line to the bottom.
 const strip_width = 230
@@ -33,11 +31,19 @@ task follow_lit_note {
 
 pub view Sheet() {
   var pixels = 720
-  live engraved = systems.engrave(desk.score, max(@pixels * units_per_pixel, least_width))
+  var is_printing = false
+  live width = if @is_printing { page_width } else { max(@pixels * units_per_pixel, least_width) }
+  live engraved = systems.engrave(desk.score, @width)
+
+  fn watch_width(element: HTMLElement) {
+    ResizeObserver(_ => @pixels = element.client_width).observe(element)
+    window.on_beforeprint(_ => @is_printing = true)
+    window.on_afterprint(_ => @is_printing = false)
+  }
 
   <article class="sheet" aria-label="Sheet music">
     <h2>{desk.song.title}</h2>
-    <div on.mount={ResizeObserver(_ => @pixels = element.client_width).observe(element)}>
+    <div on.mount={watch_width(element)}>
       for i, system in @engraved key i {
         <Staff system={system} number={i + 1}/>
       }

@@ -1,0 +1,50 @@
+// The ways to get a tune out of the page, and the way that a link brings one in.
+import browser
+import icons { Icon }
+import router
+import widgets/menus { Menu, MenuItem }
+import widgets/toasts
+import ../engraving/picture
+import ../links
+import ./desk
+
+pub view ShareMenu() {
+  <Menu class="ghost" aria-label="Share">
+    view label() {
+      <Icon name={icons.share}/><span class="wide-only">"Share"</span>
+    }
+    <MenuItem on.click={Window.print()}><Icon name={icons.printer}/>"Print"</MenuItem>
+    <MenuItem on.click={download_picture()}><Icon name={icons.image}/>"Download as SVG"</MenuItem>
+    <MenuItem on.click={copy_link()}><Icon name={icons.link}/>"Copy a link"</MenuItem>
+  </Menu>
+}
+
+fn download_picture() {
+  Files.download(
+    Files.from_bytes("{desk.song.name()}.svg", "image/svg+xml", picture.to_svg(desk.score))
+  )
+}
+
+action copy_link() {
+  skip if running
+
+  address = window.location.href
+  if await Clipboard.write("{address.cut('#').0}#{links.to_fragment(desk.song)}") {
+    toasts.show("Copied a link that holds the whole tune.", kind: :success)
+  } else {
+    toasts.show("This browser wouldn’t copy the link.", kind: :error)
+  }
+}
+
+task open_links {
+  restart on router.fragment()
+
+  if router.fragment().is_empty() { return }
+  match links.from_fragment(router.fragment()) {
+    some(shared) => desk.receive(shared)
+    none => toasts.show("That link’s tune can’t be read. It may have been cut short.", kind: :error)
+  }
+
+  // If the link stayed in the address, a reload would open it in place of the edited tune.
+  router.replace("/")
+}

@@ -1,0 +1,51 @@
+import test_tabs { css, open_tab }
+import ../helpers { editor, saved_titles }
+
+with test_tabs
+
+test "a link opens its tune in another browser, beside the tunes that are there" {
+  teacher = open_tab("/")
+  teacher.type(editor, "C# D\nçà & là")
+  teacher.click("Share")
+  teacher.click("Copy a link")
+  link = "/#{(teacher.copied() else "").cut('#').1 else ""}"
+
+  pupil = open_tab("/", browser: "pupil")
+  pupil.type("Title", "Mine")
+  for _ in 0..2 { pupil.visit(link) }
+  expect pupil.value(editor) == "C# D\nçà & là" and pupil.value("Key") == "G major"
+  expect saved_titles(pupil) == ["Amazing Grace", "Mine"]
+
+  pupil.type(editor, "E")
+  pupil.reload()
+  expect pupil.value(editor) == "E"
+}
+
+test "a damaged link says so" {
+  tab = open_tab("/#eyJ0aXRsZSI6")
+  expect tab.is_visible("That link’s tune can’t be read. It may have been cut short.")
+  expect tab.value("Title") == "Amazing Grace"
+}
+
+test "the picture has what the sheet has, with its text escaped" {
+  tab = open_tab("/")
+  tab.type(editor, "C#/ D/ E4\n<b> & co")
+  tab.click("Share")
+  tab.click("Download as SVG")
+  [file] = tab.downloads() else panic("one file was downloaded")
+  svg = file.text()
+  expect file.name == "Amazing Grace.svg"
+  expect svg.contains(">Amazing Grace</text>") and svg.contains(">&lt;b&gt;</text>")
+  expect svg.split_text("<path").list().size - 1 == tab.count(css("[data-mark]"))
+}
+
+test "a printout has only the music, at the paper's width even from a phone" {
+  tab = open_tab("/")
+  tab.resize(390, 800)
+  expect tab.count(css(".sheet svg")) == 5 and tab.is_visible(editor) and tab.is_visible("Play")
+  tab.set_printing(true)
+  expect tab.count(css(".sheet svg")) == 3 and tab.is_visible(css(".sheet h2"))
+  expect not tab.is_visible(editor) and not tab.is_visible("Play")
+  tab.set_printing(false)
+  expect tab.count(css(".sheet svg")) == 5
+}
