@@ -1,4 +1,4 @@
-import test_tabs { becomes_true, css, open_tab }
+import test_tabs { BrowserTab, becomes_true, css, open_tab }
 import ./helpers { count_marks, editor, lit_text }
 
 with test_tabs
@@ -73,4 +73,28 @@ test "transposing rewrites the letters and the key, and keeps the selection" {
   tab.click("Down a semitone")
   expect tab.is_visible("That would take a note too far from the staff.")
   expect tab.value(editor) == "C,," and tab.value("Key") == "A♭ major"
+}
+
+// How far a note's head is below the staff's top line, in lines and spaces.
+fn steps_down(tab: BrowserTab) -> List<F64> {
+  lines = tab.bounding_boxes(css("[data-mark=staff_line]")).map(box => box.y + box.height / 2.0)
+  heads = tab.bounding_boxes(css("[data-mark$=_head]"))
+  heads.map(box => ((box.y + box.height / 2.0 - lines[0]) * 8.0 / (lines[4] - lines[0])).round())
+}
+
+test "on the screen, each head is on its line or space, with its syllable centered under it" {
+  tab = open_tab("/")
+  tab.type(editor, "C F#2 G'\none two three")
+  expect steps_down(tab) == [10.0, 7.0, -1.0]
+  expect tab.texts(css("text.lyric")) == ["one", "two", "three"]
+  words = tab.bounding_boxes(css("text.lyric"))
+  for i, head in tab.bounding_boxes(css("[data-mark$=_head]")) {
+    expect (head.x + head.width / 2.0 - words[i].x - words[i].width / 2.0).abs() < 1.0
+    expect words[i].y > head.y + head.height
+  }
+}
+
+test "random use breaks nothing" {
+  set_time_limit(120s)
+  open_tab("/").run_random_steps(60)
 }

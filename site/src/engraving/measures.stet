@@ -52,10 +52,7 @@ fn ideal_room(ticks: Int) -> Int {
   (68.0 * F64(ticks).sqrt()).to_int() else panic("a length is finite")
 }
 
-fn room_before(first: Column) -> Int {
-  widest = first.syllables.map(syllable => syllable.width).max() else 0
-  max(bar_margin + reach_left(first), widest / 2)
-}
+fn room_before(first: Column) -> Int { max(bar_margin + reach_left(first), reach_of_words(first)) }
 
 // With no next column, these two give the room up to the bar line.
 fn room_for_symbols(column: Column, next: Column?, is_beamed: Bool) -> Int {
@@ -69,7 +66,13 @@ fn room_for_words(column: Column, next: Column?) -> Int {
     (syllable.width + next_width) / 2 + margin_after(syllable)
   })
 
-  needs.max() else 0
+  // A syllable stops short of the note before it even if that has none, since an earlier one may
+  // reach that far from the other side.
+  max(needs.max() else 0, next.map(reach_of_words) else 0)
+}
+
+fn reach_of_words(column: Column) -> Int {
+  column.syllables.map(syllable => syllable.width / 2).max() else 0
 }
 
 fn margin_after(syllable: Syllable) -> Int {

@@ -97,7 +97,7 @@ test "a syllable is under the first piece of its note, and each verse is below t
 }
 
 test "long syllables push short notes apart" {
-  syllables = engraved("C/4 D/4\nstrengths through")[0].lyrics()
+  syllables = engraved("C/8 D/8 E/8\nstrengths {each("", "*", "_")} through")[0].lyrics()
 
   // In Times at this size, the two words are 642 and 544 units wide.
   expect syllables[1].x - syllables[0].x > (642 + 544) / 2
