@@ -74,13 +74,16 @@ const the_entertainer = Song {
   tempo: 72,
   text: """
     D/4 D#/4 | E/4 C'/ E/4 C'/ E/4 C'3/2
-    C'/4 D'/4 D#'/4 | E'/4 C'/4 D'/4 E'/ B/4 D'/ | C'.
+    C'/4 D'/4 D#'/4 |
+    E'/4 C'/4 D'/4 E'/ B/4 D'/ | C'.
 
     D/4 D#/4 | E/4 C'/ E/4 C'/ E/4 C'7/4
-    A/4 G/4 | F#/4 A/4 C'/4 E'/ D'/4 C'/4 A/4 | D'.
+    A/4 G/4 |
+    F#/4 A/4 C'/4 E'/ D'/4 C'/4 A/4 | D'.
 
     D/4 D#/4 | E/4 C'/ E/4 C'/ E/4 C'3/2
-    C'/4 D'/4 D#'/4 | E'/4 C'/4 D'/4 E'/ B/4 D'/ | C' R/
+    C'/4 D'/4 D#'/4 |
+    E'/4 C'/4 D'/4 E'/ B/4 D'/ | C' R/
     """,
 }
 
@@ -90,8 +93,10 @@ const mountain_king = Song {
   clef: :bass,
   tempo: 132,
   text: """
-    B,/ C#/ D/ E/ F#/ D/ F# | E#/ C#/ E# E/ C/ E
-    B,/ C#/ D/ E/ F#/ D/ F#/ B/ | A/ F#/ D/ F#/ A R
+    B,/ C#/ D/ E/ F#/ D/ F#
+    E#/ C#/ E# E/ C/ E
+    B,/ C#/ D/ E/ F#/ D/ F#/ B/
+    A/ F#/ D/ F#/ A R
     """,
 }
 

@@ -3,6 +3,8 @@ import ./ink { Mark }
 import ./columns { Column }
 
 const thickness = 20
+const end_inset = 30
+const tie_clearance = 72
 const slur_clearance = 60
 
 // A curve that goes on to another line ends this far from its note.
@@ -15,26 +17,30 @@ pub fn ties(columns: [Column], index: Int, line_end: Int) -> List<Mark> {
   column = columns[index]
   var marks = List<Mark>()
   if index == 0 and column.piece.is_continuation() and not column.is_rest() {
-    marks.push(tie(column, column.x - loose_end, column.x - 30))
+    marks.push(tie(column, column.x - loose_end, column.x - end_inset, side_for([column])))
   }
 
   if column.is_tied {
-    marks.push(tie(column, column.x + 30, (columns.get(index + 1)?.x else line_end) - 30))
+    side = side_for(columns[index..min(index + 2, columns.size)])
+
+    // A tie that has to start on the stem's side starts beyond the stem.
+    left = if side < 0 and column.is_stem_up() { column.right() } else { column.x }
+    right = columns.get(index + 1)?.x else line_end
+    marks.push(tie(column, left + end_inset, right - end_inset, side))
   }
 
   marks
 }
 
-// A tie curves away from the stem.
-fn tie(column: Column, left: Int, right: Int) -> Mark {
-  side = if column.is_stem_up() { 1 } else { -1 }
-  y = column.y() + side * 72
-  curve(
-    "tie",
-    Point { x: left, y },
-    Point { x: right, y },
-    side * min(25 + (right - left) / 14, 60),
-  )
+// A curve goes under the heads, which is 1, if all their stems go up. Otherwise it goes over them.
+fn side_for(notes: [Column]) -> Int {
+  if notes.all(note => note.is_stem_up()) { 1 } else { -1 }
+}
+
+fn tie(column: Column, left: Int, right: Int, side: Int) -> Mark {
+  y = column.y() + side * tie_clearance
+  bend = min(25 + (right - left) / 14, 60)
+  curve("tie", Point { x: left, y }, Point { x: right, y }, side * bend)
 }
 
 pub fn slurs(columns: [Column], line_end: Int) -> List<Mark> {
@@ -45,7 +51,11 @@ pub fn slurs(columns: [Column], line_end: Int) -> List<Mark> {
       comes_in = first == 0 and columns[0].holds_syllable(0)
       left = columns[first].x - if comes_in { loose_end } else { 0 }
       marks.push(
-        slur(columns[first..=i], left, if column.is_slurred { line_end - 30 } else { column.x })
+        slur(
+          columns[first..=i],
+          left,
+          if column.is_slurred { line_end - end_inset } else { column.x },
+        )
       )
     }
 
@@ -55,9 +65,8 @@ pub fn slurs(columns: [Column], line_end: Int) -> List<Mark> {
   marks
 }
 
-// A slur goes under the heads if all their stems go up, and otherwise over everything.
 fn slur(notes: [Column], left: Int, right: Int) -> Mark {
-  side = if notes.all(note => note.is_stem_up()) { 1 } else { -1 }
+  side = side_for(notes)
   from = Point { x: left, y: slur_height(notes[0], side) }
   to = Point { x: right, y: slur_height(notes[notes.size - 1], side) }
 

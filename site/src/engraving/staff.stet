@@ -44,7 +44,7 @@ pub fn opening(song: Song, first_bar: Int) -> Opening {
   if first_bar > 0 {
     text = "{song.bar_number(first_bar)}"
     drawn.labels.push(Label { lettering: :bar_number, text, x: 32 * text.size, y: -340 })
-    return Opening { ink: drawn, width: x }
+    return Opening { ink: drawn, width: x + signature_gap }
   }
 
   width = "{song.meter.count}".size * digit_width

@@ -68,6 +68,12 @@ test "a tie curves away from the stem" {
   expect marks("R3 G2 R2 D'2", "tie").map(mark => mark.y) == [172, -172]
 }
 
+test "a tie between opposite stems crosses neither" {
+  system = engraved("R3 C/ C'3/2")[0]
+  tie = system.marks("tie")[0]
+  expect tie.y == -122 and tie.x > system.marks("stem")[1].x
+}
+
 test "a tie that's cut by a line break shows on both lines" {
   systems = engraved("C C C C2 C C C", width: 3000)
   expect systems.map(system => system.marks("tie").size) == [1, 1]

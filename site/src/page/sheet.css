@@ -34,7 +34,10 @@ svg {
 
 @media screen {
   .note.lit { fill: var(--lit-ink); }
-  .note.lit rect { fill: #ffa32b38; }
+  .note.lit rect {
+    fill: #ffeacd;
+    mix-blend-mode: multiply;
+  }
 }
 
 .invitation {
