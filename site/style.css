@@ -70,9 +70,26 @@
   .stand {
     padding: clamp(0.5rem, 3cqw, 2rem);
     overflow-y: auto;
-    scrollbar-gutter: stable;
+    scrollbar-gutter: stable both-edges;
     background: light-dark(#e9e4da, #171513);
   }
+}
+
+/* Toasts go above the playback controls. */
+.toasts { --toasts-inset: auto 1rem 7rem auto; }
+
+@media (width < 800px) {
+  .toolbar {
+    gap: 0;
+    padding: 0.25rem 0.25rem 0.25rem 0.625rem;
+  }
+
+  .toolbar h1 { font-size: 1.05rem; }
+  .text-pane { padding: 0.5rem 0.625rem; }
+}
+
+@media (width < 360px) {
+  .toolbar h1 svg { display: none; }
 }
 
 @page { margin: 16mm; }

@@ -18,11 +18,11 @@ with Speaker = WebSpeaker {}
 const narrow = "(width < 800px)"
 
 const side_by_side = [
-  Pane { label: "Text", size: 450, least: 300 },
+  Pane { label: "Text", size: 450, least: 400 },
   Pane { label: "Music", least: 320 },
 ]
 
-const stacked = [Pane { label: "Text", least: 100 }, Pane { label: "Music", least: 100 }]
+const stacked = [Pane { label: "Text", size: 300, least: 100 }, Pane { label: "Music", least: 100 }]
 
 var is_narrow = Window.matches_media(narrow)
 

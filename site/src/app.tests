@@ -1,4 +1,4 @@
-import test_tabs { BrowserTab, becomes_true, css, open_tab }
+import test_tabs { BrowserTab, becomes_true, css, open_blank_tab, open_tab }
 import ./helpers { count_marks, editor, lit_text }
 
 with test_tabs
@@ -97,4 +97,13 @@ test "on the screen, each head is on its line or space, with its syllable center
 test "random use breaks nothing" {
   set_time_limit(120s)
   open_tab("/").run_random_steps(60)
+}
+
+test "the page fits a small phone, with both panes in view" {
+  tab = open_blank_tab()
+  tab.add_touch_screen()
+  tab.resize(320, 640)
+  tab.visit("/")
+  expect not tab.overflows_horizontally(css("html, .toolbar, .text-pane, .music-pane"))
+  expect tab.bounding_box(editor).y < tab.bounding_box(css(".sheet")).y < 400.0
 }

@@ -1,6 +1,6 @@
 .editor {
   flex: 1 1 0;
-  min-height: 9rem;
+  min-height: 7rem;
   overflow-y: auto;
   scroll-padding-block: 2.5rem;
   border: 1px solid var(--input);

@@ -32,3 +32,8 @@ header {
 }
 
 h3 { margin: 1rem 0 0.375rem; }
+
+/* On a small screen the editor needs the room, and Help has all of this. */
+@media (width < 800px) or (height < 560px) {
+  .essentials { display: none; }
+}

@@ -28,3 +28,11 @@ select {
   width: 100%;
   color: var(--foreground);
 }
+
+/* On a phone, a select's arrow would cut off its text. */
+@media (width < 440px) {
+  select {
+    padding-inline: 0.5rem 0;
+    background-image: none;
+  }
+}

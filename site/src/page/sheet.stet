@@ -64,7 +64,9 @@ view Staff(system: System, number: Int) {
   >
     <Inked drawn={system.ink}/>
     for i, piece in system.pieces key i {
+      // From the keyboard, a note is reached by moving the caret to its letter.
       <g
+        role="presentation"
         class="note"
         class.lit={piece.note == player.lit}
         data-note={piece.note}
