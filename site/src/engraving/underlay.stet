@@ -6,6 +6,7 @@ const verse_spacing = Lettering.lyric.size * 5 / 4
 const hyphen_width = 56
 const hyphen_height = 42
 const shortest_extender = 70
+const extender_margin = 60
 
 // The syllables of one column, with the first verse on `baseline`.
 pub fn draw(columns: [Column], index: Int, baseline: Int, line_end: Int) -> Ink {
@@ -46,6 +47,10 @@ fn extender(later: [Column], syllable: Syllable, text_end: Int, baseline: Int) -
   for column in later {
     if not column.holds_syllable(syllable.verse) { break }
     end = column.right()
+  }
+
+  if next_syllable_start(later, syllable.verse) is some(next) {
+    end = min(end, next - extender_margin)
   }
 
   if end - start < shortest_extender { return none }

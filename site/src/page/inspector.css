@@ -1,7 +1,7 @@
 /* Its height is fixed, so that selecting a note never moves the music. */
 .inspector {
   display: flex;
-  flex: 1 1 18rem;
+  flex: 1 1 24rem;
   align-items: center;
   gap: 0.625rem;
   height: 2.5rem;
@@ -23,6 +23,6 @@ p {
   max-height: 100%;
   margin: 0;
   overflow-y: auto;
-  font-size: 0.85rem;
+  font-size: clamp(0.75rem, 2cqw, 0.85rem);
   line-height: 1.25rem;
 }

@@ -1,4 +1,5 @@
 // Explains the selected note.
+import icons { Icon }
 import ../explanation { explain }
 import ./desk
 import ./player
@@ -8,7 +9,14 @@ pub view Inspector() {
     if desk.selected is some(index) and explain(desk.score, index) is some(found) {
       <strong>{found.name}</strong>
       <p>{found.details}</p>
-      <button class="small" on.click={player.play_from(index)}>"Play from here"</button>
+      <button
+        class="icon"
+        aria-label="Play from here"
+        data-tip="Play from here"
+        on.click={player.play_from(index)}
+      >
+        <Icon name={icons.step_forward}/>
+      </button>
     } else {
       <p class="muted">"Click a note to hear it and find its letter."</p>
     }

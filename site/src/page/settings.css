@@ -29,6 +29,8 @@ select {
   color: var(--foreground);
 }
 
+input { font-size: var(--notes-size); }
+
 /* On a phone, a select's arrow would cut off its text. */
 @media (width < 440px) {
   select {
