@@ -6,6 +6,7 @@ import ../reading/words { Span }
 import ../song { Song }
 import ./desk
 import ./player
+import ./scrolling
 
 const placeholder = "C C G G A A G2\nTwin-kle, twin-kle, lit-tle star"
 const max_problems_shown = 3
@@ -16,7 +17,9 @@ pub view Editor() {
   <div class="editor">
     <div class="layers">
       <div class="copy" aria-hidden="true">
-        for i, run in @colored key i { <span class={run.tint.name}>{run.text}</span> }
+        for i, run in @colored key i {
+          <span class={run.tint.name} data-start={run.start}>{run.text}</span>
+        }
         // Without this, an empty last line would have no height.
         "\n"
       </div>
@@ -61,7 +64,8 @@ pub fn select_text(span: Span) {
     text.first_bytes(span.start).utf16_size(),
     text.first_bytes(span.end).utf16_size(),
   )
-  field.focus()
+  field.focus(prevent_scroll: true)
+  scrolling.bring_into_view("[data-start='{span.start}']")
 }
 
 fn follow_caret() {

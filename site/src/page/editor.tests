@@ -1,5 +1,5 @@
 import test_tabs { css, open_tab }
-import ../helpers { editor, lit_text }
+import ../helpers { editor, lit_text, note }
 
 with test_tabs
 
@@ -27,4 +27,14 @@ test "the caret lights its note and its syllable" {
   expect lit_text(tab) == ["D", "là"]
   for _ in 0..3 { tab.press("left") }
   expect lit_text(tab) == ["C", "çà"]
+}
+
+test "clicking a mistake's message scrolls to the mistake" {
+  tab = open_tab("/")
+  tab.click("New")
+  tab.paste(editor, "C D\n" + "E\n".repeat(60) + "C H D")
+  tab.click(note(0))
+  expect tab.bounding_box(css(".problem")).y > 800.0
+  tab.click(css(".problems button"))
+  expect 150.0 < tab.bounding_box(css(".problem")).y < 700.0
 }

@@ -17,10 +17,9 @@ fn pick_note(index: Int, is_touch: Bool) {
   span = desk.score.tune.notes.get(index)?.span else return
   desk.move_caret(span.start)
   player.sound_note(index)
-  scrolling.bring_into_view(".lit_note")
 
   // On a touch screen, moving the focus would bring up a keyboard that covers the music.
-  if not is_touch { editor.select_text(span) }
+  if is_touch { scrolling.bring_into_view(".lit_note") } else { editor.select_text(span) }
 }
 
 task follow_lit_note {

@@ -4,7 +4,7 @@ import ./words { Span }
 
 pub type Tint = notes | lyrics | problem | lit_note | lit_lyric
 
-pub data Run { text: Text, tint: Tint }
+pub data Run { start: Int, text: Text, tint: Tint }
 
 // `lit` is the index of a note to pick out, along with its syllables.
 pub fn runs_of(text: Str, tune: Tune, lit: Int?) -> List<Run> {
@@ -19,7 +19,7 @@ pub fn runs_of(text: Str, tune: Tune, lit: Int?) -> List<Run> {
   var runs = List<Run>(), start = 0
   for i, tint in tints {
     if tints.get(i + 1) == tint { continue }
-    runs.push(Run { text: text[start..=i], tint })
+    runs.push(Run { start, text: text[start..=i], tint })
     start = i + 1
   }
 
