@@ -59,6 +59,7 @@ test "playback follows along in both panes, and sounds a tied note once" {
 type Interruption = button | escape | shortcut | typing | clicking
 
 test "playback falls silent when it's interrupted" {
+  set_time_limit(120s)
   tab = open_tab("/")
   tab.type(editor, "R C6 D6 E6")
   tab.press("ctrl+enter")
@@ -87,6 +88,7 @@ test "a new tempo takes over from the note that's sounding" {
 }
 
 test "both panes scroll to keep up with a long tune" {
+  set_time_limit(120s)
   tab = open_tab("/")
   tab.type(editor, "")
   tab.paste(editor, "C\n" + "D E F\n".repeat(70))

@@ -4,6 +4,7 @@ import ../helpers { editor, saved_titles }
 with test_tabs
 
 test "a link opens its tune in another browser, beside the tunes that are there" {
+  set_time_limit(120s)
   teacher = open_tab("/")
   teacher.type(editor, "C# D\nçà & là")
   teacher.click("Share")

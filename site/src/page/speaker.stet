@@ -38,6 +38,7 @@ pub WebSpeaker is Speaker {
 fn replace_bus() {
   if @audio is none and window.supports("AudioContext") { @audio = AudioContext() }
   context = @audio else return
+  wake(context)
   if @bus is some(last) {
     last.gain.set_target_at_time(0, context.current_time, release_seconds)
   }
@@ -46,6 +47,14 @@ fn replace_bus() {
   fresh.connect(context.destination)
   @bus = fresh
   @time_zero = context.current_time + lead_seconds
+}
+
+// A phone suspends the audio after a call, or once its screen has been locked.
+action wake(context: AudioContext) {
+  restart if running
+
+  // If the browser refuses, the next reset asks again.
+  await context.resume() catch _ {}
 }
 
 fn audio_time(since_reset: Duration) -> F64 { @time_zero + F64(since_reset.ms()) / 1000.0 }
