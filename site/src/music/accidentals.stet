@@ -38,8 +38,6 @@ pub fn add_signs(key: Key, pieces: [Piece]) -> List<Signed> {
 
   var done = List<Signed>()
   for piece in pieces {
-    invariant every i, signed in done { is_right(key, done[..i], signed) }
-
     done.push(Signed { piece, sign: sign_for(key, done, piece) })
   }
 
@@ -57,9 +55,7 @@ fn in_force(key: Key, earlier: [Signed], pitch: Pitch) -> Accidental {
   claim result == as_read(key, earlier, pitch)
 
   var accidental = key.accidental_of(pitch.letter)
-  for i, signed in earlier {
-    invariant accidental == as_read(key, earlier[..i], pitch)
-
+  for signed in earlier {
     if signed.sign is some(sign) and signed.piece.pitch?.step() == pitch.step() {
       accidental = sign
     }

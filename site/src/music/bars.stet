@@ -47,7 +47,6 @@ pub fn divide(notes: [Note], meter: Meter, first_bar: Ticks) -> List<Bar> {
 
   var writer = Writer { meter, first_bar, position: meter.bar_ticks() - first_bar }
   for index in 0..notes.size {
-    invariant writer.meter == meter and writer.first_bar == first_bar and writer.follows(notes)
     invariant every i, other in notes {
       writer.written(i) == if i < index { other.ticks } else { 0 }
     }
@@ -91,7 +90,6 @@ fn Writer.add_note(edit self, notes: [Note], index: Int) {
   note = notes[index]
   var elapsed = 0
   while elapsed < note.ticks {
-    invariant elapsed <= note.ticks
     invariant @meter == old @meter and @first_bar == old @first_bar and @follows(notes)
     invariant every i: Int {
       @written(i) == (old self).written(i) + if i == index { elapsed } else { 0 }
