@@ -20,23 +20,44 @@ pub data Bar { pieces: List<Piece> = [] }
 
 pub fn Bar.ticks(self) -> Int { @pieces.sum(piece => piece.value.ticks) }
 
-spec fn ticks_of(pieces: [Piece], note: Int) -> Int {
+pub spec fn ticks_of(pieces: [Piece], note: Int) -> Int {
   pieces.sum(piece => if piece.note == note { piece.value.ticks } else { 0 })
 }
 
-spec fn has_pitches_of(pieces: [Piece], notes: [Note]) -> Bool {
+pub spec fn has_pitches_of(pieces: [Piece], notes: [Note]) -> Bool {
   every piece in pieces {
     0 <= piece.note < notes.size and piece.pitch == notes[piece.note].pitch
   }
 }
+
+// No piece of a note comes after a piece of a later one.
+pub spec fn is_in_typed_order(pieces: [Piece]) -> Bool {
+  every later in 0..pieces.size {
+    every earlier in 0..later { pieces[earlier].note <= pieces[later].note }
+  }
+}
+
+// Each piece's `elapsed` is the length of its note's earlier pieces.
+pub spec fn has_right_elapsed(pieces: [Piece]) -> Bool {
+  every i, piece in pieces { piece.elapsed == ticks_of(pieces[..i], piece.note) }
+}
+
+// The first piece starts at `start`, and each of the others where the one before it ends.
+pub spec fn runs_from(start: Int, pieces: [Piece]) -> Bool {
+  every i, piece in pieces {
+    piece.start == start + pieces[..i].sum(other => other.value.ticks)
+  }
+}
+
+spec fn pieces_of(bars: [Bar]) -> [Piece] { bars.flat_map(bar => bar.pieces) }
 
 // `first_bar` is the length of the pickup, or of a full bar if there's none.
 pub fn divide(notes: [Note], meter: Meter, first_bar: Ticks) -> List<Bar> {
   require first_bar <= meter.bar_ticks()
 
   // A note's pieces add up to exactly its typed length, and each of them has its pitch.
-  claim every i, note in notes { result.sum(bar => ticks_of(bar.pieces, i)) == note.ticks }
-  claim every bar in result { has_pitches_of(bar.pieces, notes) }
+  claim every i, note in notes { ticks_of(pieces_of(result), i) == note.ticks }
+  claim has_pitches_of(pieces_of(result), notes)
 
   // Every inner bar holds exactly its meter, and the first one holds exactly the pickup.
   claim every i in 1..result.size - 1 { result[i].ticks() == meter.bar_ticks() }
@@ -44,12 +65,22 @@ pub fn divide(notes: [Note], meter: Meter, first_bar: Ticks) -> List<Bar> {
 
   // Even the last bar is never empty or too full.
   claim every bar in result { 0 < bar.ticks() <= meter.bar_ticks() }
+  claim if result.size == 1 { result[0].ticks() <= first_bar }
+
+  // Ties and signs go by the pieces' order and `elapsed`, and beams go by `start`.
+  claim is_in_typed_order(pieces_of(result))
+  claim has_right_elapsed(pieces_of(result))
+  claim every i, bar in result {
+    runs_from(if i == 0 { meter.bar_ticks() - first_bar } else { 0 }, bar.pieces)
+  }
 
   var writer = Writer { meter, first_bar, position: meter.bar_ticks() - first_bar }
   for index in 0..notes.size {
     invariant every i, other in notes {
       writer.written(i) == if i < index { other.ticks } else { 0 }
     }
+
+    invariant writer.is_in_order_up_to(index)
 
     writer.add_note(notes, index)
   }
@@ -71,17 +102,27 @@ type Writer {
   }
   claim @position
     == @open.ticks() + if @full.is_empty() { @meter.bar_ticks() - @first_bar } else { 0 }
+  claim every i, bar in @full {
+    runs_from(if i == 0 { @meter.bar_ticks() - @first_bar } else { 0 }, bar.pieces)
+  }
+  claim runs_from(if @full.is_empty() { @meter.bar_ticks() - @first_bar } else { 0 }, @open.pieces)
 
-spec fn Writer.written(self, note: Int) -> Int {
-  @full.sum(bar => ticks_of(bar.pieces, note)) + ticks_of(@open.pieces, note)
+spec fn Writer.pieces(self) -> [Piece] { pieces_of(@full) + @open.pieces }
+
+spec fn Writer.is_in_order_up_to(self, note: Int) -> Bool {
+  is_in_typed_order(@pieces())
+    and has_right_elapsed(@pieces())
+    and every piece in @pieces() { piece.note <= note }
 }
 
-spec fn Writer.follows(self, notes: [Note]) -> Bool {
-  has_pitches_of(@open.pieces, notes) and every bar in @full { has_pitches_of(bar.pieces, notes) }
-}
+spec fn Writer.written(self, note: Int) -> Int { ticks_of(@pieces(), note) }
+
+spec fn Writer.follows(self, notes: [Note]) -> Bool { has_pitches_of(@pieces(), notes) }
 
 fn Writer.add_note(edit self, notes: [Note], index: Int) {
   proved require 0 <= index < notes.size and @follows(notes)
+  proved require @is_in_order_up_to(index) and @written(index) == 0
+  claim @is_in_order_up_to(index)
   claim @meter == old @meter and @first_bar == old @first_bar and @follows(notes)
   claim every i: Int {
     @written(i) == (old self).written(i) + if i == index { notes[index].ticks } else { 0 }
@@ -91,6 +132,7 @@ fn Writer.add_note(edit self, notes: [Note], index: Int) {
   var elapsed = 0
   while elapsed < note.ticks {
     invariant @meter == old @meter and @first_bar == old @first_bar and @follows(notes)
+    invariant @is_in_order_up_to(index)
     invariant every i: Int {
       @written(i) == (old self).written(i) + if i == index { elapsed } else { 0 }
     }
@@ -104,6 +146,8 @@ fn Writer.add_note(edit self, notes: [Note], index: Int) {
 
 fn Writer.add_piece(edit self, piece: Piece) {
   proved require @position + piece.value.ticks <= @meter.bar_ticks()
+  proved require piece.start == @position
+  claim @pieces() == (old self).pieces() + [piece]
 
   @open.pieces.push(piece)
   @position += piece.value.ticks
