@@ -1,18 +1,56 @@
 // Turns a song into bars of written notes, ready to be laid out.
 import ./music/accidentals { Signed }
-import ./music/bars
+import ./music/bars { Note, Piece }
 import ./music/value
 import ./reading/tune { BarCheck, Problem, Tune, read_tune }
 import ./song { Song }
 
-pub data Score { song: Song, tune: Tune, bars: List<List<Signed>> }
+// The page, its printout and its picture are all drawn from a Score, so the rules are stated here.
+// No other file can make one or change one.
+pub type Score {
+  pub readonly song: Song,
+  pub readonly tune: Tune,
+  pub readonly bars: List<List<Signed>>,
+}
+  // A note's pieces add up to exactly its typed length, and each of them has its pitch.
+  claim every i, note in @notes() { bars.ticks_of(@pieces(), i) == note.ticks }
+  claim bars.has_pitches_of(@pieces(), @notes())
+  claim bars.is_in_typed_order(@pieces()) and bars.has_right_elapsed(@pieces())
+  // Every bar but the last is exactly full, and that one is neither empty nor too full.
+  claim every i in 0..@bars.size - 1 { length_of(@bars[i]) == room_in(@song, i) }
+  claim every i, bar in @bars { 0 < length_of(bar) <= room_in(@song, i) }
+  // A pickup is the end of a bar.
+  claim every i, bar in @bars {
+    bars.runs_from(@song.meter.bar_ticks() - room_in(@song, i), pieces_in(bar))
+  }
+  // Each bar has the signs that it needs in the song's own key.
+  claim every bar in @bars {
+    every i, signed in bar { accidentals.is_right(@song.key, bar[..i], signed) }
+  }
+
+spec fn pieces_in(bar: [Signed]) -> [Piece] { bar.map(signed => signed.piece) }
+
+spec fn length_of(bar: [Signed]) -> Int { pieces_in(bar).sum(piece => piece.value.ticks) }
+
+spec fn room_in(song: Song, bar: Int) -> Int {
+  if bar == 0 { song.first_bar() } else { song.meter.bar_ticks() }
+}
+
+spec fn Score.notes(self) -> [Note] { @tune.notes.map(typed => typed.note) }
+
+pub spec fn Score.pieces(self) -> [Piece] { @bars.flat_map(bar => pieces_in(bar)) }
 
 pub fn Score.new(song: Song) -> Score {
+  claim result.song == song
+  claim result.tune.notes == read_tune(song.text, song.clef).notes
+
   var tune = read_tune(song.text, song.clef)
   tune.problems.append(miscounts(song, tune.bar_checks))
   tune.problems.sort_by(problem => problem.span.start)
   divided = bars.divide(tune.notes.map(typed => typed.note), song.meter, song.first_bar())
   signed = divided.map(bar => accidentals.add_signs(song.key, bar.pieces))
+  prove every i, bar in signed { pieces_in(bar) == divided[i].pieces }
+  proof flat_map_same(signed, bar => pieces_in(bar), divided, bar => bar.pieces)
   Score { song, tune, bars: signed }
 }
 

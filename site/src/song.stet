@@ -28,6 +28,11 @@ pub fn Song.name(self) -> Text {
 // A pickup that was chosen for a longer meter is ignored while it doesn't fit.
 pub fn Song.first_bar(self) -> Ticks {
   claim result <= @meter.bar_ticks()
+  claim if 0 < @pickup <= @meter.bar_ticks() {
+    result == @pickup
+  } else {
+    result == @meter.bar_ticks()
+  }
 
   if 0 < @pickup < @meter.bar_ticks() { @pickup } else { @meter.bar_ticks() }
 }

@@ -19,16 +19,23 @@ spec fn as_read(key: Key, earlier: [Signed], pitch: Pitch) -> Accidental {
   as_read(key, earlier[..earlier.size - 1], pitch)
 }
 
+// Whether the bar's latest note on this pitch's line or space is another pitch.
+spec fn follows_other_pitch(earlier: [Signed], pitch: Pitch) -> Bool {
+  last = earlier.last() else return false
+  if is_level_with(last.piece, pitch) { return last.piece.pitch != pitch }
+  follows_other_pitch(earlier[..earlier.size - 1], pitch)
+}
+
 // A note is read at the pitch that was typed. It has a sign only if it would be misread without
 // one, or to tell it from the last note on its line or space. A rest has no sign, and nor has a
 // continuation, which gets its pitch through its tie.
-spec fn is_right(key: Key, earlier: [Signed], signed: Signed) -> Bool {
+pub spec fn is_right(key: Key, earlier: [Signed], signed: Signed) -> Bool {
   pitch = signed.piece.pitch else return signed.sign is none
-  if signed.piece.is_continuation() { return signed.sign is none }
+  if signed.piece.elapsed > 0 { return signed.sign is none }
   implied = as_read(key, earlier, pitch)
   (signed.sign else implied) == pitch.accidental
     and (signed.sign is not none)
-      == (implied != pitch.accidental or differs_from_last(earlier, pitch))
+      == (implied != pitch.accidental or follows_other_pitch(earlier, pitch))
 }
 
 // Gives the pieces of one bar their signs.
@@ -67,6 +74,8 @@ fn in_force(key: Key, earlier: [Signed], pitch: Pitch) -> Accidental {
 // A sharp that's tied over a bar line isn't in force in the new bar, but the reader still has it in
 // mind. So the next note on that line or space gets a sign if it differs.
 fn differs_from_last(earlier: [Signed], pitch: Pitch) -> Bool {
+  claim result == follows_other_pitch(earlier, pitch)
+
   last = earlier.last_where(signed => signed.piece.pitch?.step() == pitch.step()) else return false
   last.piece.pitch != pitch
 }
