@@ -40,6 +40,21 @@ spec fn Score.notes(self) -> [Note] { @tune.notes.map(typed => typed.note) }
 
 pub spec fn Score.pieces(self) -> [Piece] { @bars.flat_map(bar => pieces_in(bar)) }
 
+// Whether there are pieces at both of these indexes, and they belong to the same note.
+pub spec fn Score.is_one_note(self, first: Int, second: Int) -> Bool {
+  0 <= first < second < @pieces().size and @pieces()[first].note == @pieces()[second].note
+}
+
+// So a piece's ties can be drawn without looking at its neighbors.
+pub proof fn Score.elapsed_shows_ties(self, i: Int) {
+  require 0 <= i < @pieces().size
+
+  spec piece = @pieces()[i]
+  claim (piece.elapsed > 0) == @is_one_note(i - 1, i)
+  claim (piece.elapsed + piece.value.ticks < @tune.notes[piece.note].note.ticks)
+    == @is_one_note(i, i + 1)
+}
+
 pub fn Score.new(song: Song) -> Score {
   claim result.song == song
   claim result.tune.notes == read_tune(song.text, song.clef).notes

@@ -29,6 +29,16 @@ pub data Column {
 }
 
 pub fn Column.new(score: Score, signed: Signed) -> Column {
+  // A tie leads from each piece of a note to its next, and never to another note or from a rest.
+  claim every i, found in score.pieces() {
+    if found == signed.piece {
+      result.is_tied == (found.pitch is not none and score.is_one_note(i, i + 1))
+        and result.piece.is_continuation() == score.is_one_note(i - 1, i)
+    }
+  } by {
+    score.elapsed_shows_ties(i)
+  }
+
   piece = signed.piece
   typed = score.tune.notes[piece.note]
   is_tied = piece.pitch is not none and piece.elapsed + piece.value.ticks < typed.note.ticks
