@@ -6,10 +6,42 @@ import ./rhythm
 // A run of pieces, by their indexes in the bar. It includes both ends.
 pub data Group { first: Int, last: Int }
 
+spec fn are_together(groups: [Group], first: Int, last: Int) -> Bool {
+  any group in groups { group.first <= first and last <= group.last }
+}
+
+// No piece is in two groups, and each group has at least `least` of the bar's `count` pieces.
+spec fn are_separate(groups: [Group], least: Int, count: Int) -> Bool {
+  every i, group in groups {
+    0 <= group.first
+      and group.first + least - 1 <= group.last < count
+      and (i == 0 or groups[i - 1].last < group.first)
+  }
+}
+
+spec fn can_be_beamed(piece: Piece) -> Bool {
+  piece.pitch is not none and piece.value.shape is not (:whole | :half | :quarter)
+}
+
 // Short notes that follow each other within a beat share a beam.
+spec fn belong_together(meter: Meter, piece: Piece, next: Piece) -> Bool {
+  can_be_beamed(piece) and can_be_beamed(next) and next.start < meter.beat_at(piece.start).end
+}
+
 pub fn beams(meter: Meter, pieces: [Piece]) -> List<Group> {
+  claim are_separate(result, 2, pieces.size)
+  claim every i in 1..pieces.size {
+    are_together(result, i - 1, i) == belong_together(meter, pieces[i - 1], pieces[i])
+  }
+
   var groups = List<Group>(), first = 0
   for i, piece in pieces {
+    invariant 0 <= first <= i and (first == i or i < pieces.size) and are_separate(groups, 2, first)
+    invariant every j in first + 1..=i { belong_together(meter, pieces[j - 1], pieces[j]) }
+    invariant every j in 1..min(first + 1, pieces.size) {
+      are_together(groups, j - 1, j) == belong_together(meter, pieces[j - 1], pieces[j])
+    }
+
     if pieces.get(i + 1) is some(next) and share_beam(meter, piece, next) { continue }
     if first < i { groups.push(Group { first, last: i }) }
     first = i + 1

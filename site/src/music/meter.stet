@@ -18,6 +18,18 @@ pub table Meter | count: Int | unit: Int | beats: [Int] {
   twelve_eight  | 12         | 8         | [3, 3, 3, 3]
 }
 
+// The beats follow from the signature. 3/8 and the compound meters are felt in threes, 5/8 and 7/8
+// in twos and threes, and the rest in ones.
+claim every meter: Meter {
+  meter.beats.sum() == meter.count and every units in meter.beats {
+    match (meter.count, meter.unit) {
+      (3, 8) | (6, _) | (9, _) | (12, _) => units == 3
+      (_, 8) => units == 2 or units == 3
+      else => units == 1
+    }
+  }
+}
+
 // A beat's edges, in ticks from the bar line.
 pub data Beat { start: Int, end: Int }
 
@@ -34,15 +46,28 @@ pub fn Meter.bar_ticks(self) -> Ticks {
 // In a simple meter, each unit of the signature is a beat of its own.
 pub fn Meter.is_simple(self) -> Bool { @beats.size == @count }
 
+spec fn Meter.beat_start(self, index: Int) -> Int { @beats[..index].sum() * @unit_ticks() }
+
 // The beat that a tick falls in. The tick at the end of the bar begins an empty one.
 pub fn Meter.beat_at(self, tick: Int) -> Beat {
+  claim if 0 <= tick < @bar_ticks() { result.start <= tick < result.end }
+  claim if 0 <= tick < @bar_ticks() {
+    any i in 0..@beats.size {
+      result.start == @beat_start(i) and result.end == @beat_start(i + 1)
+    }
+  }
+
   var start = 0
-  for units in @beats {
+  for i, units in @beats {
+    invariant start == @beat_start(i) and (tick < 0 or start <= tick)
+
     end = start + units * @unit_ticks()
+    prove end == @beat_start(i + 1)
     if tick < end { return Beat { start, end } }
     start = end
   }
 
+  prove start == @bar_ticks() by { cases self }
   Beat { start, end: start }
 }
 
