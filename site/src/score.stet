@@ -23,6 +23,7 @@ pub type Score {
   claim every i, bar in @bars {
     bars.runs_from(@song.meter.bar_ticks() - room_in(@song, i), pieces_in(bar))
   }
+  claim every bar in @bars { bars.keeps_triplets_whole(pieces_in(bar)) }
   // Each bar has the signs that it needs in the song's own key.
   claim every bar in @bars {
     every i, signed in bar { accidentals.is_right(@song.key, bar[..i], signed) }

@@ -49,6 +49,11 @@ pub spec fn runs_from(start: Int, pieces: [Piece]) -> Bool {
   }
 }
 
+// Plain and dotted values last a multiple of three ticks, so any other start is inside a triplet.
+pub spec fn keeps_triplets_whole(pieces: [Piece]) -> Bool {
+  every piece in pieces { piece.value.form is :triplet or piece.start % 3 == 0 }
+}
+
 spec fn pieces_of(bars: [Bar]) -> [Piece] { bars.flat_map(bar => bar.pieces) }
 
 // `first_bar` is the length of the pickup, or of a full bar if there's none.
@@ -73,6 +78,8 @@ pub fn divide(notes: [Note], meter: Meter, first_bar: Ticks) -> List<Bar> {
   claim every i, bar in result {
     runs_from(if i == 0 { meter.bar_ticks() - first_bar } else { 0 }, bar.pieces)
   }
+
+  claim every bar in result { keeps_triplets_whole(bar.pieces) }
 
   var writer = Writer { meter, first_bar, position: meter.bar_ticks() - first_bar }
   for index in 0..notes.size {
@@ -106,6 +113,8 @@ type Writer {
     runs_from(if i == 0 { @meter.bar_ticks() - @first_bar } else { 0 }, bar.pieces)
   }
   claim runs_from(if @full.is_empty() { @meter.bar_ticks() - @first_bar } else { 0 }, @open.pieces)
+  claim keeps_triplets_whole(@open.pieces)
+    and every bar in @full { keeps_triplets_whole(bar.pieces) }
 
 spec fn Writer.pieces(self) -> [Piece] { pieces_of(@full) + @open.pieces }
 
@@ -146,7 +155,7 @@ fn Writer.add_note(edit self, notes: [Note], index: Int) {
 
 fn Writer.add_piece(edit self, piece: Piece) {
   proved require @position + piece.value.ticks <= @meter.bar_ticks()
-  proved require piece.start == @position
+  proved require piece.start == @position and keeps_triplets_whole([piece])
   claim @pieces() == (old self).pieces() + [piece]
 
   @open.pieces.push(piece)

@@ -56,10 +56,30 @@ fn share_beam(meter: Meter, piece: Piece, next: Piece) -> Bool {
 
 fn is_short_note(piece: Piece) -> Bool { piece.pitch is not none and piece.value.shape.flags > 0 }
 
+// Score claims this of each of its bars.
+spec fn is_like_a_bar(pieces: [Piece]) -> Bool {
+  pieces.first() is some(first)
+    and bars.runs_from(first.start, pieces)
+    and bars.keeps_triplets_whole(pieces)
+}
+
+spec fn holds_just_triplets(groups: [Group], pieces: [Piece]) -> Bool {
+  every i, piece in pieces { are_together(groups, i, i) == (piece.value.form is :triplet) }
+}
+
 // A triplet ends as soon as plain values can take over again.
 pub fn triplets(pieces: [Piece]) -> List<Group> {
+  claim are_separate(result, 1, pieces.size)
+
+  // If a 3 missed a piece, or took in a plain one, the printed bar wouldn't hold its meter.
+  claim if is_like_a_bar(pieces) { holds_just_triplets(result, pieces) }
+
   var groups = List<Group>(), first = 0
   for i, piece in pieces {
+    invariant 0 <= first <= i and (first == i or i < pieces.size) and are_separate(groups, 1, first)
+    invariant if is_like_a_bar(pieces) { holds_just_triplets(groups, pieces[..first]) }
+    invariant every j in first..i { (pieces[j].start + pieces[j].value.ticks) % 3 != 0 }
+
     if rhythm.needs_triplets(piece.end()) and i + 1 < pieces.size { continue }
     if piece.value.form is :triplet { groups.push(Group { first, last: i }) }
     first = i + 1

@@ -14,6 +14,9 @@ fn Stretch.end(self) -> Int { @start + @ticks }
 pub fn first_value(meter: Meter, stretch: Stretch, is_rest: Bool) -> Value {
   claim result.ticks <= stretch.ticks
 
+  // A plain or dotted value never interrupts a triplet.
+  claim result.form is :triplet or stretch.start % 3 == 0
+
   for value in Value.all {
     if value.ticks <= stretch.ticks and reads_well(meter, stretch, value, is_rest) { return value }
   }
