@@ -1,123 +1,131 @@
-// Reads engraved music back from the names and places of its marks, as a musician would from paper.
-// This shares none of its arithmetic with the code that drew them.
+// Types tunes, and reads the engraved music back as a musician would from paper. This shares none
+// of its arithmetic with the code that drew it.
 import ../music/clef { Clef }
 import ../music/key { Key }
 import ../music/meter { Meter }
 import ../score { Score }
 import ../song { Song }
-import ./ink { Mark }
-import ./systems { DrawnPiece, System }
+import ./staves { Staff, Written }
+import ./systems
 
 type LetterIndex = Int where 0 <= it <= 6
-type Alteration = Int where -2 <= it <= 2
+type UpToTwo = Int where -2 <= it <= 2
 type Length = Int where 1 <= it <= 200
+type Short = Int where 1 <= it <= 4
 type Width = Int where 3000 <= it <= 12_000
 
-// `step` counts lines and spaces up from middle C.
-data Heard { step: Int, alteration: Int, ticks: Int }
-data Typed { letter: LetterIndex, alteration: Alteration, is_high: Bool, thirty_seconds: Length }
+// The shortest bar has 36 ticks, and the longest 144. A link can hold any pickup at all.
+type Pickup = Int where -1 <= it <= 150
+
+table Division | parts: Int {
+  halves       | 2
+  thirds       | 3
+  fourths      | 4
+  sixths       | 6
+}
+
+type TypedLength = short(Short, Division) | thirty_seconds(Length) | ticks(Length)
+
+data Typed {
+  letter: LetterIndex = 0,
+  alteration: UpToTwo = 0,
+  octaves: UpToTwo = 0,
+  length: TypedLength,
+  is_rest: Bool = false,
+}
+
+// A pitch is its lines and spaces up from middle C, and its alteration. A silence has none.
+data Heard { pitch: (Int, Int)?, ticks: Int }
+
+fn Typed.quarters(self) -> (Int, Int) {
+  match @length {
+    :short(count, division) => (count, division.parts)
+    :thirty_seconds(count) => (count, 8)
+    :ticks(count) => (count, 24)
+  }
+}
 
 fn Typed.text(self) -> Text {
-  sign = if @alteration < 0 { "b".repeat(-@alteration) } else { "#".repeat(@alteration) }
-  "{"CDEFGAB"[@letter..=@letter]}{sign}{if @is_high { "'" } else { "" }}{@thirty_seconds}/8"
+  (above, below) = @quarters()
+  if @is_rest { return "R{above}/{below}" }
+  sign = (if @alteration < 0 { "b" } else { "#" }).repeat(@alteration.abs())
+  marks = (if @octaves < 0 { "," } else { "'" }).repeat(@octaves.abs())
+  "{"CDEFGAB"[@letter..=@letter]}{sign}{marks}{above}/{below}"
 }
 
 fn Typed.meant(self, clef: Clef) -> Heard {
-  octaves = (if @is_high { 1 } else { 0 }) - (if clef is :bass { 1 } else { 0 })
-  Heard { step: @letter + 7 * octaves, alteration: @alteration, ticks: 3 * @thirty_seconds }
+  (above, below) = @quarters()
+  step = @letter + 7 * @octaves - (if clef is :bass { 7 } else { 0 })
+  Heard { pitch: if @is_rest { none } else { (step, @alteration) }, ticks: 24 * above / below }
 }
 
-table alteration_of(name: Str) -> Int? {
-  "double_flat"  => -2
-  "flat"         => -1
-  "natural"      => 0
-  "sharp"        => 1
-  "double_sharp" => 2
-  else           => none
-}
-
-// Each clef is drawn on the line of the note that it names.
-table step_named_by(name: Str) -> Int? {
-  "treble_clef" => 4
-  "alto_clef"   => 0
-  "bass_clef"   => -4
-  else          => none
-}
-
-fn named(marks: [Mark], ending: Str) -> List<Mark> {
-  marks.filter(mark => mark.name.ends_with(ending))
-}
-
-fn step_at(system: System, y: Int) -> Int {
-  clef = named(system.ink.marks, "_clef")[0]
-  (step_named_by(clef.name) else panic("there are three clefs")) + (clef.y - y) / 50
-}
-
-fn in_signature(system: System, step: Int) -> Int {
-  level = system.ink.marks.filter(mark => (step_at(system, mark.y) - step) % 7 == 0)
-  level.filter_map(mark => alteration_of(mark.name)).first() else 0
-}
-
-// A beam's outline begins "M-6 0l", and then gives its width.
-fn crosses(beam: Mark, x: Int) -> Bool {
-  width = (beam.outline.cut('l').1 else "").cut(' ').0.to_int() else panic("a beam has a width")
-  beam.x <= x <= beam.x + width
-}
-
-fn ticks_of(system: System, piece: DrawnPiece) -> Int {
-  marks = piece.ink.marks
-  var ticks = 96
-  if named(marks, "stem") is [stem] {
-    flags = marks.count(mark => mark.name.starts_with("flag"))
-    beams = named(system.ink.marks, "beam").count(beam => crosses(beam, stem.x))
-    ticks = if named(marks, "half_head").is_empty() { 24 >> (flags + beams) } else { 48 }
-  }
-
-  if named(marks, "dot").is_empty() { ticks } else { ticks * 3 / 2 }
-}
-
-data Reader {
-  heard: List<Heard> = [],
-  bar_lengths: List<Int> = [],
-  ticks_in_bar: Int = 0,
-  signs_in_bar: Map<Int, Int> = Map(),
-  is_tied: Bool = false,
-}
-
-fn Reader.read_system(edit self, system: System) {
-  var left = 0
-  for line in named(system.ink.marks, "bar_line") {
-    for piece in system.pieces {
-      if left < piece.x < line.x { @read_piece(system, piece) }
-    }
-
-    @bar_lengths.push(replace(edit @ticks_in_bar, 0))
-    @signs_in_bar = Map()
-    left = line.x
-  }
-}
-
-fn Reader.read_piece(edit self, system: System, piece: DrawnPiece) {
-  step = step_at(system, named(piece.ink.marks, "_head")[0].y)
-  ticks = ticks_of(system, piece)
-  for mark in piece.ink.marks {
-    if alteration_of(mark.name) is some(alteration) {
-      @signs_in_bar[step_at(system, mark.y)] = alteration
-    }
-  }
-
-  if @is_tied and @heard.last()?.step == step {
-    @heard[@heard.size - 1].ticks += ticks
+// Rests aren't tied, so those that follow each other are heard as one.
+fn hear(edit heard: List<Heard>, next: Heard) {
+  if next.pitch is none and heard.last() is some(last) and last.pitch is none {
+    heard[heard.size - 1].ticks += next.ticks
   } else {
-    @heard.push(Heard {
-      step,
-      alteration: @signs_in_bar.get(step) else in_signature(system, step),
-      ticks,
-    })
+    heard.push(next)
+  }
+}
+
+data Reader { heard: List<Heard> = [], bar_lengths: List<Int> = [], is_tied: Bool = false }
+
+fn Reader.read_bar(edit self, bar: [Written], signature: [(Int, Int)], bar_ticks: Int) {
+  // A whole rest that's alone fills its bar, whatever the meter.
+  is_silent = bar is [only] and only.step is none and only.ticks == 96
+  var signs = Map<Int, Int>()
+  for written in bar {
+    expect written.is_tied_back == @is_tied
+    @is_tied = written.is_tied_on
+    step = written.step else {
+      expect not written.is_tied_back and not written.is_tied_on
+      hear(edit @heard, Heard {
+        pitch: none,
+        ticks: if is_silent { bar_ticks } else { written.ticks },
+      })
+
+      continue
+    }
+
+    if written.sign is some(sign) { signs[step] = sign }
+    if written.is_tied_back {
+      expect @heard.last()?.pitch?.0 == step and written.sign is none
+      @heard[@heard.size - 1].ticks += written.ticks
+    } else {
+      in_key = signature.first_where(sign => sign.0 == step.floor_mod(7))?.1 else 0
+      @heard.push(Heard { pitch: (step, signs.get(step) else in_key), ticks: written.ticks })
+    }
   }
 
-  @ticks_in_bar += ticks
-  @is_tied = named(piece.ink.marks, "tie").any(tie => tie.x > piece.x)
+  @bar_lengths.push(if is_silent { bar_ticks } else { bar.sum(written => written.ticks) })
+}
+
+fn check_reads_back(notes: [Typed], settings: Song, width: Int = 8800) {
+  song = Song { ..settings, text: notes.map(note => note.text()).join(" ") }
+  engraved = systems.engrave(Score(song), width)
+  [count, unit] = engraved[0].ink.labels
+      .filter(label => label.lettering is :meter)
+      .sorted_by(label => label.y)
+      .filter_map(label => label.text.to_int())
+    else panic("a meter has two numbers")
+  bar_ticks = 96 * count / unit
+
+  var reader = Reader {}
+  for i, system in engraved {
+    staff = Staff(system)
+    signature = staff.signature()
+    for bar in staff.bars() { reader.read_bar(bar, signature, bar_ticks) }
+    if i + 1 < engraved.size { expect staff.bar_lines().last()?.right == F64(system.width) }
+  }
+
+  var meant = List<Heard>()
+  for note in notes { hear(edit meant, note.meant(song.clef)) }
+  expect reader.heard == meant and not reader.is_tied
+
+  has_pickup = 0 < song.pickup < bar_ticks
+  for i in 0..reader.bar_lengths.size - 1 {
+    expect reader.bar_lengths[i] == if i == 0 and has_pickup { song.pickup } else { bar_ticks }
+  }
 }
 
 test "what's drawn reads back as what was typed" (
@@ -125,26 +133,37 @@ test "what's drawn reads back as what was typed" (
   signature: Key,
   meter: Meter,
   clef: Clef,
-  has_pickup: Bool,
+  pickup: Pickup?,
   width: Width,
 ) {
-  text = notes.map(note => note.text()).join(" ")
-  song = Song { text, key: signature, meter, clef, pickup: if has_pickup { 12 } else { 0 } }
-  engraved = systems.engrave(Score(song), width)
-  var reader = Reader {}
-  for system in engraved { reader.read_system(system) }
+  settings = Song { key: signature, meter, clef, pickup: pickup else 0 }
+  check_reads_back(notes, settings, width: width)
 
-  expect reader.heard == notes.map(note => note.meant(clef))
+  // One stray third turns most of what follows into triplets, so try the tune without them too.
+  check_reads_back(notes.filter(note => note.meant(clef).ticks % 3 == 0), settings, width: width)
+}
 
-  [count, unit] = engraved[0].ink.labels.filter_map(label => label.text.to_int())
-    else panic("a meter has two numbers")
-  for i in 0..reader.bar_lengths.size - 1 {
-    expect reader.bar_lengths[i] == if i == 0 and has_pickup { 12 } else { 96 * count / unit }
+// Generated tunes might miss a symbol, so this draws them all, with stems both up and down.
+test "a run of any one length reads back, as notes or between rests" {
+  ticks = each(1, 2, 3, 4, 6, 8, 9, 12, 16, 18, 24, 32, 36, 48, 72, 96, 144)
+  low = Typed { length: :ticks(ticks) }
+  (high, rest) = (Typed { ..low, octaves: 1 }, Typed { ..low, is_rest: true })
+  for meter in Meter.all {
+    check_reads_back([rest, low, rest, low, low, low, high, high, high, high, rest, high], Song {
+      meter,
+    })
+  }
+}
+
+test "every pitch reads back, in every key and clef" {
+  var notes = List<Typed>()
+  for alteration in [0, 1, -1, 2, -2] {
+    for step in 0..35 {
+      notes.push(Typed { letter: step % 7, alteration, octaves: step / 7 - 2, length: :ticks(24) })
+    }
   }
 
-  for system in engraved[..engraved.size - 1] {
-    expect named(system.ink.marks, "bar_line").last()?.x == system.width - 7
-  }
+  check_reads_back(notes, Song { key: Key { fifths: each(-7..=7) }, clef: each(Clef.all) })
 }
 
 type Syllable = word | hyphenated | held | skipped
