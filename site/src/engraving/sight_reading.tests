@@ -6,12 +6,13 @@ import ../music/meter { Meter }
 import ../score { Score }
 import ../song { Song }
 import ./staves { Staff, Written }
-import ./systems
+import ./systems { System }
 
 type LetterIndex = Int where 0 <= it <= 6
 type UpToTwo = Int where -2 <= it <= 2
 type Length = Int where 1 <= it <= 200
 type Short = Int where 1 <= it <= 4
+type Verses = Int where 0 <= it <= 2
 type Width = Int where 3000 <= it <= 12_000
 
 // The shortest bar has 36 ticks, and the longest 144. A link can hold any pickup at all.
@@ -32,10 +33,11 @@ data Typed {
   octaves: UpToTwo = 0,
   length: TypedLength,
   is_rest: Bool = false,
+  verses: Verses = 0,
 }
 
 // A pitch is its lines and spaces up from middle C, and its alteration. A silence has none.
-data Heard { pitch: (Int, Int)?, ticks: Int }
+data Heard { pitch: (Int, Int)?, ticks: Int, syllables: List<Text> = [] }
 
 fn Typed.quarters(self) -> (Int, Int) {
   match @length {
@@ -53,10 +55,33 @@ fn Typed.text(self) -> Text {
   "{"CDEFGAB"[@letter..=@letter]}{sign}{marks}{above}/{below}"
 }
 
+fn Typed.syllables(self) -> List<Text> {
+  name = ["do", "re", "mi", "fa", "sol", "la", "ti"][@letter]
+  List.filled_by(if @is_rest { 0 } else { @verses }, verse => "{name}{verse + 1}")
+}
+
+// Each line of notes has two lines of lyrics beneath it.
+fn text_of(notes: [Typed]) -> Text {
+  var text = ""
+  for line in notes.chunks(5) {
+    text += line.map(note => note.text()).join(" ") + "\n"
+    sung = line.filter(note => not note.is_rest)
+    for verse in 0..2 {
+      text += sung.map(note => "{note.syllables().get(verse) else "*"}").join(" ") + "\n"
+    }
+  }
+
+  text
+}
+
 fn Typed.meant(self, clef: Clef) -> Heard {
   (above, below) = @quarters()
   step = @letter + 7 * @octaves - (if clef is :bass { 7 } else { 0 })
-  Heard { pitch: if @is_rest { none } else { (step, @alteration) }, ticks: 24 * above / below }
+  Heard {
+    pitch: if @is_rest { none } else { (step, @alteration) },
+    ticks: 24 * above / below,
+    syllables: @syllables(),
+  }
 }
 
 // Rests aren't tied, so those that follow each other are heard as one.
@@ -89,32 +114,93 @@ fn Reader.read_bar(edit self, bar: [Written], signature: [(Int, Int)], bar_ticks
 
     if written.sign is some(sign) { signs[step] = sign }
     if written.is_tied_back {
-      expect @heard.last()?.pitch?.0 == step and written.sign is none
+      expect @heard.last()?.pitch?.0 == step and written.sign is none and written.syllables == []
       @heard[@heard.size - 1].ticks += written.ticks
     } else {
       in_key = signature.first_where(sign => sign.0 == step.floor_mod(7))?.1 else 0
-      @heard.push(Heard { pitch: (step, signs.get(step) else in_key), ticks: written.ticks })
+      @heard.push(Heard {
+        pitch: (step, signs.get(step) else in_key),
+        ticks: written.ticks,
+        syllables: written.syllables,
+      })
     }
   }
 
   @bar_lengths.push(if is_silent { bar_ticks } else { bar.sum(written => written.ticks) })
 }
 
+// Sharps go up by fifths from F, and flats go up by fourths from B.
+fn signature_of(fifths: Int) -> List<(Int, Int)> {
+  List.filled_by(fifths.abs(), i => if fifths > 0 {
+    ((3 + 4 * i) % 7, 1)
+  } else {
+    ((6 + 3 * i) % 7, -1)
+  })
+}
+
+// Notes that would have flags are beamed together if they begin in the same beat.
+fn check_beams(bar: [Written], meter: Meter, start: Int) {
+  beat_ends = List.filled_by(meter.beats.size, i => meter.beats[..=i].sum() * 96 / meter.unit)
+  var time = start
+  for i, written in bar {
+    is_pair = i + 1 < bar.size and bar[i..=i + 1].all(is_short_note)
+    expect written.is_beamed_on
+      == (is_pair and not beat_ends.any(end => time < end <= time + written.ticks))
+    time += written.ticks
+  }
+}
+
+// A triplet quarter lasts 16 ticks, and has no flag.
+fn is_short_note(written: Written) -> Bool {
+  written.step is not none and written.ticks < 24 and written.ticks != 16
+}
+
+// Lines are stacked by their frames, so ink that left its frame could run into the next line.
+fn check_is_legible(staff: Staff, system: System) {
+  (top, bottom) = (system.top, system.top + system.height)
+  for mark in staff.seen {
+    expect F64(top) <= mark.bounds.top and mark.bounds.bottom <= F64(bottom)
+    expect 0.0 <= mark.bounds.left and mark.bounds.right <= F64(system.width)
+  }
+
+  // Only flags may touch each other, or their own head.
+  symbols = staff.seen.filter(mark => mark.look is :symbol(name) and not name.starts_with("flag"))
+  for i in 1..symbols.size { expect not symbols[i - 1].bounds.touches(symbols[i].bounds) }
+
+  lowest = staff.seen.filter(mark => mark.look is not :level).map(mark => mark.bounds.bottom).max()
+    else 0.0
+  for label in staff.labels {
+    // In Times, letters rise by under 0.7 of the font's size, and drop by under a quarter.
+    size = label.lettering.size
+    expect top <= label.y - size * 7 / 10 and label.y + size / 4 <= bottom
+    if label.lettering is :lyric { expect lowest < F64(label.y - size * 7 / 10) }
+  }
+}
+
 fn check_reads_back(notes: [Typed], settings: Song, width: Int = 8800) {
-  song = Song { ..settings, text: notes.map(note => note.text()).join(" ") }
+  song = Song { ..settings, text: text_of(notes) }
   engraved = systems.engrave(Score(song), width)
   [count, unit] = engraved[0].ink.labels
       .filter(label => label.lettering is :meter)
       .sorted_by(label => label.y)
       .filter_map(label => label.text.to_int())
     else panic("a meter has two numbers")
+  expect (count, unit) == (song.meter.count, song.meter.unit)
   bar_ticks = 96 * count / unit
+  has_pickup = 0 < song.pickup < bar_ticks
 
   var reader = Reader {}
   for i, system in engraved {
     staff = Staff(system)
     signature = staff.signature()
-    for bar in staff.bars() { reader.read_bar(bar, signature, bar_ticks) }
+    expect signature == signature_of(song.key.fifths)
+    for bar in staff.bars() {
+      is_pickup = has_pickup and reader.bar_lengths.is_empty()
+      check_beams(bar, song.meter, if is_pickup { bar_ticks - song.pickup } else { 0 })
+      reader.read_bar(bar, signature, bar_ticks)
+    }
+
+    check_is_legible(staff, system)
     if i + 1 < engraved.size { expect staff.bar_lines().last()?.right == F64(system.width) }
   }
 
@@ -122,7 +208,6 @@ fn check_reads_back(notes: [Typed], settings: Song, width: Int = 8800) {
   for note in notes { hear(edit meant, note.meant(song.clef)) }
   expect reader.heard == meant and not reader.is_tied
 
-  has_pickup = 0 < song.pickup < bar_ticks
   for i in 0..reader.bar_lengths.size - 1 {
     expect reader.bar_lengths[i] == if i == 0 and has_pickup { song.pickup } else { bar_ticks }
   }

@@ -10,7 +10,15 @@ const near = 60.0
 
 // A head or a rest, and all that's attached to it. `step` counts lines and spaces up from middle C,
 // and a rest has none.
-pub data Written { step: Int?, sign: Int?, ticks: Int, is_tied_back: Bool, is_tied_on: Bool }
+pub data Written {
+  step: Int?,
+  sign: Int?,
+  ticks: Int,
+  is_tied_back: Bool,
+  is_tied_on: Bool,
+  is_beamed_on: Bool,
+  syllables: List<Text>,
+}
 
 // `seen` runs from left to right, and `lines` from top to bottom.
 pub data Staff { seen: List<Seen>, labels: List<Label>, lines: List<Seen>, stems: List<Bounds> }
@@ -74,7 +82,18 @@ fn Staff.read_symbol(self, symbol: Seen) -> Written {
     ticks: @ticks_of(symbol),
     is_tied_back: ties.any(tie => symbol.bounds.left - near < tie.bounds.right < symbol.x() - 10.0),
     is_tied_on: ties.any(tie => symbol.x() + 10.0 < tie.bounds.left < symbol.bounds.right + near),
+    is_beamed_on: @is_beamed_on(symbol),
+    syllables: @labels
+      .filter(label => label.lettering is :lyric and (F64(label.x) - symbol.x()).abs() < 1.0)
+      .sorted_by(label => label.y)
+      .map(label => label.text),
   }
+}
+
+fn Staff.is_beamed_on(self, symbol: Seen) -> Bool {
+  stem = @stem_of(symbol) else return false
+  next = @stems.first_where(other => other.left > stem.right) else return false
+  @seen.any(mark => mark.look is :block and mark.bounds.touches(stem) and mark.bounds.touches(next))
 }
 
 // Pitches
@@ -118,12 +137,13 @@ fn Staff.place_at(self, y: F64) -> Int {
   exact.round().to_int() else panic("a staff has no height")
 }
 
-// Off the staff, a musician counts ledger lines.
+// Off the staff, a musician counts ledger lines. They stick out past the head, which tells them
+// from a syllable's extension line.
 fn Staff.step_of(self, head: Seen) -> Int {
   ledgers = @seen.filter(
     mark => mark.look is :level
       and (mark.x() - head.x()).abs() < 1.0
-      and 0.0 < head.bounds.left - mark.bounds.left < near
+      and 10.0 < head.bounds.left - mark.bounds.left < near
       and not @seen.any(hook => hangs_from(hook, mark))
   )
   place = @place_at(head.y)

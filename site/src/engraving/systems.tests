@@ -15,6 +15,32 @@ test "full lines end at the margin, and a short last line doesn't" {
   expect ends[..2] == [5993, 5993] and ends.size == 3 and ends[2] < 3000
 }
 
+fn System.end(self) -> Int { (@marks("final_line").first()?.x else 0) + 24 }
+
+test "the last line is stretched only once it's three quarters full" {
+  text = "C D E F G A B C'"
+  natural = engraved(text, width: 20_000)[0].end()
+  widest = natural * 4 / 3
+  expect engraved(text, width: widest)[0].end() == widest
+  expect engraved(text, width: widest + 1)[0].end() == natural
+}
+
+test "a bar moves to the next line only when it no longer fits" {
+  text = "C D E F G A B C'"
+  natural = engraved(text, width: 20_000)[0].end()
+  expect [natural, natural - 1].map(width => engraved(text, width: width).size) == [1, 2]
+}
+
+test "each later line has the number of its first bar, which doesn't count a pickup" {
+  (pickup, first) = each((0, ""), (24, "C "))
+  systems = engrave(Score(Song { text: first + "C D E F ".repeat(5), pickup }), 4500)
+  expect systems
+      .flat_map(system => system.ink.labels)
+      .filter(label => label.lettering is :bar_number)
+      .map(label => label.text)
+    == ["3", "5"]
+}
+
 test "a bar that's too wide widens its own system only" {
   systems = engraved("C#/4 C/4 ".repeat(8) + "C4", width: 3000)
   expect systems[0].width > 3000 and systems[1].width == 3000
