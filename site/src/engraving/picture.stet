@@ -28,7 +28,7 @@ pub fn to_svg(score: Score) -> Text {
       width="{width / units_per_pixel}" height="{height / units_per_pixel}"
       font-family="{ink.font}" text-anchor="middle">{parts}</svg>
     """
-  picture.text()
+  picture.xml()
 }
 
 // A title that's too long for the page is shrunk.
