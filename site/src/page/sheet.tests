@@ -1,0 +1,123 @@
+// The engraving is read back in engraving/sight_reading.tests. These check that the browser shows
+// just that engraving, once the view and the style sheets have had their turn.
+import test_tabs { BoundingBox, BrowserTab, css, open_tab }
+import ../engraving/figures { Bounds, Figure }
+import ../engraving/glyphs { Glyph }
+import ../engraving/ink { Ink }
+import ../engraving/systems { System }
+import ../helpers { editor }
+import ../links
+import ../music/clef { Clef }
+import ../music/key { Key }
+import ../score { Score }
+import ../song { Song }
+
+const sampler = Song {
+  key: Key { fifths: -2 },
+  text: """
+    C#4 Ab2 B. F##/ R4 R2 R Dbb'/ R/
+    R/4 G/8 R/8 A/12 R/24 A5/8 C/3 D/3 E/3 G'2/3 R/3 G,3
+    One two-fold _ long-er _ than all the rest _ _ of them
+    """,
+}
+
+fn all_ink(system: System) -> Ink {
+  var drawn = system.ink
+  for piece in system.pieces { drawn.add(piece.ink) }
+  drawn
+}
+
+test "the sampler has every symbol" {
+  engraved = Clef.all.flat_map(clef => systems.engrave(Score(Song { ..sampler, clef }), 8800))
+  names = engraved.flat_map(system => all_ink(system).marks).map(mark => mark.name)
+  expect Glyph.all.filter(glyph => not names.has(glyph.name)) == []
+}
+
+// A system, and the box that it has on the screen.
+data ShownLine { selector: Text, system: System, frame: BoundingBox }
+
+// The bounds of each element that matches, in the system's own units.
+fn ShownLine.find(self, tab: BrowserTab, selector: Str) -> List<Bounds> {
+  scale = F64(@system.width) / @frame.width
+  tab.bounding_boxes(css("{@selector} {selector}")).map(box => {
+    (left, top) = ((box.x - @frame.x) * scale, (box.y - @frame.y) * scale + F64(@system.top))
+    Bounds { left, top, right: left + box.width * scale, bottom: top + box.height * scale }
+  })
+}
+
+// A step from a line to a space is 50 units.
+fn are_close(a: Bounds, b: Bounds) -> Bool {
+  [a.left - b.left, a.top - b.top, a.right - b.right, a.bottom - b.bottom].all(
+    gap => gap.abs() < 3.0
+  )
+}
+
+fn ShownLine.check_marks(self, tab: BrowserTab) {
+  marks = all_ink(@system).marks
+  expect tab.count(css("{@selector} path")) == marks.size
+  for outline in Set.of(marks.map(mark => mark.outline)) {
+    alike = marks.filter(mark => mark.outline == outline)
+    shown = @find(tab, "path[d='{outline}']")
+    expect shown.size == alike.size
+    for i, mark in alike {
+      expect are_close(shown[i], Figure(outline).bounds().moved(F64(mark.x), F64(mark.y)))
+    }
+  }
+}
+
+fn ShownLine.check_labels(self, tab: BrowserTab) {
+  labels = all_ink(@system).labels
+  expect tab.texts(css("{@selector} text")) == labels.map(label => label.text)
+  for i, shown in @find(tab, "text") {
+    // A line of Times reaches 0.89 of its size above the baseline and 0.22 below, to the nearest
+    // pixel.
+    (x, y, size) = (F64(labels[i].x), F64(labels[i].y), F64(labels[i].lettering.size))
+    expect (shown.center().x - x).abs() < 15.0
+    expect (y - 0.89 * size - shown.top).abs() < 15.0
+      and (y + 0.22 * size - shown.bottom).abs() < 15.0
+  }
+}
+
+fn ShownLine.check_strips(self, tab: BrowserTab) {
+  strips = @find(tab, ".note rect")
+  expect strips.map(strip => strip.center().x.round()) == @system.pieces.map(piece => F64(piece.x))
+}
+
+fn check_shows(tab: BrowserTab, song: Song) {
+  view_box = tab.attribute(css(".sheet svg:first-child"), "viewBox") else ""
+  width = view_box.words().list()[2].to_int() else panic("a view box has a width")
+  engraved = systems.engrave(Score(song), width)
+  frames = tab.bounding_boxes(css(".sheet svg"))
+  expect frames.size == engraved.size and frames.size > 1
+  for i, system in engraved {
+    line = ShownLine { selector: ".sheet svg:nth-child({i + 1})", system, frame: frames[i] }
+    line.check_marks(tab)
+    line.check_labels(tab)
+    line.check_strips(tab)
+    if i > 0 {
+      expect frames[i].y > frames[i - 1].y + frames[i - 1].height - 0.1
+    }
+  }
+}
+
+test "the screen shows every mark in its place, and again after a change" with test_tabs {
+  set_time_limit(120s)
+  tab = open_tab("/#{links.to_fragment(sampler)}")
+  for clef in Clef.all {
+    tab.type("Clef", clef.label)
+    check_shows(tab, Song { ..sampler, clef })
+  }
+
+  tab.type(editor, "Gb48")
+  check_shows(tab, Song { ..sampler, clef: :bass, text: "Gb48" })
+}
+
+test "so do a phone and a printout" with test_tabs {
+  set_time_limit(120s)
+  tab = open_tab("/#{links.to_fragment(sampler)}")
+  tab.resize(390, 800)
+  check_shows(tab, sampler)
+  tab.resize(800, 800)
+  tab.set_printing(true)
+  check_shows(tab, sampler)
+}
