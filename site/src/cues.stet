@@ -7,6 +7,14 @@ pub data Cue { note: Int, midi: Int?, start: Duration, end: Duration }
 
 // The cues from one note to the end, timed from the start of that note.
 pub fn cues_from(score: Score, first: Int) -> List<Cue> {
+  // Each note from `first` on has one cue, at its own pitch, which begins as the one before ends.
+  claim result.size == max(score.tune.notes.size - max(first, 0), 0)
+  claim every i, cue in result {
+    cue.note == max(first, 0) + i and cue.midi == score.tune.notes[cue.note].note.pitch?.midi()
+  }
+
+  claim every i in 1..result.size { result[i].start == result[i - 1].end }
+
   var cues = List<Cue>(), ticks = 0
   for index, typed in score.tune.notes {
     if index < first { continue }

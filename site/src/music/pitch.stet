@@ -11,6 +11,11 @@ pub table Letter | label: Str | semitones: Int | fifths: Int {
   b              | "B"        | 11             | 5
 }
 
+// The letters are a tone apart, except for the semitone from E to F.
+claim every letter: Letter {
+  letter.semitones == 2 * Int(letter) - if letter is :c | :d | :e { 0 } else { 1 }
+}
+
 pub table Accidental | semitones: Int | typed: Str | symbol: Str | label: Str {
   double_flat        | -2             | "bb"       | "♭♭"        | "double flat"
   flat               | -1             | "b"        | "♭"         | "flat"
@@ -18,6 +23,8 @@ pub table Accidental | semitones: Int | typed: Str | symbol: Str | label: Str {
   sharp              | 1              | "#"        | "♯"         | "sharp"
   double_sharp       | 2              | "##"       | "♯♯"        | "double sharp"
 }
+
+claim every sign: Accidental { sign.semitones == Int(sign) - Int(Accidental.natural) }
 
 // Octave 4 runs from middle C up to the next B.
 pub data Pitch { letter: Letter, accidental: Accidental = :natural, octave: Int = 4 }
