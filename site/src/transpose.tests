@@ -1,4 +1,5 @@
 import ./examples
+import ./music/clef { Clef }
 
 fn moved(text: Str, semitones: Int) -> Text? {
   song = try transposed(Song { text }, semitones)
@@ -21,4 +22,37 @@ test "going up and then down gives the song back" {
   (example, semitones) = (each(examples.all), each(1..12))
   up = transposed(example, semitones) else panic("the examples have room to move")
   expect transposed(up, -semitones) == example
+}
+
+type Semitones = Int where -6 <= it <= 6
+type Length = Int where 1 <= it <= 200
+
+table Octave | mark: Str {
+  low        | ","
+  home       | ""
+  high       | "'"
+}
+
+test "in any key and clef, the new text has the same tune, moved by just that much" (
+  typed: List<(Letter, Accidental, Octave, Length)>,
+  signature: Key,
+  clef: Clef,
+  semitones: Semitones,
+) {
+  words = typed.map(
+    ((letter, sign, octave, ticks)) => "{letter.name}{sign.symbol}{octave.mark}{ticks}/24"
+  )
+  song = Song { text: words.map(word => "R {word}\nlà").join("\n"), key: signature, clef }
+  new_song = transposed(song, semitones) else panic("these notes have room to move")
+  (before, after) = (read_tune(song.text, clef).notes, read_tune(new_song.text, clef).notes)
+  expect before.size == 2 * typed.size and after.size == before.size
+  for i, was in before {
+    expect after[i].note.pitch?.midi() == was.note.pitch.map(pitch => pitch.midi() + semitones)
+    expect after[i].note.ticks == was.note.ticks
+    expect after[i].lyrics.map(lyric => lyric.sung) == was.lyrics.map(lyric => lyric.sung)
+  }
+
+  // Each fifth moves the tonic by seven semitones.
+  expect (7 * (new_song.key.fifths - signature.fifths) - semitones) % 12 == 0
+  expect new_song.key.mode == signature.mode
 }
