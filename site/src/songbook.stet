@@ -15,7 +15,7 @@ pub fn Songbook.find(self, id: Str) -> Entry? { @entries.first_where(entry => en
 pub fn Songbook.latest(self) -> Entry? { @find(@last_opened) else try @entries.first() }
 
 pub fn Songbook.save(edit self, saved: Entry) {
-  claim @entries.has(saved)
+  claim @entries.has(saved) and @latest() == saved
   claim every other in old @entries { other.id == saved.id or @entries.has(other) }
 
   @last_opened = saved.id
@@ -25,4 +25,9 @@ pub fn Songbook.save(edit self, saved: Entry) {
   }
 }
 
-pub fn Songbook.remove(edit self, id: Str) { @entries.retain(entry => entry.id != id) }
+pub fn Songbook.remove(edit self, id: Str) {
+  claim @find(id) is none
+  claim every other in old @entries { other.id == id or @entries.has(other) }
+
+  @entries.retain(entry => entry.id != id)
+}
