@@ -38,6 +38,21 @@ test "the key, the time, the clef and the pickup each change what's drawn" {
     == [0, 1, 0]
 }
 
+test "each pickup that's offered puts the first bar line where its name says" {
+  tab = open_tab("/")
+  tab.type("Time", "2/4")
+  tab.type(editor, "G/4 ".repeat(7))
+  for (name, sixteenths) in [
+    ("¼ of a quarter", 1), ("½ of a quarter", 2), ("¾ of a quarter", 3), ("1 quarter", 4),
+    ("1½ quarters", 6),
+  ] {
+    tab.type("Pickup", name)
+    line = tab.bounding_boxes(css("[data-mark=bar_line]"))[0]
+    expect tab.bounding_boxes(css("[data-mark$=_head]")).count(head => head.x < line.x)
+      == sixteenths
+  }
+}
+
 test "a pickup that's too long for a new meter shows as none" {
   tab = open_tab("/")
   tab.type(editor, "C2 D2")

@@ -43,3 +43,13 @@ expect Key {}.label() == "C major"
 expect Key { fifths: -3 }.label() == "E♭ major"
 expect Key { fifths: -7, mode: :minor }.label() == "A♭ minor"
 expect Key { fifths: 7, mode: :minor }.label() == "A♯ minor"
+
+// A key is chosen by its name, so a wrong name would print the wrong signature.
+test "each key is named for its tonic, as its own signature spells it" {
+  chosen = Key { fifths: each(-7..=7), mode: each(Mode.all) }
+
+  // A fifth is four letters up, and the minor key with no signature is A.
+  letter = Letter.all[(4 * chosen.fifths + if chosen.mode is :minor { 5 } else { 0 }).floor_mod(7)]
+  expect chosen.label()
+    == "{letter.name.upper_ascii()}{chosen.accidental_of(letter).symbol} {chosen.mode.name}"
+}

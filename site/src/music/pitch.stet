@@ -43,3 +43,4 @@ expect Pitch { letter: :a }.midi() == 69
 expect Pitch { letter: :c, accidental: :flat }.midi() == Pitch { letter: :b, octave: 3 }.midi()
 expect Pitch { letter: :c, accidental: :flat }.step() == Pitch { letter: :b, octave: 3 }.step() + 1
 expect Pitch { letter: :f, accidental: :sharp }.label() == "F♯"
+expect Accidental.all.all(sign => sign.label == sign.name.replace("_", " "))

@@ -78,3 +78,5 @@ table fraction_sign(ticks: Int) -> Text? {
 expect [48, 8, 47].map(in_quarters) == ["2 quarters", "⅓ of a quarter", "1 23/24 quarters"]
 expect Value.all.sorted_by(value => -value.ticks) == Value.all
 expect Value.dotted_half.label() == "dotted half"
+expect Shape.all.all(shape => shape.label == shape.name.replace("_", "-"))
+expect [3, 4, 6, 8, 9, 12, 16, 18].filter_map(fraction_sign).join("") == "⅛⅙¼⅓⅜½⅔¾"

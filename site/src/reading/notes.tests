@@ -12,6 +12,7 @@ test "lengths count quarter notes" {
 
 test "signs and octave marks change the pitch" {
   expect midi("C c C# Db C## Dbb C♯ D♭") == [60, 60, 61, 61, 62, 60, 61, 61]
+  expect midi("B♮ C♯♯ D♭♭ C‘") == [71, 62, 60, 72]
   expect midi("b bb bbb") == [71, 70, 69]
   expect midi("C' C’2 C'' C, Bb,,/") == [72, 72, 84, 48, 46]
   expect read_note("G", 3).pitch == Pitch { letter: :g, octave: 3 }
