@@ -1,4 +1,5 @@
 import ../song { Song }
+import ./figures { Bounds, Figure }
 import ./ink { Mark }
 
 fn engraved(text: Str, width: Int = 9000) -> List<System> { engrave(Score(Song { text }), width) }
@@ -60,6 +61,10 @@ test "a bar of silence is a whole rest in any meter" {
   system = engrave(Score(Song { text: "R7", meter: :three_four }), 9000)[0]
   expect system.pieces.flat_map(piece => piece.ink.marks).map(mark => mark.name)
     == ["whole_rest", "whole_rest", "quarter_rest"]
+}
+
+test "rests that were typed apart stay apart, so that each can be clicked" {
+  expect engraved("R2 R R")[0].pieces.map(piece => piece.note) == [0, 1, 2]
 }
 
 fn stems_of(text: Str) -> List<(Int, Int)> {
@@ -140,6 +145,37 @@ test "a hyphen joins a word's syllables, and a line follows its last one while t
   expect system.marks("hyphen").size == 1 and system.marks("extender").size == 1
   expect system.pieces[2].x < system.marks("extender")[0].x < system.pieces[3].x
 }
+
+fn System.bounds_of(self, name: Str) -> List<Bounds> {
+  @marks(name).map(mark => Figure(mark.outline).bounds().moved(F64(mark.x), F64(mark.y)))
+}
+
+test "a hyphen is midway between its syllables, in its own verse" {
+  system = engraved("C2 D2\none two\nla-la")[0]
+  [first, second] =
+    system.lyrics().filter(label => label.text == "la") else panic("the word has two syllables")
+  hyphen = system.bounds_of("hyphen")[0].center()
+  expect (hyphen.x - F64(first.x + second.x) / 2.0).abs() < 1.0
+  expect F64(first.y - 80) < hyphen.y < F64(first.y)
+}
+
+test "an extension line ends with its last note, or else short of the next word" {
+  roomy = engraved("C D E F\nah _ _ *")[0]
+  expect roomy.bounds_of("extender")[0].right == F64(roomy.pieces[2].x + 62)
+
+  // In Times at this size, "strengths" is 642 units wide.
+  tight = engraved("C D/4 E\nah _ strengths")[0]
+  expect tight.bounds_of("extender")[0].right < F64(tight.pieces[2].x - 642 / 2)
+}
+
+test "a slur runs from its syllable's first note to its last, clear of those between" {
+  system = engraved("G A C A G\nso ah _ _ me")[0]
+  slur = system.bounds_of("slur")[0]
+  expect (slur.left, slur.right) == (F64(system.pieces[1].x), F64(system.pieces[3].x))
+  expect slur.bottom > system.bounds_of("black_head")[2].bottom + 50.0
+}
+
+test "only the first verse has slurs" { expect marks("C D\none two\nah _", "slur") == [] }
 
 test "notes that share a syllable are slurred, even over a line break" {
   expect marks("C D E F G A\nA-_ _ men so _", "slur").size == 2
