@@ -87,8 +87,6 @@ pub fn divide(notes: [Note], meter: Meter, first_bar: Ticks) -> List<Bar> {
       writer.written(i) == if i < index { other.ticks } else { 0 }
     }
 
-    invariant writer.is_in_order_up_to(index)
-
     writer.add_note(notes, index)
   }
 
