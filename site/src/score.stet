@@ -1,6 +1,7 @@
 // Turns a song into bars of written notes, ready to be laid out.
 import ./music/accidentals { Signed }
 import ./music/bars { Note, Piece }
+import ./music/groups
 import ./music/value
 import ./reading/tune { BarCheck, Problem, Tune, read_tune }
 import ./song { Song }
@@ -23,7 +24,8 @@ pub type Score {
   claim every i, bar in @bars {
     bars.runs_from(@song.meter.bar_ticks() - room_in(@song, i), pieces_in(bar))
   }
-  claim every bar in @bars { bars.keeps_triplets_whole(pieces_in(bar)) }
+  // No plain value interrupts a triplet, which is what `groups.triplets` relies on.
+  claim every bar in @bars { groups.is_like_a_bar(pieces_in(bar)) }
   // Each bar has the signs that it needs in the song's own key.
   claim every bar in @bars {
     every i, signed in bar { accidentals.is_right(@song.key, bar[..i], signed) }

@@ -57,7 +57,7 @@ fn share_beam(meter: Meter, piece: Piece, next: Piece) -> Bool {
 fn is_short_note(piece: Piece) -> Bool { piece.pitch is not none and piece.value.shape.flags > 0 }
 
 // Score claims this of each of its bars.
-spec fn is_like_a_bar(pieces: [Piece]) -> Bool {
+pub spec fn is_like_a_bar(pieces: [Piece]) -> Bool {
   pieces.first() is some(first)
     and bars.runs_from(first.start, pieces)
     and bars.keeps_triplets_whole(pieces)
