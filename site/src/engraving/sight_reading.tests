@@ -34,6 +34,8 @@ data Typed {
   length: TypedLength,
   is_rest: Bool = false,
   verses: Verses = 0,
+  // Whether it holds the syllable before, in each verse that gives it none of its own.
+  is_held: Bool = false,
 }
 
 // A pitch is its lines and spaces up from middle C, and its alteration. A silence has none.
@@ -60,15 +62,18 @@ fn Typed.syllables(self) -> List<Text> {
   List.filled_by(if @is_rest { 0 } else { @verses }, verse => "{name}{verse + 1}")
 }
 
+fn Typed.lyric(self, verse: Int) -> Text {
+  if @syllables().get(verse) is some(syllable) { return syllable }
+  if @is_held { "_" } else { "*" }
+}
+
 // Each line of notes has two lines of lyrics beneath it.
 fn text_of(notes: [Typed]) -> Text {
   var text = ""
   for line in notes.chunks(5) {
     text += line.map(note => note.text()).join(" ") + "\n"
     sung = line.filter(note => not note.is_rest)
-    for verse in 0..2 {
-      text += sung.map(note => "{note.syllables().get(verse) else "*"}").join(" ") + "\n"
-    }
+    for verse in 0..2 { text += sung.map(note => note.lyric(verse)).join(" ") + "\n" }
   }
 
   text
@@ -93,7 +98,29 @@ fn hear(edit heard: List<Heard>, next: Heard) {
   }
 }
 
-data Reader { heard: List<Heard> = [], bar_lengths: List<Int> = [], is_tied: Bool = false }
+data Reader {
+  heard: List<Heard> = [],
+  bar_lengths: List<Int> = [],
+  is_tied: Bool = false,
+  // The index in `heard` of the note that began the slur that's still open.
+  slur_start: Int? = none,
+}
+
+// Wherever its ends are, a curve from one note to the next is taken for a tie if they're at one
+// height, unless the second has a sign that changes its pitch.
+fn Reader.follow_slur(edit self, written: Written) {
+  if written.ends_slur {
+    start = @slur_start.take() else panic("a slur ends that never began")
+    if @heard[start..] is [first, _] and first.pitch is some((step, alteration)) {
+      expect written.step != step or (written.sign else alteration) != alteration
+    }
+  }
+
+  if written.begins_slur {
+    expect @slur_start is none
+    @slur_start = @heard.size - 1
+  }
+}
 
 fn Reader.read_bar(edit self, bar: [Written], signature: [(Int, Int)], bar_ticks: Int) {
   // A whole rest that's alone fills its bar, whatever the meter.
@@ -103,7 +130,7 @@ fn Reader.read_bar(edit self, bar: [Written], signature: [(Int, Int)], bar_ticks
     expect written.is_tied_back == @is_tied
     @is_tied = written.is_tied_on
     step = written.step else {
-      expect not written.is_tied_back and not written.is_tied_on
+      expect not written.is_tied_back and not written.is_tied_on and @slur_start is none
       hear(edit @heard, Heard {
         pitch: none,
         ticks: if is_silent { bar_ticks } else { written.ticks },
@@ -124,6 +151,8 @@ fn Reader.read_bar(edit self, bar: [Written], signature: [(Int, Int)], bar_ticks
         syllables: written.syllables,
       })
     }
+
+    @follow_slur(written)
   }
 
   @bar_lengths.push(if is_silent { bar_ticks } else { bar.sum(written => written.ticks) })
@@ -206,7 +235,7 @@ fn check_reads_back(notes: [Typed], settings: Song, width: Int = 8800) {
 
   var meant = List<Heard>()
   for note in notes { hear(edit meant, note.meant(song.clef)) }
-  expect reader.heard == meant and not reader.is_tied
+  expect reader.heard == meant and not reader.is_tied and reader.slur_start is none
 
   for i in 0..reader.bar_lengths.size - 1 {
     expect reader.bar_lengths[i] == if i == 0 and has_pickup { song.pickup } else { bar_ticks }
@@ -249,6 +278,26 @@ test "every pitch reads back, in every key and clef" {
   }
 
   check_reads_back(notes, Song { key: Key { fifths: each(-7..=7) }, clef: each(Clef.all) })
+}
+
+type Neighbor = Int where 0 <= it <= 1
+
+// Generated tunes seldom stay at one height, which is where slurs and ties look alike.
+test "a tune that keeps repeating its notes reads back, whichever syllables are held" (
+  chosen: List<(Typed, Neighbor, Neighbor, Short)>,
+  meter: Meter,
+  width: Width,
+) {
+  notes = chosen.map(((note, letter, alteration, eighths)) => Typed {
+    ..note,
+    letter,
+    alteration,
+    octaves: 0,
+    length: :short(eighths, :halves),
+    verses: 0,
+  })
+
+  check_reads_back(notes, Song { meter }, width: width)
 }
 
 type Syllable = word | hyphenated | held | skipped

@@ -16,6 +16,8 @@ pub data Written {
   ticks: Int,
   is_tied_back: Bool,
   is_tied_on: Bool,
+  begins_slur: Bool,
+  ends_slur: Bool,
   is_beamed_on: Bool,
   syllables: List<Text>,
 }
@@ -75,13 +77,16 @@ fn Staff.is_beam(self, mark: Seen) -> Bool {
 
 fn Staff.read_symbol(self, symbol: Seen) -> Written {
   // A slur ends over the middle of a head, and a tie ends beside it.
-  ties = @seen.filter(mark => mark.look is :arch and (mark.y - symbol.y).abs() < 2.0 * near)
+  arches = @seen.filter(mark => mark.look is :arch)
+  ties = arches.filter(mark => (mark.y - symbol.y).abs() < 2.0 * near)
   Written {
     step: if is_head(symbol) { @step_of(symbol) } else { none },
     sign: @seen.filter(mark => stands_before(mark, symbol)).filter_map(alteration_of).first(),
     ticks: @ticks_of(symbol),
     is_tied_back: ties.any(tie => symbol.bounds.left - near < tie.bounds.right < symbol.x() - 10.0),
     is_tied_on: ties.any(tie => symbol.x() + 10.0 < tie.bounds.left < symbol.bounds.right + near),
+    begins_slur: arches.any(arch => (arch.bounds.left - symbol.x()).abs() < 1.0),
+    ends_slur: arches.any(arch => (arch.bounds.right - symbol.x()).abs() < 1.0),
     is_beamed_on: @is_beamed_on(symbol),
     syllables: @labels
       .filter(label => label.lettering is :lyric and (F64(label.x) - symbol.x()).abs() < 1.0)
