@@ -22,6 +22,8 @@ pub data Column {
   // Whether a tie, and whether a slur, leads on from this to the next column.
   is_tied: Bool,
   is_slurred: Bool,
+  // Whether a slur leads here from the column before.
+  is_slurred_back: Bool,
   syllables: List<Syllable>,
   held_verses: List<Int>,
   x: Int = 0,
@@ -42,21 +44,37 @@ pub fn Column.new(score: Score, signed: Signed) -> Column {
   piece = signed.piece
   typed = score.tune.notes[piece.note]
   is_tied = piece.pitch is not none and piece.elapsed + piece.value.ticks < typed.note.ticks
+  slur_arrives = is_slurred_to(score, piece.note)
+  slur_leaves = is_slurred_to(score, piece.note + 1)
   Column {
     piece,
     symbol: glyphs.of_shape(piece.value.shape, piece.pitch is none),
     sign: signed.sign.map(glyphs.of_sign),
     place: piece.pitch.map(pitch => score.song.clef.place_of(pitch)) else 0,
     is_tied,
-    is_slurred: is_slurred_to(score, piece.note + 1)
-      or (is_tied and is_slurred_to(score, piece.note)),
+    is_slurred: slur_leaves or (is_tied and slur_arrives),
+    is_slurred_back: slur_arrives or (piece.is_continuation() and slur_leaves),
     syllables: if piece.is_continuation() { [] } else { typed.lyrics.filter_map(syllable_of) },
     held_verses: typed.lyrics.filter(lyric => lyric.sung is :held).map(lyric => lyric.verse),
   }
 }
 
-// Notes that share a syllable of the first verse are slurred, unless a rest comes between them.
 fn is_slurred_to(score: Score, note: Int) -> Bool {
+  if not shares_syllable(score, note) { return false }
+  is_pair = not shares_syllable(score, note - 1) and not shares_syllable(score, note + 1)
+  not (is_pair and would_look_tied(score, note))
+}
+
+// A curve between two notes at one height is read as a tie, unless a sign changes the pitch.
+fn would_look_tied(score: Score, note: Int) -> Bool {
+  (before, pitch) = (score.tune.notes[note - 1].note.pitch, score.tune.notes[note].note.pitch)
+  if before?.step() != pitch?.step() { return false }
+  before == pitch
+    or score.bars.all(bar => bar.all(signed => signed.piece.note != note or signed.sign is none))
+}
+
+// Whether a note holds the first verse's syllable from the note before, with no rest between them.
+fn shares_syllable(score: Score, note: Int) -> Bool {
   notes = score.tune.notes
   0 < note < notes.size
     and notes[note - 1].note.pitch is not none

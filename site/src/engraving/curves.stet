@@ -47,9 +47,8 @@ pub fn slurs(columns: [Column], line_end: Int) -> List<Mark> {
   var marks = List<Mark>(), first = 0
   for i, column in columns {
     if column.is_slurred and i + 1 < columns.size { continue }
-    if first < i or column.is_slurred or (i == 0 and column.held_verses.has(0)) {
-      comes_in = first == 0 and columns[0].holds_syllable(0)
-      left = columns[first].x - if comes_in { loose_end } else { 0 }
+    if first < i or column.is_slurred or column.is_slurred_back {
+      left = columns[first].x - if columns[first].is_slurred_back { loose_end } else { 0 }
       marks.push(
         slur(
           columns[first..=i],

@@ -106,13 +106,15 @@ data Reader {
   slur_start: Int? = none,
 }
 
-// Wherever its ends are, a curve from one note to the next is taken for a tie if they're at one
+// Wherever its ends are, a curve from one head to the next is taken for a tie if they're at one
 // height, unless the second has a sign that changes its pitch.
 fn Reader.follow_slur(edit self, written: Written) {
   if written.ends_slur {
     start = @slur_start.take() else panic("a slur ends that never began")
     if @heard[start..] is [first, _] and first.pitch is some((step, alteration)) {
-      expect written.step != step or (written.sign else alteration) != alteration
+      expect written.is_tied_back
+        or written.step != step
+        or (written.sign else alteration) != alteration
     }
   }
 
