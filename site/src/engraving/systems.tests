@@ -198,3 +198,19 @@ test "a line begins with the end of a slur only if the line before began one" {
       .map(system => system.marks("slur").size)
     == [0, 0]
 }
+
+test "a dot is clear of its own note's flags" {
+  system = engraved(each("G/.", "F/4."))[0]
+  expect system.bounds_of("flag_up")[0].right < system.bounds_of("dot")[0].left
+}
+
+test "the ledger lines of short notes don't run together" {
+  [first, second] = engraved("C/4 C/4")[0].bounds_of("ledger_line") else panic("each C has one")
+  expect first.right < second.left
+}
+
+test "a triplet's bracket is above a slur or a tie" {
+  (text, curve) = each(("D'/3 E'/3 D'/3\nah _ _", "slur"), ("G'/3 G'/3 G'4/3", "tie"))
+  system = engraved(text)[0]
+  expect system.bounds_of("bracket")[0].bottom < system.bounds_of(curve)[0].top
+}
