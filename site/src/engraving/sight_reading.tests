@@ -5,6 +5,7 @@ import ../music/key { Key }
 import ../music/meter { Meter }
 import ../score { Score }
 import ../song { Song }
+import ./figures { Bounds }
 import ./staves { Staff, Written }
 import ./systems { System }
 
@@ -208,6 +209,30 @@ fn check_is_legible(staff: Staff, system: System) {
   }
 }
 
+// The reader above finds a mark even under other ink, where a musician wouldn't.
+fn check_nothing_is_covered(staff: Staff) {
+  marks = staff.seen.filter(mark => not staff.lines.has(mark))
+  for dot in marks.filter(mark => mark.name() == "dot") {
+    // A curve's bounds are mostly empty, and may well hold a dot.
+    expect marks.filter(mark => mark.look is not :arch and mark.bounds.touches(dot.bounds)) == [dot]
+  }
+
+  levels = marks.filter(mark => mark.look is :level)
+  for line in levels {
+    expect levels.filter(other => other.bounds.touches(line.bounds)) == [line]
+  }
+
+  for three in staff.labels.filter(label => label.lettering is :triplet) {
+    // In Times, a numeral is half as wide as the font's size.
+    size = F64(three.lettering.size)
+    bounds = Bounds { left: -size / 4.0, top: -0.7 * size, right: size / 4.0, bottom: 0.0 }.moved(
+      F64(three.x),
+      F64(three.y),
+    )
+    expect staff.seen.filter(mark => mark.bounds.touches(bounds)) == []
+  }
+}
+
 fn check_reads_back(notes: [Typed], settings: Song, width: Int = 8800) {
   song = Song { ..settings, text: text_of(notes) }
   engraved = systems.engrave(Score(song), width)
@@ -232,6 +257,7 @@ fn check_reads_back(notes: [Typed], settings: Song, width: Int = 8800) {
     }
 
     check_is_legible(staff, system)
+    check_nothing_is_covered(staff)
     if i + 1 < engraved.size { expect staff.bar_lines().last()?.right == F64(system.width) }
   }
 

@@ -163,12 +163,21 @@ fn Staff.step_of(self, head: Seen) -> Int {
 // Lengths
 
 fn Staff.ticks_of(self, symbol: Seen) -> Int {
-  has_dot =
-    @seen.any(mark => 0.0 < mark.bounds.left - symbol.bounds.right < near and mark.name() == "dot")
+  right = @right_edge_of(symbol)
+  has_dot = @seen.any(
+    mark => symbol.bounds.right < mark.bounds.left < right + near and mark.name() == "dot"
+  )
   above = 96 * (if has_dot { 3 } else { 2 }) * (if @is_triplet(symbol) { 2 } else { 3 })
   below = 6 << @halvings_of(symbol)
   if above % below != 0 { panic("a symbol has a length that can't be typed") }
   above / below
+}
+
+// The flag of a stem that goes up sticks out beyond its head.
+fn Staff.right_edge_of(self, symbol: Seen) -> F64 {
+  stem = @stem_of(symbol) else return symbol.bounds.right
+  flag = @seen.first_where(mark => mark.bounds.touches(stem) and mark.name() == "flag_up")
+  (flag else symbol).bounds.right
 }
 
 fn Staff.stem_of(self, symbol: Seen) -> Bounds? {
