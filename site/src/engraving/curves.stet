@@ -12,12 +12,15 @@ const loose_end = 190
 
 data Point { x: Int, y: Int }
 
+// A curve runs from its mark's `x` to `right`.
+pub data Curve { mark: Mark, right: Int }
+
 // `line_end` is where a tie stops if its note goes on in the next line.
-pub fn ties(columns: [Column], index: Int, line_end: Int) -> List<Mark> {
+pub fn ties(columns: [Column], index: Int, line_end: Int) -> List<Curve> {
   column = columns[index]
-  var marks = List<Mark>()
+  var drawn = List<Curve>()
   if index == 0 and column.piece.is_continuation() and not column.is_rest() {
-    marks.push(tie(column, column.x - loose_end, column.x - end_inset, side_for([column])))
+    drawn.push(tie(column, column.x - loose_end, column.x - end_inset, side_for([column])))
   }
 
   if column.is_tied {
@@ -26,10 +29,10 @@ pub fn ties(columns: [Column], index: Int, line_end: Int) -> List<Mark> {
     // A tie that has to start on the stem's side starts beyond the stem.
     left = if side < 0 and column.is_stem_up() { column.right() } else { column.x }
     right = columns.get(index + 1)?.x else line_end
-    marks.push(tie(column, left + end_inset, right - end_inset, side))
+    drawn.push(tie(column, left + end_inset, right - end_inset, side))
   }
 
-  marks
+  drawn
 }
 
 // A curve goes under the heads, which is 1, if all their stems go up. Otherwise it goes over them.
@@ -37,19 +40,19 @@ fn side_for(notes: [Column]) -> Int {
   if notes.all(note => note.is_stem_up()) { 1 } else { -1 }
 }
 
-fn tie(column: Column, left: Int, right: Int, side: Int) -> Mark {
+fn tie(column: Column, left: Int, right: Int, side: Int) -> Curve {
   y = column.y() + side * tie_clearance
   bend = min(25 + (right - left) / 14, 60)
   curve("tie", Point { x: left, y }, Point { x: right, y }, side * bend)
 }
 
-pub fn slurs(columns: [Column], line_end: Int) -> List<Mark> {
-  var marks = List<Mark>(), first = 0
+pub fn slurs(columns: [Column], line_end: Int) -> List<Curve> {
+  var drawn = List<Curve>(), first = 0
   for i, column in columns {
     if column.is_slurred and i + 1 < columns.size { continue }
     if first < i or column.is_slurred or column.is_slurred_back {
       left = columns[first].x - if columns[first].is_slurred_back { loose_end } else { 0 }
-      marks.push(
+      drawn.push(
         slur(
           columns[first..=i],
           left,
@@ -61,10 +64,10 @@ pub fn slurs(columns: [Column], line_end: Int) -> List<Mark> {
     first = i + 1
   }
 
-  marks
+  drawn
 }
 
-fn slur(notes: [Column], left: Int, right: Int) -> Mark {
+fn slur(notes: [Column], left: Int, right: Int) -> Curve {
   side = side_for(notes)
   from = Point { x: left, y: slur_height(notes[0], side) }
   to = Point { x: right, y: slur_height(notes[notes.size - 1], side) }
@@ -88,7 +91,7 @@ fn slur_height(note: Column, side: Int) -> Int {
 }
 
 // A crescent whose middle lies `sag` below the straight line between its ends.
-fn curve(name: Str, from: Point, to: Point, sag: Int) -> Mark {
+fn curve(name: Str, from: Point, to: Point, sag: Int) -> Curve {
   (run, drop) = (to.x - from.x, to.y - from.y)
 
   // A Bézier curve gets three quarters of the way to its control points.
@@ -99,5 +102,5 @@ fn curve(name: Str, from: Point, to: Point, sag: Int) -> Mark {
     + "C{far.x} {far.y + inner} {near.x} {near.y + inner} 0 0z"
   top = min(from.y, to.y) + min(sag - thickness, 0)
   bottom = max(from.y, to.y) + max(sag + thickness, 0)
-  Mark { name, x: from.x, y: from.y, outline, top, bottom }
+  Curve { mark: Mark { name, x: from.x, y: from.y, outline, top, bottom }, right: to.x }
 }

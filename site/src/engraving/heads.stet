@@ -1,10 +1,8 @@
 // Draws a note's head or a rest, with its sign, its dot and its ledger lines.
 import ./ink { Mark }
 import ./columns { Column }
-import ./measures { sign_margin }
+import ./measures { first_ledger, flag_room, ledger_overhang, sign_margin }
 
-const first_ledger = 6
-const ledger_overhang = 28
 const dot_distance = 58
 
 pub fn draw(column: Column) -> List<Mark> {
@@ -21,7 +19,9 @@ pub fn draw(column: Column) -> List<Mark> {
 // The dot of a note that's on a line goes in the space above.
 fn dot(column: Column) -> Mark {
   place = if column.place % 2 == 0 { column.place + 1 } else { column.place }
-  ink.glyph(:dot, column.right() + dot_distance, ink.y_of(place))
+  follows_flag = column.stem is some(stem) and stem.is_up and stem.flags > 0
+  x = column.right() + dot_distance + (if follows_flag { flag_room } else { 0 })
+  ink.glyph(:dot, x, ink.y_of(place))
 }
 
 fn ledger_lines(column: Column) -> List<Mark> {

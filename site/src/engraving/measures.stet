@@ -7,9 +7,12 @@ import ./columns { Column, Syllable }
 import ./justify { Gap }
 
 pub const sign_margin = 36
+pub const flag_room = 90
+pub const first_ledger = 6
+pub const ledger_overhang = 28
 const dot_room = 80
-const flag_room = 90
 const note_margin = 50
+const ledger_margin = 24
 const bar_margin = 140
 const word_margin = 70
 const hyphen_margin = 120
@@ -57,7 +60,12 @@ fn room_before(first: Column) -> Int { max(bar_margin + reach_left(first), reach
 // With no next column, these two give the room up to the bar line.
 fn room_for_symbols(column: Column, next: Column?, is_beamed: Bool) -> Int {
   reach_right(column, is_beamed)
-    + (next.map(other => note_margin + reach_left(other)) else bar_margin)
+    + (next.map(other => margin_between(column, other) + reach_left(other)) else bar_margin)
+}
+
+fn margin_between(column: Column, next: Column) -> Int {
+  have_ledger_lines = min(column.place.abs(), next.place.abs()) >= first_ledger
+  if have_ledger_lines { 2 * ledger_overhang + ledger_margin } else { note_margin }
 }
 
 fn room_for_words(column: Column, next: Column?) -> Int {

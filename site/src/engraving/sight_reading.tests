@@ -7,6 +7,7 @@ import ../score { Score }
 import ../song { Song }
 import ./figures { Bounds }
 import ./staves { Staff, Written }
+import ./symbols
 import ./systems { System }
 
 type LetterIndex = Int where 0 <= it <= 6
@@ -210,7 +211,7 @@ fn check_is_legible(staff: Staff, system: System) {
 }
 
 // The reader above finds a mark even under other ink, where a musician wouldn't.
-fn check_nothing_is_covered(staff: Staff) {
+fn check_nothing_is_covered(staff: Staff, system: System) {
   marks = staff.seen.filter(mark => not staff.lines.has(mark))
   for dot in marks.filter(mark => mark.name() == "dot") {
     // A curve's bounds are mostly empty, and may well hold a dot.
@@ -222,6 +223,7 @@ fn check_nothing_is_covered(staff: Staff) {
     expect levels.filter(other => other.bounds.touches(line.bounds)) == [line]
   }
 
+  drawn = system.ink.marks + system.pieces.flat_map(piece => piece.ink.marks)
   for three in staff.labels.filter(label => label.lettering is :triplet) {
     // In Times, a numeral is half as wide as the font's size.
     size = F64(three.lettering.size)
@@ -229,7 +231,11 @@ fn check_nothing_is_covered(staff: Staff) {
       F64(three.x),
       F64(three.y),
     )
-    expect staff.seen.filter(mark => mark.bounds.touches(bounds)) == []
+
+    // Looking at the ink itself is slow, and is needed only near a sloping beam or a curve.
+    if staff.seen.any(mark => mark.bounds.touches(bounds)) {
+      expect drawn.filter(mark => symbols.has_ink_in(mark, bounds)) == []
+    }
   }
 }
 
@@ -257,7 +263,7 @@ fn check_reads_back(notes: [Typed], settings: Song, width: Int = 8800) {
     }
 
     check_is_legible(staff, system)
-    check_nothing_is_covered(staff)
+    check_nothing_is_covered(staff, system)
     if i + 1 < engraved.size { expect staff.bar_lines().last()?.right == F64(system.width) }
   }
 

@@ -37,6 +37,18 @@ pub fn see(mark: Mark) -> Seen {
   Seen { ..seen, bounds: seen.bounds.moved(F64(mark.x), F64(mark.y)), y: seen.y + F64(mark.y) }
 }
 
+pub fn has_ink_in(mark: Mark, area: Bounds) -> Bool {
+  if not see(mark).bounds.touches(area) { return false }
+  figure = Figure(mark.outline)
+  steps = List.filled_by(21, i => F64(i) / 20.0)
+  (left, top) = (area.left - F64(mark.x), area.top - F64(mark.y))
+  steps.any(
+    across => steps.any(
+      down => figure.covers(left + across * area.width(), top + down * area.height())
+    )
+  )
+}
+
 // This only saves looking at the same outlines over and over.
 const familiar = Map.of(Glyph.all, glyph => (glyph.outline, look_at(Figure(glyph.outline))))
 

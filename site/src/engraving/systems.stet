@@ -1,7 +1,7 @@
 // Engraves a score. A system is one line of music, with all that belongs to it.
 import ../music/meter { Meter }
 import ../score { Score }
-import ./curves
+import ./curves { Curve }
 import ./heads
 import ./ink { Ink }
 import ./lines { Line }
@@ -34,9 +34,11 @@ pub fn engrave(score: Score, width: Int) -> List<System> {
 
 fn draw(line: Line, meter: Meter, width: Int) -> System {
   columns = line.bars.flat_map(bar => bar.columns)
-  var shared = draw_staff(line, meter)
-  shared.marks.append(curves.slurs(columns, line.end))
-  var pieces = List.filled_by(columns.size, i => draw_piece(columns, i, line.end))
+  ties = List.filled_by(columns.size, i => curves.ties(columns, i, line.end))
+  slurs = curves.slurs(columns, line.end)
+  var shared = draw_staff(line, ties.flatten() + slurs, meter)
+  shared.marks.append(slurs.map(slur => slur.mark))
+  var pieces = List.filled_by(columns.size, i => draw_piece(columns[i], ties[i]))
 
   // The lyrics come last, since they go below everything else.
   baseline = max(lowest(shared, pieces), ink.staff_bottom + ink.staff_space) + lyric_drop
@@ -47,17 +49,16 @@ fn draw(line: Line, meter: Meter, width: Int) -> System {
   framed(shared, pieces, max(width, line.end))
 }
 
-fn draw_piece(columns: [Column], index: Int, line_end: Int) -> DrawnPiece {
-  column = columns[index]
-  marks = heads.draw(column) + stems.draw(column) + curves.ties(columns, index, line_end)
+fn draw_piece(column: Column, ties: [Curve]) -> DrawnPiece {
+  marks = heads.draw(column) + stems.draw(column) + ties.map(tie => tie.mark)
   DrawnPiece { note: column.piece.note, x: column.x, ink: Ink { marks } }
 }
 
-fn draw_staff(line: Line, meter: Meter) -> Ink {
+fn draw_staff(line: Line, arches: [Curve], meter: Meter) -> Ink {
   var drawn = Ink { marks: staff.lines(line.end) }
   drawn.add(line.opening.ink)
   for bar in line.bars {
-    drawn.add(triplets.draw(bar.columns, meter))
+    drawn.add(triplets.draw(bar.columns, arches, meter))
     drawn.marks.extend(bar.beams)
     drawn.marks.append(staff.bar_line(bar.end, line.is_last and bar.end == line.end))
   }

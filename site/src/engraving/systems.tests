@@ -210,7 +210,7 @@ test "the ledger lines of short notes don't run together" {
 }
 
 test "a triplet's bracket is above a slur or a tie" {
-  (text, curve) = each(("D'/3 E'/3 D'/3\nah _ _", "slur"), ("G'/3 G'/3 G'4/3", "tie"))
+  (text, curve) = each(("D'/3 E'/3 D'/3\nah _ _", "slur"), ("G'/3 G'/3 G'7/3", "tie"))
   system = engraved(text)[0]
   expect system.bounds_of("bracket")[0].bottom < system.bounds_of(curve)[0].top
 }

@@ -3,20 +3,23 @@ import ../music/groups
 import ../music/meter { Meter }
 import ./ink { Ink, Label, Mark }
 import ./columns { Column }
+import ./curves { Curve }
 
 const clearance = 120
 const hook = 60
 const number_room = 65
 const thickness = 10
 
-pub fn draw(columns: [Column], meter: Meter) -> Ink {
+// `arches` are the line's ties and slurs, which a 3 has to clear.
+pub fn draw(columns: [Column], arches: [Curve], meter: Meter) -> Ink {
   pieces = columns.map(column => column.piece)
   beams = groups.beams(meter, pieces)
   var drawn = Ink {}
   for group in groups.triplets(pieces) {
-    highest = columns[group.first..=group.last].map(column => column.top()).min() else 0
-    y = min(highest, ink.staff_top) - clearance
     (left, right) = (columns[group.first].left(), columns[group.last].right())
+    tops = columns[group.first..=group.last].map(column => column.top())
+      + arches.filter(arch => arch.mark.x < right and left < arch.right).map(arch => arch.mark.top)
+    y = min(tops.min() else 0, ink.staff_top) - clearance
 
     // A beam just under the number already shows which notes are meant.
     if beams.has(group) and columns[group.first].is_stem_up() {
