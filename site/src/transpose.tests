@@ -56,3 +56,7 @@ test "in any key and clef, the new text has the same tune, moved by just that mu
   expect (7 * (new_song.key.fifths - signature.fifths) - semitones) % 12 == 0
   expect new_song.key.mode == signature.mode
 }
+
+test "a note with a mistyped length isn't left behind in the old key" {
+  expect moved("C D/5 E", 2) != "D major: D D/5 F#"
+}
