@@ -60,3 +60,35 @@ test "in any key and clef, the new text has the same tune, moved by just that mu
 test "a note with a mistyped length isn't left behind in the old key" {
   expect moved("C D/5 E", 2) != "D major: D D/5 F#"
 }
+
+table Slip    | before: Str | after: Str {
+  nothing     | ""          | ""
+  stray_start | "("         | ""
+  stray_end   | ""          | "x"
+  no_length   | ""          | "0"
+  too_long    | ""          | "99"
+  uneven      | ""          | "/5"
+}
+
+fn mended(song: Song) -> Song {
+  var text = song.text
+  for slip in Slip.all.filter(slip => slip is not :nothing) {
+    text = text.replace(slip.before + slip.after, "")
+  }
+
+  Song { ..song, text }
+}
+
+test "slips can be mended before or after a transposition, with the same result" (
+  typed: List<(Letter, Slip)>,
+  semitones: Semitones,
+) {
+  song = Song {
+    text: typed.map(((letter, slip)) => "{slip.before}{letter.label}{slip.after}").join(" "),
+  }
+
+  match transposed(song, semitones) {
+    some(new_song) => expect mended(new_song) == transposed(mended(song), semitones)
+    none => expect mended(song) != song
+  }
+}
