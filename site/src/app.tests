@@ -88,6 +88,11 @@ test "transposing rewrites the letters and the key, and keeps the selection" {
   tab.click("Down a semitone")
   expect tab.is_visible("That would take a note too far from the staff.")
   expect tab.value(editor) == "C,," and tab.value("Key") == "A♭ major"
+
+  tab.type(editor, "C D/5")
+  tab.click("Up a semitone")
+  expect tab.is_visible("Correct the marked notes first, so that they move with the rest.")
+  expect tab.value(editor) == "C D/5"
 }
 
 // How far a note's head is below the staff's top line, in lines and spaces.

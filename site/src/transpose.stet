@@ -5,13 +5,17 @@ import ./reading/notes
 import ./reading/tune { read_tune }
 import ./song { Song }
 
-// Returns none if a note would end up too far from the staff to be typed.
+// Returns none if a note would end up too far from the staff to be typed, or if one can't be read,
+// since that one would stay in the old key.
 pub fn transposed(song: Song, semitones: Int) -> Song? {
+  tune = read_tune(song.text, song.clef)
+  if tune.has_unread_note { return none }
+
   // A semitone is seven fifths. Of the keys that sound the same, this picks the one from five flats
   // to six sharps.
   fifths = (song.key.fifths + 7 * semitones + 5).floor_mod(12) - 5
   var text = "", copied = 0
-  for typed in read_tune(song.text, song.clef).notes {
+  for typed in tune.notes {
     pitch = typed.note.pitch else continue
     moved = move_pitch(pitch, semitones, fifths - song.key.fifths)
     text.add(song.text[copied..typed.span.start])

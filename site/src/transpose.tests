@@ -7,8 +7,7 @@ fn moved(text: Str, semitones: Int) -> Text? {
 }
 
 test "letters are respelled for the new key, and all else is kept" {
-  expect moved("C2  E/. | R B H\nwords: a bed, a", 1)
-    == "D♭ major: Db2  F/. | R C' H\nwords: a bed, a"
+  expect moved("C2  E/. | R B\nwords: a bed, a", 1) == "D♭ major: Db2  F/. | R C'\nwords: a bed, a"
   expect moved("C F# Bb", -1) == "B major: B, E# A"
 }
 
@@ -57,8 +56,12 @@ test "in any key and clef, the new text has the same tune, moved by just that mu
   expect new_song.key.mode == signature.mode
 }
 
-test "a note with a mistyped length isn't left behind in the old key" {
-  expect moved("C D/5 E", 2) != "D major: D D/5 F#"
+test "a mistyped note isn't left behind in the old key" {
+  expect moved(each("C D/5 E", "C H E"), 2) is none
+}
+
+test "a miscounted bar or a spare syllable doesn't stop it" {
+  expect moved("C |\nla la", 2) == "D major: D |\nla la"
 }
 
 table Slip    | before: Str | after: Str {

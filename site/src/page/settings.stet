@@ -71,7 +71,13 @@ view Transposer() {
 
 fn transpose_by(semitones: Int) {
   moved = transposed(desk.song, semitones) else {
-    toasts.show("That would take a note too far from the staff.", kind: :warning)
+    reason = if desk.score.tune.has_unread_note {
+      "Correct the marked notes first, so that they move with the rest."
+    } else {
+      "That would take a note too far from the staff."
+    }
+
+    toasts.show(reason, kind: :warning)
     return
   }
 

@@ -21,6 +21,8 @@ pub data Tune {
   bar_checks: List<BarCheck> = [],
   lyric_lines: List<Span> = [],
   problems: List<Problem> = [],
+  // Whether a word on a line of notes has been left out.
+  has_unread_note: Bool = false,
 }
 
 // Reads all that it can, so that one mistake doesn't blank the music.
@@ -69,6 +71,7 @@ fn Tune.add_word(edit self, word: Word, clef: Clef) {
 
   note = notes.read_note(word.text, clef.octave) catch mistake {
     @problems.push(Problem { span, message: "“{word.text}” {mistake.advice}" })
+    @has_unread_note = true
     return
   }
 
