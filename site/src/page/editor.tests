@@ -38,3 +38,25 @@ test "clicking a mistake's message scrolls to the mistake" {
   tab.click(css(".problems button"))
   expect 150.0 < tab.bounding_box(css(".problem")).y < 700.0
 }
+
+test "Ctrl+Z doesn't put one tune's deleted notes into another" {
+  tab = open_tab("/")
+  tab.type(editor, "C D E")
+  tab.press("ctrl+a")
+  tab.press("backspace")
+  tab.click("Tunes")
+  tab.click("Greensleeves")
+  text = tab.value(editor)
+  tab.press_in(editor, "ctrl+z")
+  expect tab.value(editor) == text
+}
+
+test "turning a tablet keeps the editor's focus and what can be undone" {
+  tab = open_tab("/")
+  tab.type(editor, "C D E")
+  tab.press("ctrl+a")
+  tab.press("backspace")
+  tab.resize(768, 1024)
+  tab.press("ctrl+z")
+  expect tab.is_focused(editor) and tab.value(editor) == "C D E"
+}
