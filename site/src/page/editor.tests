@@ -1,5 +1,7 @@
 import test_tabs { css, open_tab }
 import ../helpers { editor, lit_text, note }
+import ../links
+import ../song { Song }
 
 with test_tabs
 
@@ -59,4 +61,32 @@ test "turning a tablet keeps the editor's focus and what can be undone" {
   tab.resize(768, 1024)
   tab.press("ctrl+z")
   expect tab.is_focused(editor) and tab.value(editor) == "C D E"
+}
+
+// The ways that the page can replace what's in a field.
+type Replacement = new_tune | deletion | link | transposition | other_tab
+
+test "undoing and redoing never mix old typing into a text that has replaced it" {
+  set_time_limit(120s)
+  tab = open_tab("/")
+  for field in ["Title", editor] {
+    for pressed in ["ctrl+a", "backspace", "g"] { tab.press_in(field, pressed) }
+  }
+
+  match each(Replacement.all) {
+    :new_tune => tab.click("New")
+    :deletion => {
+      tab.click("Tunes")
+      tab.click("Delete this tune")
+    }
+    :link => tab.visit("/#{links.to_fragment(Song { title: "Sent", text: "A B" })}")
+    :transposition => tab.click("Up a semitone")
+    :other_tab => open_tab("/").type(editor, "A B")
+  }
+
+  shown = (tab.value("Title"), tab.value(editor))
+  for pressed in List.filled(4, "ctrl+z") + ["ctrl+shift+z"] {
+    tab.press_in(editor, pressed)
+    expect (tab.value("Title"), tab.value(editor)) == shown
+  }
 }
