@@ -26,10 +26,15 @@ const stacked = [Pane { label: "Text", size: 300, least: 100 }, Pane { label: "M
 
 var is_narrow = Window.matches_media(narrow)
 
+// This is empty until the divider is moved.
+var pane_sizes: List<Int> = []
+
 task follow_window_width {
   loop {
     await Window.wait_for(["resize"])
-    @is_narrow = Window.matches_media(narrow)
+    if Window.matches_media(narrow) == @is_narrow { continue }
+    @is_narrow = not @is_narrow
+    @pane_sizes = []
   }
 }
 
@@ -44,7 +49,7 @@ view Page() {
     </header>
     <main>
       <Panes
-        key={@is_narrow}
+        sizes={edit @pane_sizes}
         panes={if @is_narrow { stacked } else { side_by_side }}
         is_stacked={@is_narrow}
       >

@@ -127,3 +127,13 @@ test "the page fits a small phone, with both panes in view" {
   expect not tab.overflows_horizontally(css("html, .toolbar, .text-pane, .music-pane"))
   expect tab.bounding_box(editor).y < tab.bounding_box(css(".sheet")).y < 400.0
 }
+
+test "the panes go back to their own sizes when they're stacked or unstacked" {
+  tab = open_tab("/")
+  tab.press_in(css("main [role=separator]"), "end")
+  expect tab.bounding_box(css(".text-pane")).width > 800.0
+  tab.resize(768, 1024)
+  expect tab.bounding_box(css(".text-pane")).height == 300.0
+  tab.resize(1024, 768)
+  expect tab.bounding_box(css(".text-pane")).width == 450.0
+}

@@ -15,6 +15,10 @@ pub live is_saved = @book.value.find(@current.id) is not none
 pub live song = @current.song
 pub live score = Score(@song)
 
+// This counts the times that the title or the text has been replaced, other than by typing. It's
+// the key of their fields, since a browser would go on undoing its old edits in the new text.
+pub var edition = 0
+
 // The selected note is the one at the caret, which is counted in bytes of the text.
 var caret: Int? = none
 pub live selected = if @caret is some(offset) { @score.tune.note_at(offset) } else { none }
@@ -23,6 +27,7 @@ pub fn move_caret(offset: Int) { @caret = offset }
 
 pub fn open(entry: Entry) {
   @current = entry
+  @edition += 1
   @caret = none
   if @is_saved { save() }
 }
@@ -43,6 +48,12 @@ pub fn revise(revised: Song) {
   if is_worth_saving { save() }
 }
 
+// For a change to the text that wasn't typed.
+pub fn rewrite(rewritten: Song) {
+  revise(rewritten)
+  @edition += 1
+}
+
 pub fn save() {
   entry = @current
   @book.change(it => it.save(entry))
@@ -60,5 +71,7 @@ fn latest() -> Entry {
 
 // Without this, the next key press here would save over what the other tab has typed.
 fn follow_other_tab() {
-  if @book.value.find(@current.id) is some(entry) { @current = entry }
+  entry = @book.value.find(@current.id) else return
+  if entry.song.title != @song.title or entry.song.text != @song.text { @edition += 1 }
+  @current = entry
 }

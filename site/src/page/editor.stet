@@ -14,7 +14,7 @@ const max_problems_shown = 3
 pub view Editor() {
   live colored = runs_of(desk.song.text, desk.score.tune, player.lit)
 
-  <div class="editor">
+  <div class="editor" on.mount={document.on_selectionchange(_ => follow_caret())}>
     <div class="layers">
       <div class="copy" aria-hidden="true">
         for i, run in @colored key i {
@@ -24,6 +24,7 @@ pub view Editor() {
         "\n"
       </div>
       <textarea
+        key={desk.edition}
         id="text"
         aria-label="Notes and lyrics"
         placeholder={placeholder}
@@ -35,7 +36,6 @@ pub view Editor() {
           desk.revise(Song { ..desk.song, text: value })
           follow_caret()
         }
-        on.mount={document.on_selectionchange(_ => follow_caret())}
       ></textarea>
     </div>
   </div>

@@ -16,6 +16,7 @@ pub view Settings() {
     <label class="half">
       "Title"
       <input
+        key={desk.edition}
         value={song.title}
         placeholder="Untitled"
         on.input={desk.revise(Song { ..desk.song, title: value })}
@@ -83,7 +84,7 @@ fn transpose_by(semitones: Int) {
 
   // The letters change in length, so the caret has to follow its note.
   selected = desk.selected
-  desk.revise(moved)
+  desk.rewrite(moved)
   if selected is some(index) { desk.move_caret(desk.score.tune.notes[index].span.start) }
 }
 
