@@ -63,6 +63,17 @@ test "two tabs keep each other's work" {
   expect second.value("Title") == "Two" and saved_titles(second) == ["Two", "Uno"]
 }
 
+test "undoing a deletion keeps what another tab has typed in that tune since" {
+  first = open_tab("/")
+  first.type(editor, "C")
+  second = open_tab("/")
+  first.click("Tunes")
+  first.click("Delete this tune")
+  second.type(editor, "C D E")
+  first.click("Undo")
+  expect [first.value(editor), second.value(editor)] == ["C D E", "C D E"]
+}
+
 test "typing still works when the browser can't save" {
   tab = open_tab("/")
   tab.set_storage_full(true)
