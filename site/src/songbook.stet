@@ -25,6 +25,15 @@ pub fn Songbook.save(edit self, saved: Entry) {
   }
 }
 
+// Makes this tune the latest, and adds it if it isn't here.
+pub fn Songbook.keep(edit self, opened: Entry) {
+  // The caller's copy may be an old one, so no saved tune is changed, not even this one.
+  claim every other in old @entries { @entries.has(other) }
+  claim @latest() == ((old self).find(opened.id) else opened)
+
+  @save(opened)
+}
+
 pub fn Songbook.remove(edit self, id: Str) {
   claim @find(id) is none
   claim every other in old @entries { other.id == id or @entries.has(other) }

@@ -25,20 +25,24 @@ pub live selected = if @caret is some(offset) { @score.tune.note_at(offset) } el
 
 pub fn move_caret(offset: Int) { @caret = offset }
 
+// Opens a tune as it was last saved, and adds it to the songbook if it isn't there.
 pub fn open(entry: Entry) {
+  @book.change(it => it.keep(entry))
+  show(latest())
+}
+
+fn show(entry: Entry) {
   @current = entry
   @edition += 1
   @caret = none
-  if @is_saved { save() }
 }
 
-pub fn open_copy(original: Song) { open(Entry { id: page.uuid(), song: original }) }
+pub fn open_copy(original: Song) { show(Entry { id: page.uuid(), song: original }) }
 
 // A tune that comes by a link is kept, though only once.
 pub fn receive(shared: Song) {
   open(@entries.first_where(entry => entry.song == shared)
     else Entry { id: page.uuid(), song: shared })
-  save()
 }
 
 pub fn revise(revised: Song) {
@@ -54,7 +58,7 @@ pub fn rewrite(rewritten: Song) {
   @edition += 1
 }
 
-pub fn save() {
+fn save() {
   entry = @current
   @book.change(it => it.save(entry))
 }
@@ -62,7 +66,7 @@ pub fn save() {
 pub fn delete_current() {
   id = @current.id
   @book.change(it => it.remove(id))
-  open(latest())
+  show(latest())
 }
 
 fn latest() -> Entry {

@@ -59,6 +59,5 @@ action delete_with_undo() {
   desk.delete_current()
   if await toasts.show_with_button("Deleted “{deleted.song.name()}”.", "Undo") {
     desk.open(deleted)
-    desk.save()
   }
 }
