@@ -31,7 +31,8 @@ pub fn Songbook.keep(edit self, opened: Entry) {
   claim every other in old @entries { @entries.has(other) }
   claim @latest() == ((old self).find(opened.id) else opened)
 
-  @save(opened)
+  @last_opened = opened.id
+  if @find(opened.id) is none { @entries.insert(0, opened) }
 }
 
 pub fn Songbook.remove(edit self, id: Str) {
