@@ -61,7 +61,7 @@ function connect(chromium) {
 }
 
 // Opens a tab, calls `action(argument)` there, and returns its result.
-async function runInTab(send, url, action, argument) {
+async function runInTab(send, url, action, argument, { staysOpen = false } = {}) {
   const { targetId } = await send("Target.createTarget", { url: "about:blank" });
   const { sessionId } = await send("Target.attachToTarget", { targetId, flatten: true });
   await send("Page.navigate", { url }, sessionId);
@@ -71,23 +71,36 @@ async function runInTab(send, url, action, argument) {
     { expression, awaitPromise: true, returnByValue: true },
     sessionId,
   );
-  await send("Target.closeTarget", { targetId });
+  if (!staysOpen) await send("Target.closeTarget", { targetId });
   if (exceptionDetails) throw new Error(result.description);
   return result.value;
 }
 
+function start(profile) {
+  const chromium = launch(profile);
+  const stopped = once(chromium, "exit");
+  async function stop(signal) {
+    chromium.kill(signal);
+    await stopped;
+  }
+  return { send: connect(chromium), stop };
+}
+
+// `steps` gets two functions. One runs an action in a new tab, and the other kills the browser and
+// starts it again.
 export async function withSite(folder, steps) {
   const server = await serve(folder);
   const url = `http://127.0.0.1:${server.address().port}/`;
   const profile = await mkdtemp(join(tmpdir(), "melody-"));
-  const chromium = launch(profile);
-  const stopped = once(chromium, "exit");
-  const send = connect(chromium);
+  let browser = start(profile);
+  async function crash() {
+    await browser.stop("SIGKILL");
+    browser = start(profile);
+  }
   try {
-    await steps((action, argument) => runInTab(send, url, action, argument));
+    await steps((...call) => runInTab(browser.send, url, ...call), crash);
   } finally {
-    chromium.kill();
-    await stopped;
+    await browser.stop("SIGTERM");
     server.close();
     await rm(profile, { recursive: true, force: true, maxRetries: 10 });
   }

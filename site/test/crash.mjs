@@ -1,0 +1,35 @@
+#!/usr/bin/env node
+// Types in the built site, kills the browser, and looks for that typing again.
+import assert from "node:assert/strict";
+import { setTimeout as sleep } from "node:timers/promises";
+import { withSite } from "./support/browser.mjs";
+
+// This runs in the page.
+async function typeTitle(title) {
+  let field;
+  while (!(field = document.querySelector(".settings input"))) {
+    await new Promise((resolve) => setTimeout(resolve, 20));
+  }
+  field.value = title;
+  field.dispatchEvent(new InputEvent("input", { bubbles: true }));
+}
+
+// So does this. What a crash took comes back a moment after the page opens.
+async function listedTunes() {
+  for (let tries = 0; tries < 1000; tries += 1) {
+    await new Promise((resolve) => setTimeout(resolve, 20));
+    document.querySelector("[aria-label=Tunes][aria-expanded=false]")?.click();
+    const items = [...document.querySelectorAll("[role=menuitemradio]")];
+    if (items.length > 0) return items.map((item) => item.textContent);
+  }
+  return [];
+}
+
+await withSite(process.env.SITE, async (inPage, crash) => {
+  await inPage(typeTitle, "Mine", { staysOpen: true });
+
+  // Left to itself, Chromium waits at least five seconds before it writes local storage to disk.
+  await sleep(3500);
+  await crash();
+  assert.deepEqual(await inPage(listedTunes), ["Mine"]);
+});
