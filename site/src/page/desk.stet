@@ -6,7 +6,17 @@ import ../score { Score }
 import ../song { Song }
 import ../songbook { Entry, Songbook }
 
-live book = storage.slot("songbook", Songbook {}, on.outside_change: follow_other_tab())
+// Earlier versions of the page kept the songbook here. It stands in until the first save.
+live earlier_book = storage.slot("songbook", Songbook {})
+
+// Of the areas, only :unsent outlasts a browser that's killed.
+live book = storage.slot(
+  "songbook",
+  @earlier_book.value,
+  area: :unsent,
+  on.outside_change: follow_other_tab(),
+)
+
 pub live entries = @book.value.entries
 
 // An example or a blank tune joins the songbook only when it's first changed.

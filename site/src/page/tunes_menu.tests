@@ -80,3 +80,26 @@ test "typing still works when the browser can't save" {
   tab.type(editor, "C D")
   expect tab.value(editor) == "C D" and tab.screen().contains("saved")
 }
+
+const earlier_songbook = `{"entries":[{"id":"1","song":{"title":"Old","text":"C D",`
+  + `"key":{"fifths":1,"mode":"major"},"meter":"three_four","clef":"treble","pickup":24,`
+  + `"tempo":90}}],"last_opened":"1"}`
+
+test "tunes that an earlier version saved are kept, until they're deleted" {
+  tab = open_tab("/")
+  tab.store(:local, "songbook", earlier_songbook)
+  tab.reload()
+  expect tab.value(editor) == "C D"
+  tab.click("New")
+  tab.type("Title", "New")
+  tab.reload()
+  expect saved_titles(tab) == ["New", "Old"]
+
+  for _ in 0..2 {
+    tab.click("Tunes")
+    tab.click("Delete this tune")
+  }
+
+  tab.reload()
+  expect saved_titles(tab) == []
+}
