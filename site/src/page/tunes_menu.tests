@@ -103,3 +103,16 @@ test "tunes that an earlier version saved are kept, until they're deleted" {
   tab.reload()
   expect saved_titles(tab) == []
 }
+
+test "a songbook that can't be read is reported, and isn't written over" {
+  area = each(test_tabs.TabStorageArea.local, :unsent)
+  damaged = earlier_songbook.replace("treble", "tenor")
+  warning = "Your saved tunes can’t be read, so they aren’t listed. They haven’t been erased."
+  tab = open_tab("/")
+  expect not tab.is_visible(warning)
+  tab.store(area, "songbook", damaged)
+  tab.reload()
+  expect tab.is_visible(warning)
+  tab.type("Title", "New")
+  expect ["songbook", "songbook.unread"].any(name => tab.stored(area, name) == damaged)
+}
