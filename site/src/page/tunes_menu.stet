@@ -47,6 +47,16 @@ view Section(title: Str, children: view()) {
   </div>
 }
 
+task report_unreadable_tunes {
+  run while desk.is_unreadable
+
+  toasts.show(
+    "Your saved tunes can’t be read, so they aren’t listed. They haven’t been erased.",
+    kind: :error,
+    duration: 0s,
+  )
+}
+
 fn start_new() {
   desk.open_copy(Song {})
   Window.focus("text")
