@@ -5,7 +5,7 @@ import ../engraving/figures { Bounds, Figure }
 import ../engraving/glyphs { Glyph }
 import ../engraving/ink { Ink }
 import ../engraving/systems { System }
-import ../helpers { editor }
+import ../helpers { editor, lit_text }
 import ../links
 import ../music/clef { Clef }
 import ../music/key { Key }
@@ -120,4 +120,14 @@ test "so do a phone and a printout" with test_tabs {
   tab.resize(800, 800)
   tab.set_printing(true)
   check_shows(tab, sampler)
+}
+
+test "a click on the edge of a sixteenth's head picks it, and not the next" with test_tabs {
+  song = Song { text: "G/4 A/4" }
+  tab = open_tab("/#{links.to_fragment(song)}")
+  x = systems.engrave(Score(song), 8800)[0].pieces[0].x
+  tab.point_at(css(".sheet svg"), F64(x + 61), 85.0)
+  tab.pointer_down()
+  tab.pointer_up()
+  expect lit_text(tab) == ["G/4"]
 }
