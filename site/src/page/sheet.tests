@@ -81,6 +81,9 @@ fn ShownLine.check_labels(self, tab: BrowserTab) {
 fn ShownLine.check_strips(self, tab: BrowserTab) {
   strips = @find(tab, ".note rect")
   expect strips.map(strip => strip.center().x.round()) == @system.pieces.map(piece => F64(piece.x))
+
+  // Where two strips overlapped, the later one would take the other's clicks.
+  for i in 1..strips.size { expect strips[i - 1].right.round() <= strips[i].left.round() }
 }
 
 fn check_shows(tab: BrowserTab, song: Song) {
