@@ -1,7 +1,7 @@
 // The sheet of music.
 import browser
 import ../engraving/ink { Ink }
-import ../engraving/systems { System, page_width, units_per_pixel }
+import ../engraving/systems { DrawnPiece, System, page_width, units_per_pixel }
 import ./desk
 import ./editor
 import ./player
@@ -10,8 +10,16 @@ import ./scrolling
 // A sheet that's narrower than this is drawn smaller, so that its lines still hold a few bars.
 const least_width = 4800
 
-// A note can be clicked anywhere in a strip this wide, from the top of its line to the bottom.
-const strip_width = 230
+const longest_reach = 115
+
+// A note can be clicked anywhere in a strip, from the top of its line to the bottom. That reaches
+// no more than halfway to either neighbor.
+fn strip_reach(pieces: [DrawnPiece], index: Int) -> Int {
+  var width = 2 * longest_reach
+  if index > 0 { width = min(width, pieces[index].x - pieces[index - 1].x) }
+  if index + 1 < pieces.size { width = min(width, pieces[index + 1].x - pieces[index].x) }
+  width / 2
+}
 
 fn pick_note(index: Int, is_touch: Bool) {
   span = desk.score.tune.notes.get(index)?.span else return
@@ -63,6 +71,8 @@ view Staff(system: System, number: Int) {
   >
     <Inked drawn={system.ink}/>
     for i, piece in system.pieces key i {
+      reach = strip_reach(system.pieces, i)
+
       // From the keyboard, a note is reached by moving the caret to its letter.
       <g
         role="presentation"
@@ -72,9 +82,9 @@ view Staff(system: System, number: Int) {
         on.click={pick_note(piece.note, event.touch)}
       >
         <rect
-          x={piece.x - strip_width / 2}
+          x={piece.x - reach}
           y={system.top + 60}
-          width={strip_width}
+          width={2 * reach}
           height={system.height - 80}
           rx="50"
         />
