@@ -134,3 +134,23 @@ test "a click on the edge of a sixteenth's head picks it, and not the next" with
   tab.pointer_up()
   expect lit_text(tab) == ["G/4"]
 }
+
+// Sets the syllables under notes that are as close as they can be, and measures them on the screen.
+fn check_stay_apart(tab: BrowserTab, syllables: [Text]) {
+  text = "{"G/8 ".repeat(syllables.size)}\nwords: {syllables.join(" ")}"
+  tab.visit("/#{links.to_fragment(Song { text, meter: :three_eight })}")
+  boxes = tab.bounding_boxes(css("text.lyric"))
+  expect boxes.size == syllables.size
+  var overlapped = List<Text>()
+  for i in 1..boxes.size {
+    (before, box) = (boxes[i - 1], boxes[i])
+    is_same_line = box.y < before.y + before.height
+    if is_same_line and box.x <= before.x + before.width { overlapped.push(syllables[i]) }
+  }
+
+  expect overlapped == []
+}
+
+test "syllables in wide Cyrillic capitals don't overlap" with test_tabs {
+  check_stay_apart(open_tab("/"), ["МЫШЬ", "ШУ", "МИТ"])
+}
