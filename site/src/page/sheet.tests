@@ -154,3 +154,16 @@ fn check_stay_apart(tab: BrowserTab, syllables: [Text]) {
 test "syllables in wide Cyrillic capitals don't overlap" with test_tabs {
   check_stay_apart(open_tab("/"), ["МЫШЬ", "ШУ", "МИТ"])
 }
+
+test "nor do those in any Western European, Greek or Cyrillic letter" with test_tabs {
+  set_time_limit(120s)
+  var syllables = List<Text>()
+  for (first, last) in [('A', 'Z'), ('a', 'z'), ('À', 'ÿ'), ('Œ', 'œ'), ('Α', 'ω'), ('Ѐ', 'џ')] {
+    for code in Int(first)..=Int(last) {
+      syllable = "{Char(code)}".repeat(4)
+      syllables.extend([syllable, syllable])
+    }
+  }
+
+  check_stay_apart(open_tab("/"), syllables)
+}
