@@ -14,11 +14,14 @@ pub fn text_width(text: Str, font_size: Int) -> Int {
   hundredths * font_size / 100
 }
 
-// Outside ASCII, these are generous guesses.
+// Outside ASCII, these are guesses, and the margin after a syllable covers a small error.
 fn width_of(character: Char) -> Int {
   match character {
     ' '..='~' => ascii_widths[Int(character) - 32]
     '‘'..='”' => 44
+    'Ш' | 'Щ' | 'Ю' => 103
+    'Æ' | 'Œ' | 'Ŵ' | 'Μ' | 'Љ' | 'Њ' | 'Ж' | 'М' | 'Ы' => 94
+    'Ф' | 'ш' | 'щ' | 'ю' => 79
     '\u{a0}'..='\u{1fff}' => 70
     '\u{2000}'..='\u{ffff}' => 100
     else => 130
