@@ -18,7 +18,9 @@ live book = storage.slot(
 )
 
 pub live entries = @book.value.entries
-pub live is_unreadable = @book.is_unreadable or (@book.found is none and @earlier_book.is_unreadable)
+
+pub live is_unreadable =
+  @book.is_unreadable or (@book.found is none and @earlier_book.is_unreadable)
 
 // An example or a blank tune joins the songbook only when it's first changed.
 pub var current = latest()
