@@ -1,3 +1,4 @@
+import ../examples
 import ../song { Song }
 import ./figures { Bounds, Figure }
 import ./ink { Mark }
@@ -213,4 +214,29 @@ test "a triplet's bracket is above a slur or a tie" {
   (text, curve) = each(("D'/3 E'/3 D'/3\nah _ _", "slur"), ("G'/3 G'/3 G'7/3", "tie"))
   system = engraved(text)[0]
   expect system.bounds_of("bracket")[0].bottom < system.bounds_of(curve)[0].top
+}
+
+test "Amazing Grace has extension lines under its tied note when bar 8 begins a line" {
+  system = engrave(Score(examples.amazing_grace), 4800)
+      .first_where(system => system.ink.labels.any(label => label.text == "8"))
+    else panic("bar 8 begins a line at this width")
+  (tied, next) = (system.pieces[0], system.pieces[1])
+  expect next.ink.labels.map(label => label.text) == ["I", "How"]
+  extenders = system.bounds_of("extender").filter(line => line.left < F64(next.x))
+  expect extenders.map(line => line.center().y.floor())
+    == next.ink.labels.map(label => F64(label.y))
+
+  // In Times at this size, "How" is 340 units wide.
+  for line in extenders {
+    expect line.left < F64(tied.x - 62) and F64(tied.x) < line.right < F64(next.x - 340 / 2)
+  }
+}
+
+test "a syllable that's held for several lines has an extension line or a hyphen on each" {
+  (words, drawn, other) = each(("see now", "extender", "hyphen"), ("Glo-ry", "hyphen", "extender"))
+  held = engraved("A64 G4\n{words}", width: 4800).filter(system => system.pieces[0].note == 0)
+  expect held.size >= 3
+  for system in held {
+    expect system.marks(drawn).size == 1 and system.marks(other) == []
+  }
 }
