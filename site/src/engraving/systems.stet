@@ -5,11 +5,11 @@ import ./curves { Curve }
 import ./heads
 import ./ink { Ink }
 import ./lines { Line }
-import ./columns { Column }
+import ./columns { Column, Syllable }
 import ./staff
 import ./stems
 import ./triplets
-import ./underlay
+import ./underlay { SungLine }
 
 pub const units_per_pixel = 10
 
@@ -29,11 +29,21 @@ pub data DrawnPiece { note: Int, x: Int, ink: Ink }
 pub data System { width: Int, top: Int, height: Int, ink: Ink, pieces: List<DrawnPiece> }
 
 pub fn engrave(score: Score, width: Int) -> List<System> {
-  lines.lay_out(score, width).map(line => draw(line, score.song.meter, width))
+  all = lines.lay_out(score, width)
+  var engraved = List<System>(), held_over = List<Syllable>()
+  for i, line in all {
+    columns = line.bars.flat_map(bar => bar.columns)
+    following = if line.is_last { none } else { some(all[i + 1].bars[0].columns[0]) }
+    sung = SungLine { columns, end: line.end, held_over, following }
+    engraved.push(draw(line, sung, score.song.meter, width))
+    held_over = sung.held_on()
+  }
+
+  engraved
 }
 
-fn draw(line: Line, meter: Meter, width: Int) -> System {
-  columns = line.bars.flat_map(bar => bar.columns)
+fn draw(line: Line, sung: SungLine, meter: Meter, width: Int) -> System {
+  columns = sung.columns
   ties = List.filled_by(columns.size, i => curves.ties(columns, i, line.end))
   slurs = curves.slurs(columns, line.end)
   var shared = draw_staff(line, ties.flatten() + slurs, meter)
@@ -42,9 +52,7 @@ fn draw(line: Line, meter: Meter, width: Int) -> System {
 
   // The lyrics come last, since they go below everything else.
   baseline = max(lowest(shared, pieces), ink.staff_bottom + ink.staff_space) + lyric_drop
-  for i in 0..pieces.size {
-    pieces[i].ink.add(underlay.draw(columns, i, baseline, line.end))
-  }
+  for i in 0..pieces.size { pieces[i].ink.add(underlay.draw(sung, i, baseline)) }
 
   framed(shared, pieces, max(width, line.end))
 }

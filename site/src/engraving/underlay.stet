@@ -5,26 +5,60 @@ import ./columns { Column, Syllable }
 const verse_spacing = Lettering.lyric.size * 5 / 4
 const hyphen_width = 56
 const hyphen_height = 42
+const extender_gap = 20
 const shortest_extender = 70
 const extender_margin = 60
 
+// A syllable that's held onto a line is taken up again this far before its first note.
+const lead_in = 70
+
+// `held_over` has the syllables that are held onto this line from an earlier one, and `following`
+// is the first column of the next.
+pub data SungLine { columns: [Column], end: Int, held_over: [Syllable], following: Column? }
+
+// The syllables that are held from this line onto the next.
+pub fn SungLine.held_on(self) -> List<Syllable> {
+  var sung: List<Syllable> = @held_over
+  for column in @columns {
+    sung.retain(syllable => column.holds_syllable(syllable.verse))
+    sung.extend(column.syllables)
+  }
+
+  sung.filter(syllable => @is_held_after(syllable.verse))
+}
+
+fn SungLine.is_held_after(self, verse: Int) -> Bool { @following?.holds_syllable(verse) else false }
+
 // The syllables of one column, with the first verse on `baseline`.
-pub fn draw(columns: [Column], index: Int, baseline: Int, line_end: Int) -> Ink {
-  column = columns[index]
-  later = columns[index + 1..]
-  var drawn = Ink {}
+pub fn draw(line: SungLine, index: Int, baseline: Int) -> Ink {
+  column = line.columns[index]
+  later = line.columns[index + 1..]
+  var drawn = Ink { marks: if index == 0 { take_up_held(line, baseline) } else { [] } }
   for syllable in column.syllables {
     y = baseline + syllable.verse * verse_spacing
     end = column.x + syllable.width / 2
     drawn.labels.push(Label { lettering: :lyric, text: syllable.text, x: column.x, y })
     if syllable.is_hyphenated {
-      drawn.marks.push(hyphen(end, next_syllable_start(later, syllable.verse) else line_end, y))
-    } else if extender(later, syllable, end, y) is some(line) {
-      drawn.marks.push(line)
+      drawn.marks.push(hyphen(end, next_syllable_start(later, syllable.verse) else line.end, y))
+    } else if first_extender(line, index, syllable.verse, end + extender_gap, y) is some(mark) {
+      drawn.marks.push(mark)
     }
   }
 
   drawn
+}
+
+fn take_up_held(line: SungLine, baseline: Int) -> List<Mark> {
+  left = line.columns[0].left() - lead_in
+  line.held_over.map(syllable => {
+    y = baseline + syllable.verse * verse_spacing
+    if syllable.is_hyphenated {
+      return hyphen(left, next_syllable_start(line.columns, syllable.verse) else line.end, y)
+    }
+
+    right = end_of_hold(line.columns, syllable.verse) else panic("the first column holds it")
+    extender(left, right, y)
+  })
 }
 
 fn next_syllable_start(later: [Column], verse: Int) -> Int? {
@@ -41,18 +75,27 @@ fn hyphen(left: Int, right: Int, baseline: Int) -> Mark {
 }
 
 // A word's last syllable is followed by a line for as long as it's held.
-fn extender(later: [Column], syllable: Syllable, text_end: Int, baseline: Int) -> Mark? {
-  start = text_end + 20
-  var end = start
-  for column in later {
-    if not column.holds_syllable(syllable.verse) { break }
-    end = column.right()
+fn extender(left: Int, right: Int, baseline: Int) -> Mark {
+  ink.horizontal("extender", left, right, baseline, 9)
+}
+
+// The part that follows the syllable itself. It may be left out only if no other part comes after.
+fn first_extender(line: SungLine, index: Int, verse: Int, left: Int, baseline: Int) -> Mark? {
+  later = line.columns[index + 1..]
+  if line.is_held_after(verse) and later.all(column => column.holds_syllable(verse)) {
+    return extender(left, line.end, baseline)
   }
 
-  if next_syllable_start(later, syllable.verse) is some(next) {
-    end = min(end, next - extender_margin)
-  }
+  right = try end_of_hold(later, verse)
+  if right - left < shortest_extender { return none }
+  extender(left, right, baseline)
+}
 
-  if end - start < shortest_extender { return none }
-  ink.horizontal("extender", start, end, baseline, 9)
+// A hold ends with its last note, or else short of the next syllable. This is none if the first of
+// these columns doesn't hold one.
+fn end_of_hold(later: [Column], verse: Int) -> Int? {
+  count = later.find_where(column => not column.holds_syllable(verse)) else later.size
+  end = (try later[..count].last()).right()
+  next = next_syllable_start(later, verse) else return end
+  min(end, next - extender_margin)
 }
