@@ -57,7 +57,7 @@ test "in any key and clef, the new text has the same tune, moved by just that mu
 }
 
 test "a mistyped note isn't left behind in the old key" {
-  expect moved(each("C D/5 E", "C H E"), 2) is none
+  expect moved(each("C D/5 E", "C H E", "G A\nCDEF GABC"), 2) is none
 }
 
 test "a miscounted bar or a spare syllable doesn't stop it" {

@@ -50,3 +50,15 @@ test "the caret finds a note by its letter or its syllable" {
   tune = read_tune("C2  D\nla-di", :treble)
   expect [0, 2, 3, 4, 7, 9].map(offset => tune.note_at(offset) else -1) == [0, 0, -1, 1, 0, 1]
 }
+
+test "notes that are typed without spaces are marked, and aren't sung" {
+  expect underlay("G A\nCDEF GABC") == "G A" and problems("G A\nCDEF GABC") == ["CDEF", "GABC"]
+  expect underlay("G A\nG/A/ B") == "G A B" and problems("G A\nG/A/ B") == ["G/A/"]
+  expect problems("G A\nFACE") == ["FACE"]
+}
+
+test "words that are only nearly notes are still a verse" {
+  line = each("words: CDEF GABC", "a bed", "Bad face", "E H", "CAFÉ FADES")
+  [.., first, second] = line.words().list() else panic("each line has two words")
+  expect underlay("G A\n{line}") == "G(0:{first}) A(0:{second})" and problems("G A\n{line}") == []
+}
