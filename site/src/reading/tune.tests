@@ -1,3 +1,5 @@
+import ../music/pitch { Accidental, Letter }
+
 // Each note as it was typed, with what's sung to it in each verse.
 fn underlay(text: Str) -> Text {
   read_tune(text, :treble).notes
@@ -61,4 +63,28 @@ test "words that are only nearly notes are still a verse" {
   line = each("words: CDEF GABC", "a bed", "Bad face", "E H", "CAFÉ FADES")
   [.., first, second] = line.words().list() else panic("each line has two words")
   expect underlay("G A\n{line}") == "G(0:{first}) A(0:{second})" and problems("G A\n{line}") == []
+}
+
+type Octave = Int where 0 <= it <= 3
+type Length = Int where 0 <= it <= 6
+
+// One with no letter is a rest.
+data Spaced { letter: Letter?, sign: Accidental, octave: Octave, length: Length, has_space: Bool }
+
+fn Spaced.text(self) -> Text {
+  octave = ["", "'", ",,", "’"][@octave]
+  pitch = @letter.map(letter => "{letter.label}{@sign.typed}{octave}") else "R"
+  length = ["", "2", "/", "3/2", ".", "1.5", "/5"][@length]
+  "{pitch}{length}{if @has_space { " " } else { "" }}"
+}
+
+test "whichever spaces are left out, each word of a line of notes is either read or marked" (
+  typed: List<Spaced>,
+) {
+  text = "G A\n" + typed.map(note => note.text()).join("")
+  tune = read_tune(text, :treble)
+  spans = tune.notes.map(note => note.span) + tune.problems.map(problem => problem.span)
+  expect tune.lyric_lines == []
+  expect spans.sorted_by(span => span.start).map(span => "{text[span.start..span.end]}").join(" ")
+    == text.words().list().join(" ")
 }
