@@ -56,8 +56,24 @@ fn as_lyrics(line: Word) -> Word? {
   if is_notes { none } else { line }
 }
 
-// A length that's wrong, as in "C/5", still looks like a length.
+// Notes that have been run together count too, as in "CDEF".
 fn looks_like_note(word: Str) -> Bool {
+  looks_like_one_note(word) or split_at_capitals(word).all(part => looks_like_one_note(part))
+}
+
+fn split_at_capitals(word: Str) -> List<Str> {
+  var parts = List<Str>(), start = 0
+  for at in 1..=word.size {
+    if at < word.size and word[at] is not 'A'..='Z' { continue }
+    parts.push(word[start..at])
+    start = at
+  }
+
+  parts
+}
+
+// A length that's wrong, as in "C/5", still looks like a length.
+fn looks_like_one_note(word: Str) -> Bool {
   (_, length) = notes.split_pitch(word, 0) catch mistake { return mistake is :too_far }
   length.bytes.all(byte => byte.is_digit() or byte is '/' | '.')
 }
