@@ -1,5 +1,5 @@
 import test_tabs { BrowserTab, becomes_true, css, open_blank_tab, open_tab }
-import ./helpers { count_marks, editor, lit_text }
+import ./helpers { count_marks, editor, lit_text, too_long }
 
 with test_tabs
 
@@ -17,6 +17,22 @@ test "with no notes, there's an empty staff and an invitation" {
   tab.type(editor, "")
   expect count_marks(tab, "staff_line") == 5 and tab.count(css(".note")) == 0
   expect tab.has_text(css(".sheet"), "Type a few notes")
+}
+
+test "past 500 bars, a message takes the music's place, and the text is kept" {
+  set_time_limit(120s)
+  tab = open_tab("/")
+  tab.click("New")
+  tab.paste(editor, "C4 ".repeat(500))
+  expect tab.count(css(".note")) == 500 and not tab.is_visible(too_long)
+
+  tab.press("shift+c")
+  expect tab.count(css(".sheet svg")) == 0 and tab.has_text(css(".sheet"), too_long)
+  tab.reload()
+  expect tab.value(editor) == "C4 ".repeat(500) + "C" and tab.is_visible(too_long)
+
+  for pressed in ["ctrl+end", "backspace"] { tab.press_in(editor, pressed) }
+  expect tab.count(css(".note")) == 500 and not tab.is_visible(too_long)
 }
 
 test "the key, the time, the clef and the pickup each change what's drawn" {

@@ -3,6 +3,7 @@ import test_tabs { BrowserTab, css, role }
 import ./page/speaker { Speaker }
 
 pub const editor = "Notes and lyrics"
+pub const too_long = "That tune is too long. A tune may have 500 bars and 20,000 characters."
 
 pub fn count_marks(tab: BrowserTab, name: Str) -> Int { tab.count(css("[data-mark={name}]")) }
 

@@ -1,5 +1,6 @@
 import test_tabs { css, open_tab }
-import ../helpers { editor, saved_titles }
+import ../helpers { editor, saved_titles, too_long }
+import ../song { Song }
 
 with test_tabs
 
@@ -26,6 +27,18 @@ test "a damaged link says so" {
   tab = open_tab("/#eyJ0aXRsZSI6")
   expect tab.is_visible("That link’s tune can’t be read. It may have been cut short.")
   expect tab.value("Title") == "Amazing Grace"
+}
+
+test "a link to a tune that's too long is refused, and changes nothing" {
+  set_time_limit(120s)
+  tab = open_tab("/")
+  tab.type(editor, "C D")
+  saved = tab.stored(:unsent, "songbook")
+  text = each("C64 ".repeat(1000), "C".pad_end(20_001))
+  tab.visit("/#{links.to_fragment(Song { title: "Huge", text, meter: :three_eight })}")
+  expect tab.value("Title") == "Amazing Grace" and tab.is_visible(too_long)
+  expect tab.value(editor) == "C D" and tab.count(css(".note")) == 2
+  expect tab.stored(:unsent, "songbook") == saved and tab.address() == "/"
 }
 
 test "the picture has what the sheet has, with its text escaped" {

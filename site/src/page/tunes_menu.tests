@@ -1,5 +1,5 @@
 import test_tabs { open_tab, role }
-import ../helpers { editor, saved_titles }
+import ../helpers { editor, saved_titles, too_long }
 
 with test_tabs
 
@@ -115,4 +115,21 @@ test "a songbook that can't be read is reported, and isn't written over" {
   expect tab.is_visible(warning)
   tab.type("Title", "New")
   expect ["songbook", "songbook.unread"].any(name => tab.stored(area, name) == damaged)
+}
+
+test "a saved tune that's too long opens with all of its text, and can be deleted" {
+  set_time_limit(120s)
+  text = each("C64 ".repeat(1000), "C H ".repeat(25_000))
+  tab = open_tab("/")
+  tab.store(
+    :unsent,
+    "songbook",
+    earlier_songbook.replace("C D", text).replace("four", "eight"),
+    is_heard: false,
+  )
+  tab.reload()
+  expect tab.is_visible(too_long) and tab.value(editor) == text
+  tab.click("Tunes")
+  tab.click("Delete this tune")
+  expect saved_titles(tab) == [] and not tab.is_visible(too_long)
 }
