@@ -6,6 +6,9 @@ import ./music/value
 import ./reading/tune { BarCheck, Problem, Tune, read_tune }
 import ./song { Song }
 
+const max_bars = 500
+const max_characters = 20_000
+
 // The page, its printout and its picture are all drawn from a Score, so the rules are stated here.
 // No other file can make one or change one.
 pub type Score {
@@ -13,6 +16,8 @@ pub type Score {
   pub readonly tune: Tune,
   pub readonly bars: List<List<Signed>>,
 }
+  // Nothing larger than this is ever laid out, drawn or played.
+  claim @bars.size <= max_bars and @song.text.char_count() <= max_characters
   // A note's pieces add up to exactly its typed length, and each of them has its pitch.
   claim every i, note in @notes() { bars.ticks_of(@pieces(), i) == note.ticks }
   claim bars.has_pitches_of(@pieces(), @notes())
