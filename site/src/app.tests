@@ -35,6 +35,38 @@ test "past 500 bars, a message takes the music's place, and the text is kept" {
   expect tab.count(css(".note")) == 500 and not tab.is_visible(too_long)
 }
 
+test "a tune with too many bars keeps its marks, but can't be played or downloaded" {
+  set_time_limit(120s)
+  tab = open_tab("/")
+  tab.type(editor, "{"C64 ".repeat(12)}H")
+  tab.click("Play")
+  tab.type("Time", "3/8")
+  expect tab.is_visible(too_long) and tab.texts(css(".copy .problem")) == ["H"]
+  expect tab.is_disabled("Play")
+  tab.press_in(editor, "ctrl+enter")
+  expect not tab.is_visible("Stop")
+
+  tab.click("Share")
+  tab.click("Download as SVG")
+  expect tab.downloads() == [] and tab.has_text(css(".toasts"), too_long)
+  tab.click("Share")
+  tab.click("Copy a link")
+  expect tab.is_visible("Copied a link, but its tune is too long to be opened.")
+}
+
+test "transposing can take a text over the limit, and back" {
+  set_time_limit(120s)
+  text = "C D".pad_start(20_000)
+  tab = open_tab("/")
+  tab.click("New")
+  tab.paste(editor, text)
+  expect lit_text(tab) == ["D"]
+  tab.click("Up a semitone")
+  expect tab.is_visible(too_long) and tab.value(editor) == "Db Eb".pad_start(20_002)
+  tab.click("Down a semitone")
+  expect tab.count(css(".note")) == 2 and tab.value(editor) == text
+}
+
 test "the key, the time, the clef and the pickup each change what's drawn" {
   tab = open_tab("/")
   tab.type(editor, "F# Bb C C2")

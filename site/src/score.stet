@@ -9,6 +9,10 @@ import ./song { Song }
 const max_bars = 500
 const max_characters = 20_000
 
+pub data TooLong {}
+
+pub const too_long_message = "That tune is too long. A tune may have {max_bars} bars and {max_characters.with_commas()} characters."
+
 // The page, its printout and its picture are all drawn from a Score, so the rules are stated here.
 // No other file can make one or change one.
 pub type Score {
@@ -64,17 +68,32 @@ pub proof fn Score.elapsed_shows_ties(self, i: Int) {
 }
 
 pub fn Score.new(song: Song) -> Score {
-  claim result.song == song
-  claim result.tune.notes == read_tune(song.text, song.clef).notes
+  spec typed_notes = read_tune(song.text, song.clef).notes
+  spec room = room_in(song, 0) + (max_bars - 1) * room_in(song, 1)
+  claim succeeds
+    == (song.text.char_count() <= max_characters
+      and typed_notes.sum(typed => typed.note.ticks) <= room)
+  claim if succeeds { result.song == song and result.tune.notes == typed_notes }
 
-  var tune = read_tune(song.text, song.clef)
-  tune.problems.append(miscounts(song, tune.bar_checks))
-  tune.problems.sort_by(problem => problem.span.start)
-  divided = bars.divide(tune.notes.map(typed => typed.note), song.meter, song.first_bar())
+  tune = read_song(song) else fail TooLong {}
+  notes = tune.notes.map(typed => typed.note)
+
+  // A short text can have very many bars, so they're counted before they're made.
+  if bars.count(notes, song.meter, song.first_bar()) > max_bars { fail TooLong {} }
+  divided = bars.divide(notes, song.meter, song.first_bar())
   signed = divided.map(bar => accidentals.add_signs(song.key, bar.pieces))
   prove every i, bar in signed { pieces_in(bar) == divided[i].pieces }
   proof flat_map_same(signed, bar => pieces_in(bar), divided, bar => bar.pieces)
   Score { song, tune, bars: signed }
+}
+
+// Returns none if the text is too long to read.
+pub fn read_song(song: Song) -> Tune? {
+  if song.text.char_count() > max_characters { return none }
+  var tune = read_tune(song.text, song.clef)
+  tune.problems.append(miscounts(song, tune.bar_checks))
+  tune.problems.sort_by(problem => problem.span.start)
+  tune
 }
 
 // One slip puts every later "|" off by the same amount, so only the first of those is reported.

@@ -3,7 +3,7 @@
 import ../music/clef { Clef }
 import ../music/key { Key }
 import ../music/meter { Meter }
-import ../score { Score }
+import ../score { Score, TooLong }
 import ../song { Song }
 import ./figures { Bounds }
 import ./staves { Staff, Written }
@@ -241,7 +241,7 @@ fn check_nothing_is_covered(staff: Staff, system: System) {
 
 fn check_reads_back(notes: [Typed], settings: Song, width: Int = 8800) {
   song = Song { ..settings, text: text_of(notes) }
-  engraved = systems.engrave(Score(song), width)
+  engraved = systems.engrave(Score(song), width) catch TooLong(_) { return }
   [count, unit] = engraved[0].ink.labels
       .filter(label => label.lettering is :meter)
       .sorted_by(label => label.y)
@@ -350,7 +350,8 @@ test "syllables never overlap or leave the line, in any rhythm" (
 ) {
   letters = notes.map(((ticks, is_rest, _)) => "{if is_rest { "R" } else { "A" }}{ticks}/24")
   text = "R {letters.join(" ")}\nwords: {notes.map(note => typed_as(note.2)).join(" ")}"
-  for system in systems.engrave(Score(Song { text, meter }), width) {
+  typed = Score(Song { text, meter }) catch TooLong(_) { return }
+  for system in systems.engrave(typed, width) {
     var edge = 0
     for label in system.pieces.flat_map(piece => piece.ink.labels) {
       // In Times at this size, "strength" is 564 units wide, and "a" is 78.

@@ -1,5 +1,5 @@
 import ../music/meter { Meter }
-import ../score { Score }
+import ../score { Score, TooLong }
 import ../song { Song }
 import ./figures { Figure }
 import ./systems { System }
@@ -98,7 +98,8 @@ test "a held syllable shows on every line that it reaches, and nowhere else" (
   meter: Meter,
   width: Width,
 ) {
-  engraved = systems.engrave(Score(Song { text: text_of(notes), meter }), width)
+  typed = Score(Song { text: text_of(notes), meter }) catch TooLong(_) { return }
+  engraved = systems.engrave(typed, width)
   for i, system in engraved {
     for verse in 0..2 { check_line(notes, verse, system, engraved.get(i + 1)) }
   }

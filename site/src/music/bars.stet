@@ -56,9 +56,16 @@ pub spec fn keeps_triplets_whole(pieces: [Piece]) -> Bool {
 
 spec fn pieces_of(bars: [Bar]) -> [Piece] { bars.flat_map(bar => bar.pieces) }
 
+// How many bars these notes take, counting a pickup.
+pub fn count(notes: [Note], meter: Meter, first_bar: Ticks) -> Int {
+  if notes.is_empty() { return 0 }
+  1 + (notes.sum(note => note.ticks) - first_bar).ceil_div(meter.bar_ticks())
+}
+
 // `first_bar` is the length of the pickup, or of a full bar if there's none.
 pub fn divide(notes: [Note], meter: Meter, first_bar: Ticks) -> List<Bar> {
   require first_bar <= meter.bar_ticks()
+  claim result.size == count(notes, meter, first_bar)
 
   // A note's pieces add up to exactly its typed length, and each of them has its pitch.
   claim every i, note in notes { ticks_of(pieces_of(result), i) == note.ticks }

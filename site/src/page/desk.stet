@@ -2,7 +2,8 @@
 import page
 import storage
 import ../examples
-import ../score { Score }
+import ../reading/tune { Tune }
+import ../score { Score, read_song }
 import ../song { Song }
 import ../songbook { Entry, Songbook }
 
@@ -26,7 +27,10 @@ pub live is_unreadable =
 pub var current = latest()
 pub live is_saved = @book.value.find(@current.id) is not none
 pub live song = @current.song
-pub live score = Score(@song)
+
+// A song that's too long has no score. Its text is still read, if that's within its own limit.
+pub live score = score_of(@song)
+pub live tune = @score?.tune else read_song(@song) else Tune {}
 
 // This counts the times that the title or the text has been replaced, other than by typing. It's
 // the key of their fields, since a browser would go on undoing its old edits in the new text.
@@ -34,7 +38,7 @@ pub var edition = 0
 
 // The selected note is the one at the caret, which is counted in bytes of the text.
 var caret: Int? = none
-pub live selected = if @caret is some(offset) { @score.tune.note_at(offset) } else { none }
+pub live selected = if @caret is some(offset) { @tune.note_at(offset) } else { none }
 
 pub fn move_caret(offset: Int) { @caret = offset }
 
@@ -52,10 +56,16 @@ fn show(entry: Entry) {
 
 pub fn open_copy(original: Song) { show(Entry { id: page.uuid(), song: original }) }
 
-// A tune that comes by a link is kept, though only once.
-pub fn receive(shared: Song) {
+// A tune that comes by a link is kept, though only once. Returns false if it's too long.
+pub fn receive(shared: Song) -> Bool {
+  if score_of(shared) is none { return false }
   open(@entries.first_where(entry => entry.song == shared)
     else Entry { id: page.uuid(), song: shared })
+  true
+}
+
+fn score_of(wanted: Song) -> Score? {
+  Score(wanted) catch _ { return none }
 }
 
 pub fn revise(revised: Song) {

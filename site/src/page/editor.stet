@@ -12,7 +12,7 @@ const placeholder = "C C G G A A G2\nTwin-kle, twin-kle, lit-tle star"
 const max_problems_shown = 3
 
 pub view Editor() {
-  live colored = runs_of(desk.song.text, desk.score.tune, player.lit)
+  live colored = runs_of(desk.song.text, desk.tune, player.lit)
 
   <div class="editor" on.mount={document.on_selectionchange(_ => follow_caret())}>
     <div class="layers">
@@ -42,7 +42,7 @@ pub view Editor() {
 }
 
 pub view Problems() {
-  problems = desk.score.tune.problems
+  problems = desk.tune.problems
 
   <div class="problems" role="status">
     for i, problem in problems[..min(problems.size, max_problems_shown)] key i {

@@ -6,7 +6,9 @@ import ./player
 
 pub view Inspector() {
   <div class="inspector">
-    if desk.selected is some(index) and explain(desk.score, index) is some(found) {
+    if desk.selected is some(index)
+        and desk.score is some(score)
+        and explain(score, index) is some(found) {
       <strong>{found.name}</strong>
       <p>{found.details}</p>
       <button

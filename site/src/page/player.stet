@@ -19,7 +19,8 @@ pub live lit = if @is_playing { some(@position) } else { desk.selected }
 pub action play_from(first: Int) {
   restart if running
 
-  all = cues.cues_from(desk.score, first)
+  score = desk.score else return
+  all = cues.cues_from(score, first)
   Speaker.reset()
   began = Clock.monotonic()
   var sent = 0
@@ -52,7 +53,7 @@ task follow_tempo {
 }
 
 task stop_when_edited {
-  restart on desk.song.text, desk.song.clef
+  restart on desk.song.text, desk.song.clef, desk.score is none
 
   stop()
 }
@@ -60,7 +61,8 @@ task stop_when_edited {
 pub fn sound_note(index: Int) {
   play_from.stop()
   Speaker.reset()
-  cue = cues.cues_from(desk.score, index).first() else return
+  score = desk.score else return
+  cue = cues.cues_from(score, index).first() else return
   send(Cue { ..cue, end: min(cue.end, longest_sample) })
 }
 

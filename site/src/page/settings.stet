@@ -5,6 +5,7 @@ import ../music/clef { Clef }
 import ../music/key { Key, Mode }
 import ../music/meter { Meter }
 import ../music/value { Value, in_quarters }
+import ../reading/tune { read_tune }
 import ../song { Song }
 import ../transpose { transposed }
 import ./desk
@@ -72,7 +73,7 @@ view Transposer() {
 
 fn transpose_by(semitones: Int) {
   moved = transposed(desk.song, semitones) else {
-    reason = if desk.score.tune.has_unread_note {
+    reason = if read_tune(desk.song.text, desk.song.clef).has_unread_note {
       "Correct the marked notes first, so that they move with the rest."
     } else {
       "That would take a note too far from the staff."
@@ -85,7 +86,9 @@ fn transpose_by(semitones: Int) {
   // The letters change in length, so the caret has to follow its note.
   selected = desk.selected
   desk.rewrite(moved)
-  if selected is some(index) { desk.move_caret(desk.score.tune.notes[index].span.start) }
+  if selected is some(index) and desk.tune.notes.get(index) is some(typed) {
+    desk.move_caret(typed.span.start)
+  }
 }
 
 fn choose_key(label: Str) {

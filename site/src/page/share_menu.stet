@@ -6,6 +6,7 @@ import widgets/menus { Menu, MenuItem }
 import widgets/toasts
 import ../engraving/picture
 import ../links
+import ../score { too_long_message }
 import ./desk
 
 pub view ShareMenu() {
@@ -20,19 +21,24 @@ pub view ShareMenu() {
 }
 
 fn download_picture() {
-  Files.download(
-    Files.from_bytes("{desk.song.name()}.svg", "image/svg+xml", picture.to_svg(desk.score))
-  )
+  score = desk.score else {
+    toasts.show(too_long_message, kind: :error)
+    return
+  }
+
+  Files.download(Files.from_bytes("{desk.song.name()}.svg", "image/svg+xml", picture.to_svg(score)))
 }
 
 action copy_link() {
   skip if running
 
   address = window.location.href
-  if await Clipboard.write("{address.cut('#').0}#{links.to_fragment(desk.song)}") {
-    toasts.show("Copied a link that holds the whole tune.", kind: :success)
-  } else {
+  if not await Clipboard.write("{address.cut('#').0}#{links.to_fragment(desk.song)}") {
     toasts.show("This browser wouldn’t copy the link.", kind: :error)
+  } else if desk.score is none {
+    toasts.show("Copied a link, but its tune is too long to be opened.", kind: :warning)
+  } else {
+    toasts.show("Copied a link that holds the whole tune.", kind: :success)
   }
 }
 
@@ -41,7 +47,7 @@ task open_links {
 
   if router.fragment().is_empty() { return }
   match links.from_fragment(router.fragment()) {
-    some(shared) => desk.receive(shared)
+    some(shared) => if not desk.receive(shared) { toasts.show(too_long_message, kind: :error) }
     none => toasts.show("That link’s tune can’t be read. It may have been cut short.", kind: :error)
   }
 

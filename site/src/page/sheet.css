@@ -40,7 +40,8 @@ svg {
   }
 }
 
-.invitation {
+.invitation,
+.too-long {
   margin: 1rem 0;
   color: #6b6259;
   text-align: center;

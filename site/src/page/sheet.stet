@@ -2,6 +2,7 @@
 import browser
 import ../engraving/ink { Ink }
 import ../engraving/systems { DrawnPiece, System, page_width, units_per_pixel }
+import ../score { too_long_message }
 import ./desk
 import ./editor
 import ./player
@@ -22,7 +23,7 @@ fn strip_reach(pieces: [DrawnPiece], index: Int) -> Int {
 }
 
 fn pick_note(index: Int, is_touch: Bool) {
-  span = desk.score.tune.notes.get(index)?.span else return
+  span = desk.tune.notes.get(index)?.span else return
   desk.move_caret(span.start)
   player.sound_note(index)
 
@@ -40,7 +41,7 @@ pub view Sheet() {
   var pixels = 720
   var is_printing = false
   live width = if @is_printing { page_width } else { max(@pixels * units_per_pixel, least_width) }
-  live engraved = systems.engrave(desk.score, @width)
+  live engraved = if desk.score is some(shown) { systems.engrave(shown, @width) } else { [] }
 
   fn watch_width(element: HTMLElement) {
     ResizeObserver(_ => @pixels = element.client_width).observe(element)
@@ -55,7 +56,9 @@ pub view Sheet() {
         <Staff system={system} number={i + 1}/>
       }
     </div>
-    if desk.score.bars.is_empty() {
+    if desk.score is none {
+      <p class="too-long" role="alert">{too_long_message}</p>
+    } else if desk.tune.notes.is_empty() {
       <p class="invitation">"Type a few notes, such as C D E2, and they’ll appear here."</p>
     }
   </article>

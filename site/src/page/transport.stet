@@ -6,7 +6,11 @@ import ./player
 
 pub view Transport() {
   <div class="transport">
-    <button class="primary" disabled={desk.score.bars.is_empty()} on.click={player.toggle()}>
+    <button
+      class="primary"
+      disabled={desk.score is none or desk.tune.notes.is_empty()}
+      on.click={player.toggle()}
+    >
       if player.is_playing {
         <Icon name={icons.square}/> "Stop"
       } else {
