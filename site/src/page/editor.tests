@@ -41,6 +41,13 @@ test "clicking a mistake's message scrolls to the mistake" {
   expect 150.0 < tab.bounding_box(css(".problem")).y < 700.0
 }
 
+test "a click selects the note's own letters in a link that has CRLF line ends" {
+  tab = open_tab("/#{links.to_fragment(Song { text: "C D\r\nE F" })}")
+  tab.click(note(3))
+  tab.press("g")
+  expect tab.value(editor) == "C D\nE g"
+}
+
 test "Ctrl+Z doesn't put one tune's deleted notes into another" {
   tab = open_tab("/")
   tab.type(editor, "C D E")
