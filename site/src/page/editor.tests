@@ -1,7 +1,9 @@
+import json
 import test_tabs { css, open_tab }
 import ../helpers { editor, lit_text, note }
 import ../links
 import ../song { Song }
+import ../songbook { Entry, Songbook }
 
 with test_tabs
 
@@ -46,6 +48,39 @@ test "a click selects the note's own letters in a link that has CRLF line ends" 
   tab.click(note(3))
   tab.press("g")
   expect tab.value(editor) == "C D\nE g"
+}
+
+// The ways that a text can reach the page without being typed in it.
+type Arrival = link | saved | other_tab
+
+test "each note is where the field has it, whatever its line ends and however it arrived" {
+  set_time_limit(120s)
+  song = Song { text: "C\r\nlà\r\n\r\nD\rmi\r\r\nE\n\rG" }
+  book = json.encode(Songbook { entries: [Entry { id: "1", song }] })
+  tab = open_tab("/")
+  match each(Arrival.all) {
+    :link => tab.visit("/#{links.to_fragment(song)}")
+    :saved => {
+      tab.store(:unsent, "songbook", book)
+      tab.reload()
+    }
+    :other_tab => {
+      tab.store(:unsent, "songbook", json.encode(Songbook {
+        entries: [Entry { id: "1", song: Song {} }],
+      }))
+
+      tab.reload()
+      tab.store(:unsent, "songbook", book)
+    }
+  }
+
+  for i, lit in ["C là", "D mi", "E", "G"] {
+    tab.click(note(i))
+    expect lit_text(tab).join(" ") == lit
+  }
+
+  tab.press("a")
+  expect tab.value(editor) == "C\nlà\n\nD\nmi\n\nE\n\na"
 }
 
 test "Ctrl+Z doesn't put one tune's deleted notes into another" {
