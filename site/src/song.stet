@@ -25,6 +25,11 @@ pub fn Song.name(self) -> Text {
   if @title.is_blank() { "Untitled" } else { @title.trim() }
 }
 
+// A textarea turns each CRLF or CR into LF, so places in the text are counted after doing the same.
+pub fn Song.with_plain_line_ends(self) -> Song {
+  Song { ..self, text: @text.replace("\r\n", "\n").replace("\r", "\n") }
+}
+
 // A pickup that was chosen for a longer meter is ignored while it doesn't fit.
 pub fn Song.first_bar(self) -> Ticks {
   claim result <= @meter.bar_ticks()

@@ -26,7 +26,7 @@ pub live is_unreadable =
 // An example or a blank tune joins the songbook only when it's first changed.
 pub var current = latest()
 pub live is_saved = @book.value.find(@current.id) is not none
-pub live song = @current.song
+pub live song = @current.song.with_plain_line_ends()
 
 // A song that's too long has no score. Its text is still read, if that's within its own limit.
 pub live score = score_of(@song)
@@ -58,9 +58,10 @@ pub fn open_copy(original: Song) { show(Entry { id: page.uuid(), song: original 
 
 // A tune that comes by a link is kept, though only once. Returns false if it's too long.
 pub fn receive(shared: Song) -> Bool {
-  if score_of(shared) is none { return false }
-  open(@entries.first_where(entry => entry.song == shared)
-    else Entry { id: page.uuid(), song: shared })
+  plain = shared.with_plain_line_ends()
+  if score_of(plain) is none { return false }
+  open(@entries.first_where(entry => entry.song.with_plain_line_ends() == plain)
+    else Entry { id: page.uuid(), song: plain })
   true
 }
 
@@ -99,6 +100,6 @@ fn latest() -> Entry {
 // Without this, the next key press here would save over what the other tab has typed.
 fn follow_other_tab() {
   entry = @book.value.find(@current.id) else return
-  if entry.song.title != @song.title or entry.song.text != @song.text { @edition += 1 }
+  if entry.song.title != @song.title or entry.song.text != @current.song.text { @edition += 1 }
   @current = entry
 }
