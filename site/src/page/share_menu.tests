@@ -41,6 +41,11 @@ test "a link to a tune that's too long is refused, and changes nothing" {
   expect tab.stored(:unsent, "songbook") == saved and tab.address() == "/"
 }
 
+test "a link whose pickup isn't in the list opens with none" {
+  tab = open_tab("/#{links.to_fragment(Song { text: "C4 D4", pickup: 7 })}")
+  expect tab.value("Pickup") == "0" and tab.count(css(".note")) == 2
+}
+
 test "the picture has what the sheet has, with its text escaped" {
   tab = open_tab("/")
   tab.type(editor, "C#/ D/ E4\n<b> & co")
