@@ -3,7 +3,7 @@ import json { Json }
 import ./music/clef { Clef }
 import ./music/key { Key }
 import ./music/meter { Meter }
-import ./music/value { Ticks }
+import ./music/value { Ticks, Value }
 
 // Quarter notes per minute.
 pub type Tempo = Int where 40 <= it <= 220
@@ -30,9 +30,21 @@ pub fn Song.with_plain_line_ends(self) -> Song {
   Song { ..self, text: @text.replace("\r\n", "\n").replace("\r", "\n") }
 }
 
+// A pickup goes up in sixteenths to a quarter, and from there in eighths.
+pub fn pickups(meter: Meter) -> List<Int> {
+  var lengths = List<Int>(), ticks = Value.sixteenth.ticks
+  while ticks < meter.bar_ticks() {
+    lengths.push(ticks)
+    ticks += if ticks < Value.quarter.ticks { Value.sixteenth.ticks } else { Value.eighth.ticks }
+  }
+
+  lengths
+}
+
 // A pickup that was chosen for a longer meter is ignored while it doesn't fit.
 pub fn Song.first_bar(self) -> Ticks {
   claim result <= @meter.bar_ticks()
+  claim result == @meter.bar_ticks() or pickups(@meter).has(result)
   claim if 0 < @pickup <= @meter.bar_ticks() {
     result == @pickup
   } else {

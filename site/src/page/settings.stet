@@ -4,9 +4,9 @@ import widgets/toasts
 import ../music/clef { Clef }
 import ../music/key { Key, Mode }
 import ../music/meter { Meter }
-import ../music/value { Value, in_quarters }
+import ../music/value { in_quarters }
 import ../reading/tune { read_tune }
-import ../song { Song }
+import ../song { Song, pickups }
 import ../transpose { transposed }
 import ./desk
 
@@ -94,15 +94,4 @@ fn transpose_by(semitones: Int) {
 fn choose_key(label: Str) {
   chosen = Mode.all.flat_map(Key.all).first_where(choice => choice.label() == label) else return
   desk.revise(Song { ..desk.song, key: chosen })
-}
-
-// A pickup goes up in sixteenths to a quarter, and from there in eighths.
-fn pickups(meter: Meter) -> List<Int> {
-  var lengths = List<Int>(), ticks = Value.sixteenth.ticks
-  while ticks < meter.bar_ticks() {
-    lengths.push(ticks)
-    ticks += if ticks < Value.quarter.ticks { Value.sixteenth.ticks } else { Value.eighth.ticks }
-  }
-
-  lengths
 }
