@@ -107,6 +107,8 @@ test "a pickup that's too long for a new meter shows as none" {
   tab.type("Pickup", "2½ quarters")
   tab.type("Time", "2/4")
   expect tab.value("Pickup") == "0" and count_marks(tab, "tie") == 0
+  tab.type("Time", "3/4")
+  expect tab.value("Pickup") == "60"
 }
 
 test "the browser's own audio plays a tune to its end" {

@@ -31,27 +31,28 @@ pub fn Song.with_plain_line_ends(self) -> Song {
 }
 
 // A pickup goes up in sixteenths to a quarter, and from there in eighths.
+fn is_pickup(meter: Meter, ticks: Int) -> Bool {
+  step = if ticks < Value.quarter.ticks { Value.sixteenth } else { Value.eighth }
+  0 < ticks < meter.bar_ticks() and ticks % step.ticks == 0
+}
+
 pub fn pickups(meter: Meter) -> List<Int> {
-  var lengths = List<Int>(), ticks = Value.sixteenth.ticks
-  while ticks < meter.bar_ticks() {
-    lengths.push(ticks)
-    ticks += if ticks < Value.quarter.ticks { Value.sixteenth.ticks } else { Value.eighth.ticks }
+  claim every ticks: Int { result.has(ticks) == is_pickup(meter, ticks) }
+
+  var lengths = List<Int>()
+  for ticks in 1..meter.bar_ticks() {
+    if is_pickup(meter, ticks) { lengths.push(ticks) }
   }
 
   lengths
 }
 
-// A pickup that was chosen for a longer meter is ignored while it doesn't fit.
+// A pickup is ignored while it isn't in the meter's list, as when it was chosen for a longer one.
 pub fn Song.first_bar(self) -> Ticks {
   claim result <= @meter.bar_ticks()
-  claim result == @meter.bar_ticks() or pickups(@meter).has(result)
-  claim if 0 < @pickup <= @meter.bar_ticks() {
-    result == @pickup
-  } else {
-    result == @meter.bar_ticks()
-  }
+  claim result == if pickups(@meter).has(@pickup) { @pickup } else { @meter.bar_ticks() }
 
-  if 0 < @pickup < @meter.bar_ticks() { @pickup } else { @meter.bar_ticks() }
+  if is_pickup(@meter, @pickup) { @pickup } else { @meter.bar_ticks() }
 }
 
 // Bars are numbered from the first full one, so a pickup is bar 0.

@@ -18,7 +18,17 @@ type Verses = Int where 0 <= it <= 2
 type Width = Int where 3000 <= it <= 12_000
 
 // The shortest bar has 36 ticks, and the longest 144. A link can hold any pickup at all.
-type Pickup = Int where -1 <= it <= 150
+type Pickup = absent | sixteenths(Sixteenths) | ticks(PickupTicks)
+type Sixteenths = Int where 1 <= it <= 24
+type PickupTicks = Int where -1 <= it <= 150
+
+fn Pickup.length(self) -> Int {
+  match self {
+    :absent => 0
+    :sixteenths(count) => 6 * count
+    :ticks(count) => count
+  }
+}
 
 table Division | parts: Int {
   halves       | 2
@@ -249,7 +259,7 @@ fn check_reads_back(notes: [Typed], settings: Song, width: Int = 8800) {
     else panic("a meter has two numbers")
   expect (count, unit) == (song.meter.count, song.meter.unit)
   bar_ticks = 96 * count / unit
-  has_pickup = 0 < song.pickup < bar_ticks
+  has_pickup = 0 < song.pickup < bar_ticks and (song.pickup is 6 | 18 or song.pickup % 12 == 0)
 
   var reader = Reader {}
   for i, system in engraved {
@@ -281,10 +291,10 @@ test "what's drawn reads back as what was typed" (
   signature: Key,
   meter: Meter,
   clef: Clef,
-  pickup: Pickup?,
+  pickup: Pickup,
   width: Width,
 ) {
-  settings = Song { key: signature, meter, clef, pickup: pickup else 0 }
+  settings = Song { key: signature, meter, clef, pickup: pickup.length() }
   check_reads_back(notes, settings, width: width)
 
   // One stray third turns most of what follows into triplets, so try the tune without them too.
