@@ -1,5 +1,6 @@
 #!/usr/bin/env node
-// Types in the built site, kills the browser, and looks for that typing again.
+// Types in the built site, kills the browser, and looks for that typing again, with and without
+// a link to open.
 import assert from "node:assert/strict";
 import { setTimeout as sleep } from "node:timers/promises";
 import { withSite } from "./support/browser.mjs";
@@ -15,21 +16,34 @@ async function typeTitle(title) {
 }
 
 // So does this. What a crash took comes back a moment after the page opens.
-async function listedTunes() {
-  for (let tries = 0; tries < 1000; tries += 1) {
+async function tunesListedWith(title) {
+  let titles = [];
+  for (let tries = 0; tries < 1000 && !titles.includes(title); tries += 1) {
     await new Promise((resolve) => setTimeout(resolve, 20));
     document.querySelector("[aria-label=Tunes][aria-expanded=false]")?.click();
-    const items = [...document.querySelectorAll("[role=menuitemradio]")];
-    if (items.length > 0) return items.map((item) => item.textContent);
+    titles = [...document.querySelectorAll("[role=menuitemradio]")].map((item) => item.textContent);
   }
-  return [];
+  return titles;
 }
 
-await withSite(process.env.SITE, async (inPage, crash) => {
-  await inPage(typeTitle, "Mine", { staysOpen: true });
+async function afterCrash(steps) {
+  await withSite(process.env.SITE, async (inPage, crash) => {
+    await inPage(typeTitle, "Mine", { staysOpen: true });
 
-  // Left to itself, Chromium waits at least five seconds before it writes local storage to disk.
-  await sleep(3500);
-  await crash();
-  assert.deepEqual(await inPage(listedTunes), ["Mine"]);
+    // Left to itself, Chromium waits at least five seconds before it writes local storage to disk.
+    await sleep(3500);
+    await crash();
+    await steps(inPage);
+  });
+}
+
+await afterCrash(async (inPage) => {
+  assert.deepEqual(await inPage(tunesListedWith, "Mine"), ["Mine"]);
+});
+
+await afterCrash(async (inPage) => {
+  const song = JSON.stringify({ title: "Sent", text: "C D" });
+  const link = `#${Buffer.from(song).toString("base64url")}`;
+  await inPage(tunesListedWith, "Mine", { link, staysOpen: true });
+  assert.deepEqual(await inPage(tunesListedWith, "Sent"), ["Sent", "Mine"]);
 });

@@ -61,10 +61,10 @@ function connect(chromium) {
 }
 
 // Opens a tab, calls `action(argument)` there, and returns its result.
-async function runInTab(send, url, action, argument, { staysOpen = false } = {}) {
+async function runInTab(send, url, action, argument, { staysOpen = false, link = "" } = {}) {
   const { targetId } = await send("Target.createTarget", { url: "about:blank" });
   const { sessionId } = await send("Target.attachToTarget", { targetId, flatten: true });
-  await send("Page.navigate", { url }, sessionId);
+  await send("Page.navigate", { url: url + link }, sessionId);
   const expression = `(${action})(${JSON.stringify(argument)})`;
   const { result, exceptionDetails } = await send(
     "Runtime.evaluate",
