@@ -5,8 +5,8 @@ import ./song { Song }
 pub data Entry { key id: Text, song: Song }
 Entry is Json
 
-// The newest entry is first.
-pub data Songbook { entries: List<Entry> = [], last_opened: Text = "" }
+// The newest entry is first. Each link that's opened leaves a receipt, which outlasts its tune.
+pub data Songbook { entries: List<Entry> = [], last_opened: Text = "", receipts: List<Text> = [] }
 Songbook is Json
 
 pub fn Songbook.find(self, id: Str) -> Entry? { @entries.first_where(entry => entry.id == id) }
@@ -33,6 +33,15 @@ pub fn Songbook.keep(edit self, opened: Entry) {
 
   @last_opened = opened.id
   if @find(opened.id) is none { @entries.insert(0, opened) }
+}
+
+// Keeps a tune that came by a link, unless it's here already. Its id is new, and is the receipt.
+pub fn Songbook.receive(edit self, sent: Entry) {
+  claim every other in old @entries { @entries.has(other) }
+  claim @receipts == old @receipts + [sent.id]
+
+  @receipts.push(sent.id)
+  @keep(@entries.first_where(entry => entry.song.with_plain_line_ends() == sent.song) else sent)
 }
 
 pub fn Songbook.remove(edit self, id: Str) {

@@ -15,7 +15,7 @@ live book = storage.slot(
   "songbook",
   @earlier_book.value,
   area: :unsent,
-  on.outside_change: follow_other_tab(),
+  on.outside_change: follow_outside_change(),
 )
 
 pub live entries = @book.value.entries
@@ -36,6 +36,9 @@ pub live tune = @score?.tune else read_song(@song) else Tune {}
 // the key of their fields, since a browser would go on undoing its old edits in the new text.
 pub var edition = 0
 
+// This is set while the open tune is one that a link has just opened.
+var receipt: Text? = none
+
 // The selected note is the one at the caret, which is counted in bytes of the text.
 var caret: Int? = none
 pub live selected = if @caret is some(offset) { @tune.note_at(offset) } else { none }
@@ -52,6 +55,7 @@ fn show(entry: Entry) {
   @current = entry
   @edition += 1
   @caret = none
+  @receipt = none
 }
 
 pub fn open_copy(original: Song) { show(Entry { id: page.uuid(), song: original }) }
@@ -60,9 +64,15 @@ pub fn open_copy(original: Song) { show(Entry { id: page.uuid(), song: original 
 pub fn receive(shared: Song) -> Bool {
   plain = shared.with_plain_line_ends()
   if score_of(plain) is none { return false }
-  open(@entries.first_where(entry => entry.song.with_plain_line_ends() == plain)
-    else Entry { id: page.uuid(), song: plain })
+  open_link(plain)
   true
+}
+
+fn open_link(shared: Song) {
+  sent = Entry { id: page.uuid(), song: shared }
+  @book.change(it => it.receive(sent))
+  show(latest())
+  @receipt = sent.id
 }
 
 fn score_of(wanted: Song) -> Score? {
@@ -95,6 +105,16 @@ pub fn delete_current() {
 
 fn latest() -> Entry {
   @book.value.latest() else Entry { id: page.uuid(), song: examples.amazing_grace }
+}
+
+// What a crash took comes back a moment after the page opens, over any link that's been saved
+// since. Unlike another tab's edit or deletion, that takes the link's receipt away.
+fn follow_outside_change() {
+  if @receipt is some(id) and not @book.value.receipts.has(id) {
+    open_link(@song)
+  } else {
+    follow_other_tab()
+  }
 }
 
 // Without this, the next key press here would save over what the other tab has typed.
