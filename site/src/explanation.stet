@@ -1,6 +1,5 @@
 // Says in words how a note was written, and why it has its sign.
 import ./music/accidentals { Signed }
-import ./music/key { Key }
 import ./music/pitch { Pitch }
 import ./music/value { in_quarters }
 import ./score { Score }
@@ -19,7 +18,7 @@ pub fn explain(score: Score, index: Int) -> Explanation? {
 
   pieces = score.bars.flat_map(bar => bar.filter(signed => signed.piece.note == index))
   var details = "{place}: {describe_values(pieces, note.ticks)}."
-  if pieces[0].sign is not none { details += " {reason_for_sign(score.song.key, pitch)}" }
+  if pieces[0].sign is not none { details += " {reason_for_sign(score, first_bar, index, pitch)}" }
   Explanation { name: pitch.label(), details }
 }
 
@@ -28,8 +27,13 @@ fn describe_values(pieces: [Signed], ticks: Int) -> Text {
   pieces.map(signed => "{signed.piece.value.label()} note").join(" tied to ")
 }
 
-fn reason_for_sign(key: Key, pitch: Pitch) -> Text {
-  sign = pitch.accidental.label
+fn reason_for_sign(score: Score, bar: Int, index: Int, pitch: Pitch) -> Text {
+  (key, sign) = (score.song.key, pitch.accidental.label)
+  earlier = score.bars[bar].filter(signed => signed.piece.note < index)
+  if not accidentals.needs_sign(key, earlier, pitch) {
+    return "Its {sign} is a reminder that it differs from the last {pitch.letter.label}."
+  }
+
   in_key = Pitch { ..pitch, accidental: key.accidental_of(pitch.letter) }
   if in_key == pitch {
     return "It needs a {sign} because of an earlier note in the bar."

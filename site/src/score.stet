@@ -35,9 +35,9 @@ pub type Score {
   }
   // No plain value interrupts a triplet, which is what `groups.triplets` relies on.
   claim every bar in @bars { groups.is_like_a_bar(pieces_in(bar)) }
-  // Each bar has the signs that it needs in the song's own key.
-  claim every bar in @bars {
-    every i, signed in bar { accidentals.is_right(@song.key, bar[..i], signed) }
+  // Each bar has just the signs that it should, in the song's own key and after the bar before.
+  claim every at, bar in @bars {
+    every i, signed in bar { accidentals.is_right(@song.key, @bar_before(at), bar[..i], signed) }
   }
 
 spec fn pieces_in(bar: [Signed]) -> [Piece] { bar.map(signed => signed.piece) }
@@ -46,6 +46,10 @@ spec fn length_of(bar: [Signed]) -> Int { pieces_in(bar).sum(piece => piece.valu
 
 spec fn room_in(song: Song, bar: Int) -> Int {
   if bar == 0 { song.first_bar() } else { song.meter.bar_ticks() }
+}
+
+spec fn Score.bar_before(self, at: Int) -> [Piece] {
+  if 0 < at <= @bars.size { pieces_in(@bars[at - 1]) } else { [] }
 }
 
 spec fn Score.notes(self) -> [Note] { @tune.notes.map(typed => typed.note) }
@@ -81,7 +85,11 @@ pub fn Score.new(song: Song) -> Score {
   // A short text can have very many bars, so they're counted before they're made.
   if bars.count(notes, song.meter, song.first_bar()) > max_bars { fail TooLong {} }
   divided = bars.divide(notes, song.meter, song.first_bar())
-  signed = divided.map(bar => accidentals.add_signs(song.key, bar.pieces))
+  signed = List.filled_by(divided.size, i => {
+    bar_before: [Piece] = if i == 0 { [] } else { divided[i - 1].pieces }
+    accidentals.add_signs(song.key, bar_before, divided[i].pieces)
+  })
+
   prove every i, bar in signed { pieces_in(bar) == divided[i].pieces }
   proof flat_map_same(signed, bar => pieces_in(bar), divided, bar => bar.pieces)
   Score { song, tune, bars: signed }

@@ -65,12 +65,10 @@ fn is_slurred_to(score: Score, note: Int) -> Bool {
   not (is_pair and would_look_tied(score, note))
 }
 
-// A curve between two notes at one height is read as a tie, unless a sign changes the pitch.
+// A curve between two notes of one pitch is read as a tie. If they only share a height, the second
+// always has a sign that tells them apart.
 fn would_look_tied(score: Score, note: Int) -> Bool {
-  (before, pitch) = (score.tune.notes[note - 1].note.pitch, score.tune.notes[note].note.pitch)
-  if before?.step() != pitch?.step() { return false }
-  before == pitch
-    or score.bars.all(bar => bar.all(signed => signed.piece.note != note or signed.sign is none))
+  score.tune.notes[note - 1].note.pitch == score.tune.notes[note].note.pitch
 }
 
 // Whether a note holds the first verse's syllable from the note before, with no rest between them.

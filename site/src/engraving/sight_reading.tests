@@ -116,6 +116,19 @@ data Reader {
   is_tied: Bool = false,
   // The index in `heard` of the note that began the slur that's still open.
   slur_start: Int? = none,
+  // Each head so far.
+  heads: List<Head> = [],
+}
+
+data Head { bar: Int, step: Int, alteration: Int }
+
+// A sign that changes nothing is there just when the note differs from the bar's last at its
+// height, or from the last of its letter in this bar or the one before.
+fn Reader.expects_reminder(self, head: Head) -> Bool {
+  at_height = @heads.last_where(other => other.step == head.step and other.bar == head.bar)
+  of_letter =
+    @heads.last_where(other => (other.step - head.step) % 7 == 0 and other.bar >= head.bar - 1)
+  [at_height, of_letter].any(other => (other else head).alteration != head.alteration)
 }
 
 // Wherever its ends are, a curve from one head to the next is taken for a tie if they're at one
@@ -153,19 +166,24 @@ fn Reader.read_bar(edit self, bar: [Written], signature: [(Int, Int)], bar_ticks
       continue
     }
 
+    in_key = signature.first_where(sign => sign.0 == step.floor_mod(7))?.1 else 0
+    implied = signs.get(step) else in_key
+    var head = Head { bar: @bar_lengths.size, step, alteration: written.sign else implied }
     if written.sign is some(sign) { signs[step] = sign }
     if written.is_tied_back {
       expect @heard.last()?.pitch?.0 == step and written.sign is none and written.syllables == []
       @heard[@heard.size - 1].ticks += written.ticks
+      head.alteration = @heads[@heads.size - 1].alteration
     } else {
-      in_key = signature.first_where(sign => sign.0 == step.floor_mod(7))?.1 else 0
+      expect (written.sign is not none) == (head.alteration != implied or @expects_reminder(head))
       @heard.push(Heard {
-        pitch: (step, signs.get(step) else in_key),
+        pitch: (step, head.alteration),
         ticks: written.ticks,
         syllables: written.syllables,
       })
     }
 
+    @heads.push(head)
     @follow_slur(written)
   }
 

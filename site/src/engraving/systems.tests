@@ -187,11 +187,12 @@ test "notes that share a syllable are slurred, even over a line break" {
 }
 
 test "two notes at one height aren't slurred, since that would be read as a tie" {
-  expect marks("{each("G G", "R3 F# F", "R3 F# F#")}\nah _", "slur") == []
+  expect marks("{each("G G", "R3 F F", "R3 F# F#")}\nah _", "slur") == []
 }
 
 test "they are if a sign tells them apart, or if the slur takes in a third note" {
-  expect marks(each("F F#\nah _", "G G A\nah _ _", "A G G\nah _ _"), "slur").size == 1
+  expect marks(each("F F#\nah _", "R3 F# F\nah _", "G G A\nah _ _", "A G G\nah _ _"), "slur").size
+    == 1
 }
 
 test "a line begins with the end of a slur only if the line before began one" {

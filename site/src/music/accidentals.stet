@@ -26,36 +26,62 @@ spec fn follows_other_pitch(earlier: [Signed], pitch: Pitch) -> Bool {
   follows_other_pitch(earlier[..earlier.size - 1], pitch)
 }
 
-// A note is read at the pitch that was typed. It has a sign only if it would be misread without
-// one, or to tell it from the last note on its line or space. A rest has no sign, and nor has a
-// continuation, which gets its pitch through its tie.
-pub spec fn is_right(key: Key, earlier: [Signed], signed: Signed) -> Bool {
+// Whether the latest of these pieces that has this pitch's letter, in any octave, has another
+// sharp, flat or natural.
+spec fn follows_other_accidental(recent: [Piece], pitch: Pitch) -> Bool {
+  last = recent.last() else return false
+  if last.pitch is some(other) and other.letter == pitch.letter {
+    return other.accidental != pitch.accidental
+  }
+
+  follows_other_accidental(recent[..recent.size - 1], pitch)
+}
+
+// A note is read at the pitch that was typed. It has a sign just when it would be misread without
+// one, or to tell it from the last note on its line or space, or from the last of its letter in
+// this bar or the one before. A rest has no sign, and nor has a continuation, which gets its pitch
+// through its tie.
+pub spec fn is_right(key: Key, bar_before: [Piece], earlier: [Signed], signed: Signed) -> Bool {
   pitch = signed.piece.pitch else return signed.sign is none
   if signed.piece.elapsed > 0 { return signed.sign is none }
   implied = as_read(key, earlier, pitch)
-  (signed.sign else implied) == pitch.accidental
-    and (signed.sign is not none)
-      == (implied != pitch.accidental or follows_other_pitch(earlier, pitch))
+  is_called_for = implied != pitch.accidental
+    or follows_other_pitch(earlier, pitch)
+    or follows_other_accidental(bar_before + earlier.map(other => other.piece), pitch)
+  (signed.sign else implied) == pitch.accidental and (signed.sign is not none) == is_called_for
 }
 
 // Gives the pieces of one bar their signs.
-pub fn add_signs(key: Key, pieces: [Piece]) -> List<Signed> {
+pub fn add_signs(key: Key, bar_before: [Piece], pieces: [Piece]) -> List<Signed> {
   claim result.map(signed => signed.piece) == pieces
-  claim every i, signed in result { is_right(key, result[..i], signed) }
+  claim every i, signed in result { is_right(key, bar_before, result[..i], signed) }
 
-  var done = List<Signed>()
+  var done = List<Signed>(), recent: List<Piece> = bar_before
   for piece in pieces {
-    done.push(Signed { piece, sign: sign_for(key, done, piece) })
+    done.push(Signed { piece, sign: sign_for(key, recent, done, piece) })
+    recent.push(piece)
   }
 
   done
 }
 
-fn sign_for(key: Key, earlier: [Signed], piece: Piece) -> Accidental? {
+fn sign_for(key: Key, recent: [Piece], earlier: [Signed], piece: Piece) -> Accidental? {
   pitch = try piece.pitch
   if piece.is_continuation() { return none }
-  is_needed = in_force(key, earlier, pitch) != pitch.accidental or differs_from_last(earlier, pitch)
-  if is_needed { pitch.accidental } else { none }
+  has_sign = needs_sign(key, earlier, pitch) or gets_courtesy_sign(recent, pitch)
+  if has_sign { pitch.accidental } else { none }
+}
+
+// Any sign that a note has without needing it is a courtesy.
+pub fn needs_sign(key: Key, earlier: [Signed], pitch: Pitch) -> Bool {
+  in_force(key, earlier, pitch) != pitch.accidental or differs_from_last(earlier, pitch)
+}
+
+fn gets_courtesy_sign(recent: [Piece], pitch: Pitch) -> Bool {
+  claim result == follows_other_accidental(recent, pitch)
+
+  last = recent.last_where(piece => piece.pitch?.letter == pitch.letter) else return false
+  last.pitch?.accidental != pitch.accidental
 }
 
 fn in_force(key: Key, earlier: [Signed], pitch: Pitch) -> Accidental {

@@ -1,40 +1,46 @@
-import ./bars { Note }
+import ../score { Score }
+import ../song { Song }
 
-const f = Pitch { letter: :f }
-const f_sharp = Pitch { letter: :f, accidental: :sharp }
-const high_f_sharp = Pitch { ..f_sharp, octave: 5 }
-
-// The signs in each bar of 4/4, for notes whose lengths are given in quarters.
-fn printed(fifths: key.Fifths, notes: [(Pitch, Int)]) -> Text {
-  written =
-    bars.divide(notes.map(((pitch, beats)) => Note { pitch, ticks: beats * 24 }), :four_four, 96)
-  written
-    .map(
-      bar => add_signs(Key { fifths }, bar.pieces)
-        .map(signed => signed.sign?.name else "-")
-        .join(" ")
-    )
+// The signs in each bar of 4/4.
+fn printed(fifths: key.Fifths, text: Str) -> Text {
+  Score(Song { text, key: Key { fifths } }).bars
+    .map(bar => bar.map(signed => signed.sign?.name else "-").join(" "))
     .join(" | ")
 }
 
 test "the key signature saves a sign, and a natural cancels it" {
-  expect printed(1, [(f_sharp, 1), (f, 1), (f, 1), (f_sharp, 1)]) == "- natural - sharp"
+  expect printed(1, "F# F F F#") == "- natural - sharp"
 }
 
 test "a sign lasts until the bar line" {
-  expect printed(0, [(f_sharp, 2), (f_sharp, 2), (f_sharp, 4), (f, 1)]) == "sharp - | sharp | -"
+  expect printed(0, "F#2 F#2 F#4 F") == "sharp - | sharp | natural"
 }
 
-test "a sign holds only in its own octave" {
-  expect printed(0, [(f_sharp, 1), (high_f_sharp, 1), (f_sharp, 1)]) == "sharp sharp -"
-}
+test "a sign holds only in its own octave" { expect printed(0, "F# F#' F#") == "sharp sharp -" }
 
 test "a tie carries a sharp over the bar line, and the next note says what it is either way" {
-  expect printed(0, [(f_sharp, 5), (f_sharp, 1)]) == "sharp | - sharp"
-  expect printed(0, [(f_sharp, 5), (f, 1), (f, 1)]) == "sharp | - natural -"
+  expect printed(0, "F#5 F#") == "sharp | - sharp"
+  expect printed(0, "F#5 F F") == "sharp | - natural -"
 }
 
 test "a double sharp is lowered by a single one" {
-  double = Pitch { ..f, accidental: :double_sharp }
-  expect printed(5, [(double, 1), (f_sharp, 1)]) == "double_sharp sharp"
+  expect printed(5, "F## F#") == "double_sharp sharp"
+}
+
+test "a courtesy sign follows a change to the same letter, in this bar or the one before" {
+  expect printed(0, "F#4 F4") == "sharp | natural"
+  expect printed(0, "F#4 G4 F4") == "sharp | - | -"
+  expect printed(0, "F#4 R4 F4") == "sharp | - | -"
+  expect printed(1, "F4 F#4 F#4") == "natural | sharp | -"
+}
+
+test "it goes by the latest note of that letter, in any octave" {
+  expect printed(0, "F#' F F G") == "sharp natural - -"
+  expect printed(0, "F# F' F# G") == "sharp natural sharp -"
+  expect printed(0, "F#2 F'2 F") == "sharp natural | -"
+  expect printed(1, "F2 R2 R2 F#'2") == "natural - | - sharp"
+}
+
+test "any piece of that note counts, though a tied piece gets no sign itself" {
+  expect printed(0, "F#8 F4") == "sharp | - | natural"
 }

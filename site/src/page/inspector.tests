@@ -14,6 +14,7 @@ test "the note at the caret is explained" {
     ("C R.", "Rest Bar 1: 1½ quarters."),
     ("C F", "F Bar 1: quarter note. It needs a natural because G major has F♯."),
     ("C F F#", "F♯ Bar 1: quarter note. It needs a sharp because of an earlier note in the bar."),
+    ("C# C", "C Bar 1: quarter note. Its natural is a reminder that it differs from the last C."),
   ] {
     tab.type(editor, text)
     expect tab.texts(css(".inspector strong, .inspector p")).join(" ") == expected
