@@ -4,6 +4,9 @@
 const no_stretch = 1000
 const max_stretch = 100 * no_stretch
 
+// A line that has this many bars can spare one for the last line.
+const enough_to_spare = 4
+
 // The distance between two neighbors on a line. `ideal` suits the rhythm, and grows as the line is
 // stretched. `least` keeps their signs and syllables from touching.
 pub data Gap { ideal: Int, least: Int }
@@ -56,6 +59,25 @@ pub fn bars_that_fit(widths: [Int], room: Int) -> Int {
   }
 
   count
+}
+
+// How many of these bars a line takes, if the line after it has `next_room`.
+pub fn bars_on_line(widths: [Int], room: Int, next_room: Int) -> Int {
+  require not widths.is_empty()
+
+  // It takes all that fit, unless giving one up would save the last bar from standing alone.
+  spec most = bars_that_fit(widths, room)
+  spec can_share = most >= 4 and widths[most - 1..].size == 2 and widths[most - 1..].sum() <= next_room
+  claim result == if can_share { most - 1 } else { most }
+
+  // That never costs an extra line.
+  claim result == most or bars_that_fit(widths[result..], next_room) == widths.size - result
+
+  count = bars_that_fit(widths, room)
+  gives_one_up = count >= enough_to_spare
+    and count + 1 == widths.size
+    and widths[count - 1] + widths[count] <= next_room
+  if gives_one_up { count - 1 } else { count }
 }
 
 test "stretching evens out a gap that a syllable had widened" {

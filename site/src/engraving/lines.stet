@@ -23,10 +23,13 @@ pub fn lay_out(score: Score, width: Int) -> List<Line> {
 
   all = score.bars.map(bar => Measure(score, bar))
   widths = all.map(measure => justify.natural_width(measure.gaps))
+
+  // Every line after the first has an opening of the same width.
+  later_room = width - staff.opening(score.song, 1).width
   var lines = List<Line>(), first = 0
   while first < all.size {
     opening = staff.opening(score.song, first)
-    next = first + justify.bars_that_fit(widths[first..], width - opening.width)
+    next = first + justify.bars_on_line(widths[first..], width - opening.width, later_room)
     lines.push(place(opening, all[first..next], score.song.meter, width, next == all.size))
     first = next
   }

@@ -33,6 +33,32 @@ test "a bar moves to the next line only when it no longer fits" {
   expect [natural, natural - 1].map(width => engraved(text, width: width).size) == [1, 2]
 }
 
+fn waltz(text: Str, width: Int) -> List<System> {
+  engrave(Score(Song { text, meter: :three_four }), width)
+}
+
+// The bars on each line, at a width where just `room` bars of "G A B" fit on the first.
+fn bars_by_line(text: Str, room: Int) -> List<Int> {
+  width = waltz("G A B ".repeat(room), 20_000)[0].end()
+  systems = waltz(text, width)
+  for system in systems[..systems.size - 1] {
+    expect system.marks("bar_line").last()?.x == width - 7
+  }
+
+  systems.map(system => system.marks("bar_line").size)
+}
+
+test "a line of four bars or more gives one up to a last bar that would stand alone" {
+  expect bars_by_line("G A B ".repeat(6), 5) == [4, 2]
+  expect bars_by_line("G A B ".repeat(9), 4) == [4, 3, 2]
+  expect bars_by_line("G A B ".repeat(4), 3) == [3, 1]
+  expect bars_by_line("G A B ".repeat(7), 5) == [5, 2]
+}
+
+test "it doesn't if the two wouldn't fit" {
+  expect bars_by_line("G A B ".repeat(4) + "G#/4 Gbb/4 ".repeat(6), 4) == [4, 1]
+}
+
 test "each later line has the number of its first bar, which doesn't count a pickup" {
   (pickup, first) = each((0, ""), (24, "C "))
   systems = engrave(Score(Song { text: first + "C D E F ".repeat(5), pickup }), 4500)
