@@ -86,13 +86,20 @@ test "the key, the time, the clef and the pickup each change what's drawn" {
     == [0, 1, 0]
 }
 
+test "a pickup is named in the largest unit that gives a whole number" {
+  expect open_tab("/").texts(css(".settings label:last-of-type option")) == [
+    "None", "1 sixteenth", "1 eighth", "3 sixteenths", "1 quarter", "3 eighths", "2 quarters",
+    "5 eighths",
+  ]
+}
+
 test "each pickup that's offered puts the first bar line where its name says" {
   tab = open_tab("/")
   tab.type("Time", "2/4")
   tab.type(editor, "G/4 ".repeat(7))
   for (name, sixteenths) in [
-    ("¼ of a quarter", 1), ("½ of a quarter", 2), ("¾ of a quarter", 3), ("1 quarter", 4),
-    ("1½ quarters", 6),
+    ("1 sixteenth", 1), ("1 eighth", 2), ("3 sixteenths", 3), ("1 quarter", 4),
+    ("3 eighths", 6),
   ] {
     tab.type("Pickup", name)
     line = tab.bounding_boxes(css("[data-mark=bar_line]"))[0]
@@ -104,7 +111,7 @@ test "each pickup that's offered puts the first bar line where its name says" {
 test "a pickup that's too long for a new meter shows as none" {
   tab = open_tab("/")
   tab.type(editor, "C2 D2")
-  tab.type("Pickup", "2½ quarters")
+  tab.type("Pickup", "5 eighths")
   tab.type("Time", "2/4")
   expect tab.value("Pickup") == "0" and count_marks(tab, "tie") == 0
   tab.type("Time", "3/4")
@@ -117,6 +124,10 @@ test "the browser's own audio plays a tune to its end" {
   tab.click("Play")
   expect tab.is_visible("Stop")
   expect becomes_true(2s, () => tab.is_visible("Play"))
+}
+
+test "the hints under the editor say to type the key's own sharps and flats" {
+  expect open_tab("/").is_visible("Type a sharp or flat even when the key has it.")
 }
 
 test "help opens and closes" {

@@ -16,12 +16,18 @@ dt {
 
 dd { margin: 0; }
 
-.essentials dl {
-  grid-template-columns: auto 1fr auto 1fr;
-  gap: 0.125rem 0.625rem;
+.essentials dl,
+.essentials p {
   color: var(--muted-foreground);
   font-size: 0.8rem;
 }
+
+.essentials dl {
+  grid-template-columns: auto 1fr auto 1fr;
+  gap: 0.125rem 0.625rem;
+}
+
+.essentials p { margin: 0.125rem 0 0; }
 
 .help { width: min(40rem, 100vw - 2rem); }
 

@@ -55,7 +55,10 @@ const lyrics = [
 ]
 
 pub view Essentials() {
-  <div class="essentials"><Hints hints={essentials}/></div>
+  <div class="essentials">
+    <Hints hints={essentials}/>
+    <p>"Type a sharp or flat even when the key has it."</p>
+  </div>
 }
 
 pub view HelpButton() {

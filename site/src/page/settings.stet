@@ -4,7 +4,7 @@ import widgets/toasts
 import ../music/clef { Clef }
 import ../music/key { Key, Mode }
 import ../music/meter { Meter }
-import ../music/value { in_quarters }
+import ../music/value { Value }
 import ../reading/tune { read_tune }
 import ../song { Song, pickups }
 import ../transpose { transposed }
@@ -52,7 +52,7 @@ pub view Settings() {
         on.change={desk.revise(Song { ..desk.song, pickup: value })}
       >
         <option value="0">"None"</option>
-        for ticks in pickups(song.meter) { <option value="{ticks}">{in_quarters(ticks)}</option> }
+        for ticks in pickups(song.meter) { <option value="{ticks}">{pickup_name(ticks)}</option> }
       </select>
     </label>
     <Transposer/>
@@ -94,4 +94,9 @@ fn transpose_by(semitones: Int) {
 fn choose_key(label: Str) {
   chosen = Mode.all.flat_map(Key.all).first_where(choice => choice.label() == label) else return
   desk.revise(Song { ..desk.song, key: chosen })
+}
+
+fn pickup_name(ticks: Int) -> Text {
+  unit = [Value.quarter, :eighth].first_where(value => ticks % value.ticks == 0) else :sixteenth
+  (ticks / unit.ticks).with_noun(unit.label(), "{unit.label()}s")
 }
