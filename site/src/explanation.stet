@@ -18,7 +18,10 @@ pub fn explain(score: Score, index: Int) -> Explanation? {
 
   pieces = score.bars.flat_map(bar => bar.filter(signed => signed.piece.note == index))
   var details = "{place}: {describe_values(pieces, note.ticks)}."
-  if pieces[0].sign is not none { details += " {reason_for_sign(score, first_bar, index, pitch)}" }
+  if pieces[0].sign is not none {
+    details += " {reason_for_sign(score, first_bar, index, pitch)}"
+  }
+
   Explanation { name: pitch.label(), details }
 }
 

@@ -37,7 +37,9 @@ pub type Score {
   claim every bar in @bars { groups.is_like_a_bar(pieces_in(bar)) }
   // Each bar has just the signs that it should, in the song's own key and after the bar before.
   claim every at, bar in @bars {
-    every i, signed in bar { accidentals.is_right(@song.key, @bar_before(at), bar[..i], signed) }
+    every i, signed in bar {
+      accidentals.is_right(@song.key, @bar_before(at), bar[..i], signed)
+    }
   }
 
 spec fn pieces_in(bar: [Signed]) -> [Piece] { bar.map(signed => signed.piece) }
@@ -81,6 +83,7 @@ pub fn Score.new(song: Song) -> Score {
 
   tune = read_song(song) else fail TooLong {}
   notes = tune.notes.map(typed => typed.note)
+  prove notes.sum(note => note.ticks) == typed_notes.sum(typed => typed.note.ticks)
 
   // A short text can have very many bars, so they're counted before they're made.
   if bars.count(notes, song.meter, song.first_bar()) > max_bars { fail TooLong {} }
@@ -97,6 +100,9 @@ pub fn Score.new(song: Song) -> Score {
 
 // Returns none if the text is too long to read.
 pub fn read_song(song: Song) -> Tune? {
+  claim (result is none) == (song.text.char_count() > max_characters)
+  claim if result is some(found) { found.notes == read_tune(song.text, song.clef).notes }
+
   if song.text.char_count() > max_characters { return none }
   var tune = read_tune(song.text, song.clef)
   tune.problems.append(miscounts(song, tune.bar_checks))

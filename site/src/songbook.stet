@@ -39,6 +39,10 @@ pub fn Songbook.keep(edit self, opened: Entry) {
 pub fn Songbook.receive(edit self, sent: Entry) {
   claim every other in old @entries { @entries.has(other) }
   claim @receipts == old @receipts + [sent.id]
+  claim if (old self).find(sent.id) is none {
+    @entries.has(sent)
+      != any other in old @entries { other.song.with_plain_line_ends() == sent.song }
+  }
 
   @receipts.push(sent.id)
   @keep(@entries.first_where(entry => entry.song.with_plain_line_ends() == sent.song) else sent)

@@ -67,11 +67,12 @@ pub fn bars_on_line(widths: [Int], room: Int, next_room: Int) -> Int {
 
   // It takes all that fit, unless giving one up would save the last bar from standing alone.
   spec most = bars_that_fit(widths, room)
-  spec can_share = most >= 4 and widths[most - 1..].size == 2 and widths[most - 1..].sum() <= next_room
+  spec can_share =
+    most >= 4 and widths[most - 1..].size == 2 and widths[most - 1..].sum() <= next_room
   claim result == if can_share { most - 1 } else { most }
 
   // That never costs an extra line.
-  claim result == most or bars_that_fit(widths[result..], next_room) == widths.size - result
+  claim result == most or widths[result..].sum() <= next_room
 
   count = bars_that_fit(widths, room)
   gives_one_up = count >= enough_to_spare

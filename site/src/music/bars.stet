@@ -90,6 +90,7 @@ pub fn divide(notes: [Note], meter: Meter, first_bar: Ticks) -> List<Bar> {
 
   var writer = Writer { meter, first_bar, position: meter.bar_ticks() - first_bar }
   for index in 0..notes.size {
+    invariant writer.time() == notes[..index].sum(note => note.ticks)
     invariant every i, other in notes {
       writer.written(i) == if i < index { other.ticks } else { 0 }
     }
@@ -123,6 +124,11 @@ type Writer {
 
 spec fn Writer.pieces(self) -> [Piece] { pieces_of(@full) + @open.pieces }
 
+// The ticks since the tune began.
+spec fn Writer.time(self) -> Int {
+  @first_bar + (@full.size - 1) * @meter.bar_ticks() + @position
+}
+
 spec fn Writer.is_in_order_up_to(self, note: Int) -> Bool {
   is_in_typed_order(@pieces())
     and has_right_elapsed(@pieces())
@@ -136,7 +142,7 @@ spec fn Writer.follows(self, notes: [Note]) -> Bool { has_pitches_of(@pieces(), 
 fn Writer.add_note(edit self, notes: [Note], index: Int) {
   proved require 0 <= index < notes.size and @follows(notes)
   proved require @is_in_order_up_to(index) and @written(index) == 0
-  claim @is_in_order_up_to(index)
+  claim @is_in_order_up_to(index) and @time() == (old self).time() + notes[index].ticks
   claim @meter == old @meter and @first_bar == old @first_bar and @follows(notes)
   claim every i: Int {
     @written(i) == (old self).written(i) + if i == index { notes[index].ticks } else { 0 }
@@ -146,7 +152,7 @@ fn Writer.add_note(edit self, notes: [Note], index: Int) {
   var elapsed = 0
   while elapsed < note.ticks {
     invariant @meter == old @meter and @first_bar == old @first_bar and @follows(notes)
-    invariant @is_in_order_up_to(index)
+    invariant @is_in_order_up_to(index) and @time() == (old self).time() + elapsed
     invariant every i: Int {
       @written(i) == (old self).written(i) + if i == index { elapsed } else { 0 }
     }
@@ -162,6 +168,7 @@ fn Writer.add_piece(edit self, piece: Piece) {
   proved require @position + piece.value.ticks <= @meter.bar_ticks()
   proved require piece.start == @position and keeps_triplets_whole([piece])
   claim @pieces() == (old self).pieces() + [piece]
+  claim @time() == (old self).time() + piece.value.ticks
 
   @open.pieces.push(piece)
   @position += piece.value.ticks
