@@ -11,7 +11,8 @@ const max_characters = 20_000
 
 pub data TooLong {}
 
-pub const too_long_message = "That tune is too long. A tune may have {max_bars} bars and {max_characters.with_commas()} characters."
+pub const too_long_message = "That tune is too long. "
+  + "A tune may have {max_bars} bars and {max_characters.with_commas()} characters."
 
 // The page, its printout and its picture are all drawn from a Score, so the rules are stated here.
 // No other file can make one or change one.
