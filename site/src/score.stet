@@ -36,6 +36,8 @@ pub type Score {
   }
   // No plain value interrupts a triplet, which is what `groups.triplets` relies on.
   claim every bar in @bars { groups.is_like_a_bar(pieces_in(bar)) }
+  // Repeats don't overlap, and they and their first endings last whole bars.
+  claim @tune.has_sound_repeats(@song.meter)
   // Each bar has just the signs that it should, in the song's own key and after the bar before.
   claim every at, bar in @bars {
     every i, signed in bar {
@@ -75,7 +77,7 @@ pub proof fn Score.elapsed_shows_ties(self, i: Int) {
 }
 
 pub fn Score.new(song: Song) -> Score {
-  spec typed_notes = read_tune(song.text, song.clef).notes
+  spec typed_notes = read_tune(song.text, song.clef, song.meter).notes
   spec room = room_in(song, 0) + (max_bars - 1) * room_in(song, 1)
   claim succeeds
     == (song.text.char_count() <= max_characters
@@ -102,10 +104,14 @@ pub fn Score.new(song: Song) -> Score {
 // Returns none if the text is too long to read.
 pub fn read_song(song: Song) -> Tune? {
   claim (result is none) == (song.text.char_count() > max_characters)
-  claim if result is some(found) { found.notes == read_tune(song.text, song.clef).notes }
+  claim if result is some(found) {
+    found.notes == read_tune(song.text, song.clef, song.meter).notes
+  }
+
+  claim if result is some(found) { found.has_sound_repeats(song.meter) }
 
   if song.text.char_count() > max_characters { return none }
-  var tune = read_tune(song.text, song.clef)
+  var tune = read_tune(song.text, song.clef, song.meter)
   tune.problems.append(miscounts(song, tune.bar_checks))
   tune.problems.sort_by(problem => problem.span.start)
   tune

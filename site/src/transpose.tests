@@ -43,7 +43,8 @@ test "in any key and clef, the new text has the same tune, moved by just that mu
   )
   song = Song { text: words.map(word => "R {word}\nlà").join("\n"), key: signature, clef }
   new_song = transposed(song, semitones) else panic("these notes have room to move")
-  (before, after) = (read_tune(song.text, clef).notes, read_tune(new_song.text, clef).notes)
+  (before, after) =
+    (read_tune(song.text, clef, song.meter).notes, read_tune(new_song.text, clef, song.meter).notes)
   expect before.size == 2 * typed.size and after.size == before.size
   for i, was in before {
     expect after[i].note.pitch?.midi() == was.note.pitch.map(pitch => pitch.midi() + semitones)
@@ -94,4 +95,17 @@ test "slips can be mended before or after a transposition, with the same result"
     some(new_song) => expect mended(new_song) == transposed(mended(song), semitones)
     none => expect mended(song) != song
   }
+}
+
+test "repeat symbols are left alone" {
+  expect moved("|: C4 [1 D4 :| [2 E4 F4", 1) == "D♭ major: |: Db4 [1 Eb4 :| [2 F4 Gb4"
+  expect moved("|:C4:|:D4:|", 2) == "D major: |:D4:|:E4:|"
+}
+
+test "a wrong repeat doesn't stop it" {
+  expect moved("|: C4 D :|", 2) == "D major: |: D4 E :|"
+  expect moved("|: C4 D4", 2) == "D major: |: D4 E4"
+  expect moved("|: C4 [1 D4 :| E4", 2) == "D major: |: D4 [1 E4 :| F#4"
+  expect moved("C4 |: :|", 2) == "D major: D4 |: :|"
+  expect moved("C/3 |: D/3 E/3 F3 G/3 :|", 2) == "D major: D/3 |: E/3 F#/3 G3 A/3 :|"
 }

@@ -73,7 +73,7 @@ view Transposer() {
 
 fn transpose_by(semitones: Int) {
   moved = transposed(desk.song, semitones) else {
-    reason = if read_tune(desk.song.text, desk.song.clef).has_unread_note {
+    reason = if read_tune(desk.song.text, desk.song.clef, desk.song.meter).has_unread_note {
       "Correct the marked notes first, so that they move with the rest."
     } else {
       "That would take a note too far from the staff."

@@ -12,7 +12,7 @@ pub data Lyric { verse: Int, sung: Sung, span: Span }
 
 pub fn read_lyrics(line: Word, verse: Int) -> List<Lyric> {
   var lyrics = List<Lyric>()
-  for word in words.words_of(line, ['-', '_', '|']) {
+  for word in words.words_of(line, ["-", "_", "|"]) {
     match word.text {
       "|" => {}
       "-" => hyphenate_last(edit lyrics)

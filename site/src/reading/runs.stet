@@ -32,7 +32,8 @@ fn paint(edit tints: List<Tint>, span: Span, tint: Tint) {
 
 test "a lit note, its syllable and a mistake each get a run" {
   text = "C D2 H\nFrè-re"
-  runs = runs_of(text, tune.read_tune(text, :treble), 1).filter(run => run.tint is not :notes)
+  runs = runs_of(text, tune.read_tune(text, :treble, :four_four), 1)
+    .filter(run => run.tint is not :notes)
   expect runs.map(run => "{run.tint.name} {run.text}")
     == ["lit_note D2", "problem H", "lyrics Frè-", "lit_lyric re"]
 }
@@ -40,5 +41,6 @@ test "a lit note, its syllable and a mistake each get a run" {
 // The editor draws these behind the real text, so a lost character would put the caret out of step.
 test "the runs spell out the whole text" (notes: Text, lyrics: Text) {
   text = "C {notes}\n{lyrics}"
-  expect runs_of(text, tune.read_tune(text, :treble), 0).map(run => run.text).join("") == text
+  expect runs_of(text, tune.read_tune(text, :treble, :four_four), 0).map(run => run.text).join("")
+    == text
 }

@@ -1,8 +1,11 @@
 // Reads all of the typed text: lines of notes, each with its verses beneath it.
 import ../music/bars { Note }
 import ../music/clef { Clef }
+import ../music/meter { Meter }
+import ../music/repeats { Repeat }
 import ./lyrics { Lyric }
 import ./notes
+import ./repeat_symbols { Symbol, spellings }
 import ./words { Span, Word }
 
 // This begins a line of lyrics that would otherwise be taken for notes, as in the alphabet song.
@@ -19,14 +22,24 @@ pub data Tune {
   notes: List<TypedNote> = [],
   ticks: Int = 0,
   bar_checks: List<BarCheck> = [],
+  symbols: List<Symbol> = [],
+  // These leave out any repeat that's wrong.
+  repeats: List<Repeat> = [],
   lyric_lines: List<Span> = [],
   problems: List<Problem> = [],
   // Whether a word on a line of notes has been left out.
   has_unread_note: Bool = false,
 }
 
+pub spec fn Tune.has_sound_repeats(self, meter: Meter) -> Bool {
+  repeats.are_in_order(@repeats, @notes.size)
+    and repeats.have_whole_bars(@repeats, @notes.map(typed => typed.note), meter)
+}
+
 // Reads all that it can, so that one mistake doesn't blank the music.
-pub fn read_tune(text: Str, clef: Clef) -> Tune {
+pub fn read_tune(text: Str, clef: Clef, meter: Meter) -> Tune {
+  claim result.has_sound_repeats(meter)
+
   var tune = Tune {}, first_note: Int? = none, verse = 0
   for line in words.lines_of(text) {
     if words.words_of(line, []).is_empty() { continue }
@@ -37,10 +50,14 @@ pub fn read_tune(text: Str, clef: Clef) -> Tune {
     } else {
       first_note = tune.notes.size
       verse = 0
-      for word in words.words_of(line, ['|']) { tune.add_word(word, clef) }
+      for word in words.words_of(line, spellings) { tune.add_word(word, clef) }
     }
   }
 
+  (found, problems) =
+    repeat_symbols.read_repeats(tune.symbols, tune.notes.map(typed => typed.note), meter)
+  tune.repeats = found
+  tune.problems.append(problems)
   tune
 }
 
@@ -51,7 +68,7 @@ fn as_lyrics(line: Word) -> Word? {
     return line.slice(try line.text.find(':') + 1, line.text.size)
   }
 
-  found = words.words_of(line, ['|']).filter(word => word.text != "|")
+  found = words.words_of(line, spellings).filter(word => not spellings.has(word.text))
   is_notes = found.is_empty() or 2 * found.count(word => looks_like_note(word.text)) > found.size
   if is_notes { none } else { line }
 }
@@ -84,6 +101,10 @@ fn Tune.add_word(edit self, word: Word, clef: Clef) {
     @bar_checks.push(BarCheck { time: @ticks, span })
     return
   }
+
+  kinds = repeat_symbols.kinds_in(word.text)
+  for kind in kinds { @symbols.push(Symbol { kind, note: @notes.size, span }) }
+  if not kinds.is_empty() { return }
 
   note = notes.read_note(word.text, clef.octave) catch mistake {
     @problems.push(Problem { span, message: "“{word.text}” {mistake.advice}" })

@@ -2,7 +2,7 @@ import ../music/pitch { Accidental, Letter }
 
 // Each note as it was typed, with what's sung to it in each verse.
 fn underlay(text: Str) -> Text {
-  read_tune(text, :treble).notes
+  read_tune(text, :treble, :four_four).notes
     .map(typed => text[typed.span.start..typed.span.end] + typed.lyrics.map(describe).join(""))
     .join(" ")
 }
@@ -18,7 +18,8 @@ fn describe(lyric: Lyric) -> Text {
 }
 
 fn problems(text: Str) -> List<Text> {
-  read_tune(text, :treble).problems.map(problem => "{text[problem.span.start..problem.span.end]}")
+  read_tune(text, :treble, :four_four).problems
+    .map(problem => "{text[problem.span.start..problem.span.end]}")
 }
 
 test "syllables go to the notes above them, and pass over rests" {
@@ -44,12 +45,17 @@ test "notes and words are told apart" {
   expect problems("C D\nE/5 F/5") == ["E/5", "F/5"]
 }
 
+test "repeat symbols aren't counted in telling them apart" {
+  expect underlay("C4\n|: D4 :|") == "C4 D4" and underlay("C4\n|:D4[1E4:|[2F4") == "C4 D4 E4 F4"
+  expect underlay("C4\n:|") == "C4"
+}
+
 test "a problem points at its own text" {
   expect problems("C H D\nçà et là-bas") == ["H", "là-bas"]
 }
 
 test "the caret finds a note by its letter or its syllable" {
-  tune = read_tune("C2  D\nla-di", :treble)
+  tune = read_tune("C2  D\nla-di", :treble, :four_four)
   expect [0, 2, 3, 4, 7, 9].map(offset => tune.note_at(offset) else -1) == [0, 0, -1, 1, 0, 1]
 }
 
@@ -82,7 +88,7 @@ test "whichever spaces are left out, each word of a line of notes is either read
   typed: List<Spaced>,
 ) {
   text = "G A\n" + typed.map(note => note.text()).join("")
-  tune = read_tune(text, :treble)
+  tune = read_tune(text, :treble, :four_four)
   spans = tune.notes.map(note => note.span) + tune.problems.map(problem => problem.span)
   expect tune.lyric_lines == []
   expect spans.sorted_by(span => span.start).map(span => "{text[span.start..span.end]}").join(" ")

@@ -21,15 +21,18 @@ pub fn lines_of(text: Str) -> List<Word> {
   lines
 }
 
-// Spaces separate words, and each of `symbols` is a word by itself wherever it stands.
-pub fn words_of(line: Word, symbols: [Char]) -> List<Word> {
+// Spaces separate words, and each of `symbols` is a word by itself wherever it stands. Where two of
+// them match, the earlier one is taken.
+pub fn words_of(line: Word, symbols: [Text]) -> List<Word> {
+  bytes = line.text.bytes
   var words = List<Word>(), start = 0, at = 0
   for character in line.text.chars {
     next = at + character.utf8_size()
-    if is_space(character) or symbols.has(character) {
+    symbol = symbols.first_where(wanted => bytes[at..].starts_with(wanted))
+    if start <= at and (is_space(character) or symbol is not none) {
       if start < at { words.push(line.slice(start, at)) }
-      if symbols.has(character) { words.push(line.slice(at, next)) }
-      start = next
+      start = if symbol is some(found) { at + found.size } else { next }
+      if symbol is not none { words.push(line.slice(at, start)) }
     }
 
     at = next
@@ -43,6 +46,6 @@ pub fn words_of(line: Word, symbols: [Char]) -> List<Word> {
 fn is_space(character: Char) -> Bool { character.is_space() or character is '\u{a0}' | '\u{3000}' }
 
 test "a word knows its place in the whole text" {
-  found = words_of(lines_of("é\n C|D\u{a0}E")[1], ['|'])
+  found = words_of(lines_of("é\n C|D\u{a0}E")[1], ["|"])
   expect found.map(word => "{word.text}@{word.start}") == ["C@4", "|@5", "D@6", "E@9"]
 }
