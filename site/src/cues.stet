@@ -5,23 +5,26 @@ import ./score { Score }
 // A tied note is one cue, so it sounds once. A rest has no pitch.
 pub data Cue { note: Int, midi: Int?, start: Duration, end: Duration }
 
-// The cues from one note to the end, timed from the start of that note.
+// The cues from one of the score's steps to the end, timed from the start of that step.
 pub fn cues_from(score: Score, first: Int) -> List<Cue> {
-  // Each note from `first` on has one cue, at its own pitch, which begins as the one before ends.
-  claim result.size == max(score.tune.notes.size - max(first, 0), 0)
+  // Each step from `first` on has one cue, at its note's pitch, which begins as the one before
+  // ends.
+  claim result.size == max(score.played.size - max(first, 0), 0)
   claim every i, cue in result {
-    cue.note == max(first, 0) + i and cue.midi == score.tune.notes[cue.note].note.pitch?.midi()
+    cue.note == score.played[max(first, 0) + i].note
+      and cue.midi == score.tune.notes[cue.note].note.pitch?.midi()
   }
 
   claim every i in 1..result.size { result[i].start == result[i - 1].end }
 
   var cues = List<Cue>(), ticks = 0
-  for index, typed in score.tune.notes {
+  for index, step in score.played {
     if index < first { continue }
+    typed = score.tune.notes[step.note]
     start = duration_of(ticks, score.song.tempo)
     ticks += typed.note.ticks
     cues.push(Cue {
-      note: index,
+      note: step.note,
       midi: typed.note.pitch?.midi(),
       start,
       end: duration_of(ticks, score.song.tempo),

@@ -2,6 +2,7 @@
 import ./music/accidentals { Signed }
 import ./music/bars { Note, Piece }
 import ./music/groups
+import ./music/repeats { Step }
 import ./music/value
 import ./reading/tune { BarCheck, Problem, Tune, read_tune }
 import ./song { Song }
@@ -20,6 +21,7 @@ pub type Score {
   pub readonly song: Song,
   pub readonly tune: Tune,
   pub readonly bars: List<List<Signed>>,
+  pub readonly played: List<Step>,
 }
   // Nothing larger than this is ever laid out, drawn or played.
   claim @bars.size <= max_bars and @song.text.char_count() <= max_characters
@@ -38,6 +40,12 @@ pub type Score {
   claim every bar in @bars { groups.is_like_a_bar(pieces_in(bar)) }
   // Repeats don't overlap, and they and their first endings last whole bars.
   claim @tune.has_sound_repeats(@song.meter)
+  claim repeats.is_playing_order(@tune.repeats, @tune.notes.size, @played)
+  // No jump gains or loses any part of a bar.
+  claim every i in 1..@played.size {
+    (from, to) = (@played[i - 1].note + 1, @played[i].note)
+    repeats.is_whole_bars(@notes(), @song.meter, min(from, to), max(from, to))
+  }
   // Each bar has just the signs that it should, in the song's own key and after the bar before.
   claim every at, bar in @bars {
     every i, signed in bar {
@@ -98,7 +106,13 @@ pub fn Score.new(song: Song) -> Score {
 
   prove every i, bar in signed { pieces_in(bar) == divided[i].pieces }
   proof flat_map_same(signed, bar => pieces_in(bar), divided, bar => bar.pieces)
-  Score { song, tune, bars: signed }
+  played = repeats.playing_order(tune.repeats, notes.size)
+  Score { song, tune, bars: signed, played }
+}
+
+// Where in `played` this note first comes.
+pub fn Score.first_step_at(self, note: Int) -> Int? {
+  @played.find_where(step => step.note == note)
 }
 
 // Returns none if the text is too long to read.

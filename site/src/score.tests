@@ -13,3 +13,8 @@ test "a tune may have 20,000 characters, however many bytes they take" {
   expect Score(Song { text }).bars.size == 1
   expect Score(Song { text: "{text} " }) fails TooLong {}
 }
+
+test "the limit counts written bars" {
+  long = Score(Song { text: "C4 ".repeat(500) + ":|" })
+  expect long.bars.size == 500 and long.played.size == 1000
+}

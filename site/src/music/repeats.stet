@@ -30,3 +30,67 @@ pub spec fn have_whole_bars(repeats: [Repeat], notes: [Note], meter: Meter) -> B
       and is_whole_bars(notes, meter, repeat.shared_end(), repeat.end)
   }
 }
+
+// Which time a note is being played. One in an ending is played only once.
+pub type Pass = only | first | second
+
+pub data Step { note: Int, pass: Pass }
+
+pub spec fn is_played_twice(repeats: [Repeat], note: Int) -> Bool {
+  any repeat in repeats { repeat.start <= note < repeat.shared_end() }
+}
+
+// Whether this step is the first time that this note is played.
+pub spec fn is_first_at(repeats: [Repeat], step: Step, note: Int) -> Bool {
+  step.note == note and step.pass == if is_played_twice(repeats, note) { :first } else { :only }
+}
+
+// A musician goes back from a ":|" the first time, and the second time goes on past it, skipping any
+// first ending. Anywhere else they go on to the next note.
+pub spec fn leads_to(repeats: [Repeat], step: Step, next: Step) -> Bool {
+  place = step.note + 1
+  if step.pass is :second {
+    if any repeat in repeats { repeat.shared_end() == place } {
+      any repeat in repeats { repeat.shared_end() == place and is_first_at(repeats, next, repeat.end) }
+    } else {
+      next.note == place and next.pass is :second
+    }
+  } else if any repeat in repeats { repeat.end == place } {
+    any repeat in repeats { repeat.end == place and next.note == repeat.start and next.pass is :second }
+  } else {
+    is_first_at(repeats, next, place)
+  }
+}
+
+// The steps go from the first of `count` notes to the end, as a musician would.
+pub spec fn is_playing_order(repeats: [Repeat], count: Size, steps: [Step]) -> Bool {
+  path = steps + [Step { note: count, pass: :only }]
+  is_first_at(repeats, path[0], 0)
+    and every i, step in steps { 0 <= step.note < count and leads_to(repeats, step, path[i + 1]) }
+}
+
+pub fn playing_order(repeats: [Repeat], count: Size) -> List<Step> {
+  proved require are_in_order(repeats, count)
+  claim is_playing_order(repeats, count, result)
+
+  // No note is left out, or played too often.
+  claim every note in 0..count {
+    result.count(step => step.note == note) == if is_played_twice(repeats, note) { 2 } else { 1 }
+  }
+
+  var steps = List<Step>(), next = 0
+  for repeat in repeats {
+    add_steps(edit steps, next, repeat.start, :only)
+    add_steps(edit steps, repeat.start, repeat.shared_end(), :first)
+    add_steps(edit steps, repeat.shared_end(), repeat.end, :only)
+    add_steps(edit steps, repeat.start, repeat.shared_end(), :second)
+    next = repeat.end
+  }
+
+  add_steps(edit steps, next, count, :only)
+  steps
+}
+
+fn add_steps(edit steps: List<Step>, from: Int, to: Int, pass: Pass) {
+  for note in from..to { steps.push(Step { note, pass }) }
+}

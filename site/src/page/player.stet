@@ -10,13 +10,20 @@ const longest_sample = 1500ms
 // Notes go to the speaker this far ahead, so that a busy page doesn't disturb the rhythm.
 const lookahead = 1s
 
+// The index of the score's step that's sounding.
 var position = 0
-pub live is_playing = play_from.running
+pub live is_playing = play.running
+live sounding = if @is_playing { desk.score?.played.get(@position) } else { none }
 
 // The note that's picked out in both panes.
-pub live lit = if @is_playing { some(@position) } else { desk.selected }
+pub live lit = if @is_playing { @sounding?.note } else { desk.selected }
 
-pub action play_from(first: Int) {
+// Starts at the first time that this note is played.
+pub fn play_from(note: Int) {
+  if desk.score?.first_step_at(note) is some(first) { play(first) }
+}
+
+action play(first: Int) {
   restart if running
 
   score = desk.score else return
@@ -24,13 +31,13 @@ pub action play_from(first: Int) {
   Speaker.reset()
   began = Clock.monotonic()
   var sent = 0
-  for cue in all {
+  for i, cue in all {
     while sent < all.size and all[sent].start < cue.end + lookahead {
       send(all[sent])
       sent += 1
     }
 
-    @position = cue.note
+    @position = first + i
     scrolling.bring_into_view(".lit_note")
     await sleep(max(cue.end - (Clock.monotonic() - began), 0s))
   }
@@ -38,7 +45,7 @@ pub action play_from(first: Int) {
 
 pub fn stop() {
   if not @is_playing { return }
-  play_from.stop()
+  play.stop()
   Speaker.reset()
 }
 
@@ -49,20 +56,22 @@ pub fn toggle() {
 task follow_tempo {
   restart on desk.song.tempo
 
-  if @is_playing { play_from(@position) }
+  if @is_playing { play(@position) }
 }
 
+// A new meter can change which repeats are right.
 task stop_when_edited {
-  restart on desk.song.text, desk.song.clef, desk.score is none
+  restart on desk.song.text, desk.song.clef, desk.tune.repeats, desk.score is none
 
   stop()
 }
 
 pub fn sound_note(index: Int) {
-  play_from.stop()
+  play.stop()
   Speaker.reset()
   score = desk.score else return
-  cue = cues.cues_from(score, index).first() else return
+  first = score.first_step_at(index) else return
+  cue = cues.cues_from(score, first)[0]
   send(Cue { ..cue, end: min(cue.end, longest_sample) })
 }
 

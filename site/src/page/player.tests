@@ -1,5 +1,7 @@
-import test_tabs { css, open_tab, wait }
+import test_tabs { BrowserTab, css, open_tab, wait }
 import ../helpers { SilentSpeaker, editor, lit_notes, lit_text, note }
+import ../links
+import ../song { Song }
 
 with test_tabs, Speaker = SilentSpeaker {}
 
@@ -85,6 +87,56 @@ test "a new tempo takes over from the note that's sounding" {
   tab.type(tempo, "180")
   wait(3s)
   expect played()[3..] == [(62, 0, 1000), (64, 1000, 2000)]
+}
+
+fn open_song(text: Str) -> BrowserTab {
+  open_tab("/#{links.to_fragment(Song { text, tempo: 60 })}")
+}
+
+const with_endings = "|: C4 [1 D4 :| [2 E4 F4"
+
+test "both panes follow the jumps of a repeat" {
+  tab = open_song(with_endings)
+  tab.click("Play")
+  wait(2s)
+  for (letter, index) in [("C4", 0), ("D4", 1), ("C4", 0), ("E4", 2), ("F4", 3)] {
+    expect lit_text(tab) == [letter] and tab.attribute(css(".note.lit"), "data-note") == "{index}"
+    wait(4s)
+  }
+
+  expect played().map(cue => (cue.0, cue.1 / 1000))
+    == [(60, 0), (62, 4), (60, 8), (64, 12), (65, 16)]
+}
+
+test "playing from a note starts at its first time, and takes every later jump" {
+  (index, expected) = each((1, "62 60 64 65"), (2, "64 65"))
+  tab = open_song(with_endings)
+  tab.click(note(index))
+  tab.click("Play from here")
+  wait(20s)
+
+  // The click itself sounds the note once.
+  expect played()[0].0 == played()[1].0
+  expect played()[1..].map(cue => "{cue.0}").join(" ") == expected
+}
+
+test "a new tempo keeps the pass" {
+  tab = open_song(with_endings)
+  tab.click("Play")
+  wait(9s)
+  before = played().size
+  tab.type(tempo, "120")
+  wait(20s)
+  expect played()[before..] == [(60, 0, 2000), (64, 2000, 4000), (65, 4000, 6000)]
+}
+
+test "a new meter stops playback only if it changes the repeats" {
+  tab = open_song(with_endings)
+  tab.click("Play")
+  tab.type("Time", "2/4")
+  expect tab.is_visible("Stop")
+  tab.type("Time", "3/4")
+  expect tab.is_visible("Play")
 }
 
 test "both panes scroll to keep up with a long tune" {
