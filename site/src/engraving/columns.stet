@@ -1,6 +1,9 @@
 // A column is what stands at one moment of a bar: a note or a rest, and the syllables under it.
 import ../music/accidentals { Signed }
 import ../music/bars { Piece }
+import ../music/groups { Group }
+import ../music/meter { Meter }
+import ../music/repeats { Signpost }
 import ../reading/lyrics { Lyric }
 import ../score { Score }
 import ./glyphs { Glyph }
@@ -12,7 +15,7 @@ pub data Syllable { verse: Int, text: Text, width: Int, is_hyphenated: Bool }
 // `tip` is the y of a stem's far end. One that's beamed has no flags.
 pub data Stem { is_up: Bool, x: Int, tip: Int, flags: Int }
 
-// A note's head or a rest, centered on `x`. A rest's place is the middle line. The last two fields
+// A note's head or a rest, centered on `x`. A rest's place is the middle line. The last three fields
 // are filled in once the bar has its place on a line.
 pub data Column {
   piece: Piece,
@@ -26,6 +29,9 @@ pub data Column {
   is_slurred_back: Bool,
   syllables: List<Syllable>,
   held_verses: List<Int>,
+  post: Signpost,
+  // Where the bar line, repeat sign or ending that's just before this stands, if there is one.
+  post_x: Int = 0,
   x: Int = 0,
   stem: Stem? = none,
 }
@@ -56,7 +62,14 @@ pub fn Column.new(score: Score, signed: Signed) -> Column {
     is_slurred_back: slur_arrives or (piece.is_continuation() and slur_leaves),
     syllables: if piece.is_continuation() { [] } else { typed.lyrics.filter_map(syllable_of) },
     held_verses: typed.lyrics.filter(lyric => lyric.sung is :held).map(lyric => lyric.verse),
+    post: repeats.signpost_before(score.tune.repeats, piece),
   }
+}
+
+// The beams of one bar. None crosses a repeat sign, or the start of an ending.
+pub fn beams_of(bar: [Column], meter: Meter) -> List<Group> {
+  breaks = bar.filter(column => column.post != Signpost {}).map(column => column.piece.start)
+  groups.beams(meter, breaks, bar.map(column => column.piece))
 }
 
 fn is_slurred_to(score: Score, note: Int) -> Bool {

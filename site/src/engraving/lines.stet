@@ -12,7 +12,7 @@ import ./stems
 const full_percent = 75
 
 // `end` is where its bar line stands.
-pub data PlacedBar { columns: List<Column>, beams: List<Mark>, end: Int }
+pub data PlacedBar { columns: List<Column>, beams: List<Mark>, end: Int, closes_repeat: Bool }
 
 pub data Line { opening: Opening, bars: List<PlacedBar>, end: Int, is_last: Bool }
 
@@ -21,7 +21,7 @@ pub fn lay_out(score: Score, width: Int) -> List<Line> {
     return [Line { opening: staff.opening(score.song, 0), bars: [], end: width, is_last: true }]
   }
 
-  all = score.bars.map(bar => Measure(score, bar))
+  all = List.filled_by(score.bars.size, i => Measure(score, i))
   widths = all.map(measure => justify.natural_width(measure.gaps))
 
   // Every line after the first has an opening of the same width.
@@ -47,16 +47,23 @@ fn place(opening: Opening, chosen: [Measure], meter: Meter, width: Int, is_last:
   var bars = List<PlacedBar>(), x = opening.width, gap = 0
   for measure in chosen {
     var columns = measure.columns
-    for edit column in columns {
-      x += widths[gap]
+    for i, edit column in columns {
+      if i > 0 and column.post.has_sign() {
+        x += widths[gap]
+        gap += 1
+      }
+
+      column.x = x + widths[gap]
+      follows_line = i == 0 or column.post.has_sign()
+      column.post_x = if follows_line { x } else { column.x - measures.reach_left(column) }
+      x = column.x
       gap += 1
-      column.x = x
     }
 
     x += widths[gap]
     gap += 1
     beams = stems.add_stems(edit columns, meter)
-    bars.push(PlacedBar { columns, beams, end: x })
+    bars.push(PlacedBar { columns, beams, end: x, closes_repeat: measure.closes_repeat })
   }
 
   Line { opening, bars, end, is_last }

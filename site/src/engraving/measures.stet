@@ -1,10 +1,11 @@
 // Decides what stands in each bar, and how much room it needs.
 import ../music/accidentals { Signed }
 import ../music/bars { Piece }
-import ../music/groups
+import ../music/repeats
 import ../score { Score }
-import ./columns { Column, Syllable }
+import ./columns { Column, Syllable, beams_of }
 import ./justify { Gap }
+import ./staff { repeat_sign_width }
 
 pub const sign_margin = 36
 pub const flag_room = 90
@@ -17,25 +18,41 @@ const bar_margin = 140
 const word_margin = 70
 const hyphen_margin = 120
 
-// There's a gap before each column, and one more before the bar line.
-pub data Measure { columns: List<Column>, gaps: List<Gap> }
+// There's a gap before each column, one before each repeat sign inside the bar, and one more before
+// the bar line.
+pub data Measure { columns: List<Column>, gaps: List<Gap>, closes_repeat: Bool }
 
-pub fn Measure.new(score: Score, bar: [Signed]) -> Measure {
-  columns = bar.map(signed => Column(score, signed))
-  if is_one_rest(columns, score.song.meter.bar_ticks()) { return silent_measure(columns[0]) }
+pub fn Measure.new(score: Score, index: Int) -> Measure {
+  columns = score.bars[index].map(signed => Column(score, signed))
+  closes_repeat = ends_with_closing_sign(score, index)
+  if is_one_rest(columns, score.song.meter.bar_ticks()) {
+    return silent_measure(columns[0], closes_repeat)
+  }
 
-  beams = groups.beams(score.song.meter, columns.map(column => column.piece))
-  var gaps: List<Gap> = [Gap { ideal: 0, least: room_before(columns[0]) }]
+  beams = beams_of(columns, score.song.meter)
+  var gaps = List<Gap>()
   for i, column in columns {
+    if i == 0 or column.post.has_sign() { gaps.push(Gap { ideal: 0, least: room_before(column) }) }
+
+    // A repeat sign keeps its neighbors apart as a bar line does.
+    next = if columns.get(i + 1) is some(other) and not other.post.has_sign() { some(other) } else { none }
     is_beamed = beams.any(group => group.first <= i <= group.last)
-    least = max(
-      room_for_symbols(column, columns.get(i + 1), is_beamed),
-      room_for_words(column, columns.get(i + 1)),
-    )
+    for_sign = room_for_sign(columns.get(i + 1)?.post.closes else closes_repeat)
+    least = max(room_for_symbols(column, next, is_beamed) + for_sign, room_for_words(column, next))
     gaps.push(Gap { ideal: ideal_room(column.piece.value.ticks), least })
   }
 
-  Measure { columns, gaps }
+  Measure { columns, gaps, closes_repeat }
+}
+
+fn ends_with_closing_sign(score: Score, index: Int) -> Bool {
+  next_bar = score.bars.get(index + 1)
+    else return repeats.signpost_at(score.tune.repeats, score.tune.notes.size).closes
+  repeats.signpost_before(score.tune.repeats, next_bar[0].piece).closes
+}
+
+fn room_for_sign(has_sign: Bool) -> Int {
+  if has_sign { repeat_sign_width } else { 0 }
 }
 
 fn is_one_rest(columns: [Column], bar_ticks: Int) -> Bool {
@@ -44,10 +61,11 @@ fn is_one_rest(columns: [Column], bar_ticks: Int) -> Bool {
 }
 
 // In any meter, a bar of silence is shown by a whole rest in its middle.
-fn silent_measure(first: Column) -> Measure {
-  half = Gap { ideal: 450, least: 300 }
+fn silent_measure(first: Column, closes_repeat: Bool) -> Measure {
+  gaps = [first.post.opens, closes_repeat]
+    .map(has_sign => Gap { ideal: 450, least: 300 + room_for_sign(has_sign) })
   rest = Column { ..first, symbol: :whole_rest, piece: Piece { ..first.piece, value: :whole } }
-  Measure { columns: [rest], gaps: [half, half] }
+  Measure { columns: [rest], gaps, closes_repeat }
 }
 
 // As in engraved music, a note that's four times as long gets twice the room.
@@ -55,7 +73,9 @@ fn ideal_room(ticks: Int) -> Int {
   (68.0 * F64(ticks).sqrt()).to_int() else panic("a length is finite")
 }
 
-fn room_before(first: Column) -> Int { max(bar_margin + reach_left(first), reach_of_words(first)) }
+fn room_before(first: Column) -> Int {
+  max(room_for_sign(first.post.opens) + bar_margin + reach_left(first), reach_of_words(first))
+}
 
 // With no next column, these two give the room up to the bar line.
 fn room_for_symbols(column: Column, next: Column?, is_beamed: Bool) -> Int {
@@ -87,7 +107,7 @@ fn margin_after(syllable: Syllable) -> Int {
   if syllable.is_hyphenated { hyphen_margin } else { word_margin }
 }
 
-fn reach_left(column: Column) -> Int {
+pub fn reach_left(column: Column) -> Int {
   column.symbol.width / 2 + (column.sign.map(sign => sign.width + sign_margin) else 0)
 }
 

@@ -12,6 +12,8 @@ const signature_gap = 45
 const sign_gap = 12
 const digit_width = 150
 
+pub const repeat_sign_width = 170
+
 pub fn lines(width: Int) -> List<Mark> {
   List.filled_by(5, i => ink.horizontal("staff_line", 0, width, staff_top + i * staff_space, 10))
 }
@@ -26,6 +28,22 @@ pub fn bar_line(x: Int, is_final: Bool) -> List<Mark> {
     ink.vertical("bar_line", x - 90, staff_top, staff_bottom, 14),
     ink.vertical("final_line", x - 24, staff_top, staff_bottom, 48),
   ]
+}
+
+// This takes the place of a bar line at `x`. One that only opens a repeat stands a little further
+// on, where it's clear of a signature.
+pub fn repeat_sign(x: Int, closes: Bool, opens: Bool) -> List<Mark> {
+  middle = x + if closes and opens { 0 } else if closes { -24 } else { 64 }
+  var marks: List<Mark> = [ink.vertical("repeat_thick", middle, staff_top, staff_bottom, 48)]
+  if closes { marks.append(repeat_side(middle, -1)) }
+  if opens { marks.append(repeat_side(middle, 1)) }
+  marks
+}
+
+fn repeat_side(middle: Int, side: Int) -> List<Mark> {
+  dots = [1, -1].map(place => ink.glyph(:dot, middle + side * 126, ink.y_of(place)))
+  [ink.vertical("repeat_thin", middle + side * 66, staff_top, staff_bottom, 14)]
+    + dots.map(dot => Mark { ..dot, name: "repeat_dot" })
 }
 
 // The clef and the signatures, and how much of the line they take.

@@ -1,8 +1,7 @@
 // Gives notes their stems, and the short ones their flags or beams.
-import ../music/groups
 import ../music/meter { Meter }
 import ./ink { Mark }
-import ./columns { Column, Stem }
+import ./columns { Column, Stem, beams_of }
 import ./pen
 
 const stem_length = 350
@@ -21,7 +20,7 @@ pub fn add_stems(edit columns: List<Column>, meter: Meter) -> List<Mark> {
   for edit column in columns { column.stem = lone_stem(column) }
 
   var beams = List<Mark>()
-  for group in groups.beams(meter, columns.map(column => column.piece)) {
+  for group in beams_of(columns, meter) {
     beam = Beam(columns[group.first..=group.last])
     for i in group.first..=group.last { columns[i].stem = beam.stem_of(columns[i]) }
     beams.append(beam.draw(columns[group.first..=group.last]))

@@ -3,7 +3,7 @@ import ../music/meter { Meter }
 import ../score { Score }
 import ./curves { Curve }
 import ./heads
-import ./ink { Ink }
+import ./ink { Ink, Mark }
 import ./lines { Line }
 import ./columns { Column, Syllable }
 import ./staff
@@ -65,13 +65,36 @@ fn draw_piece(column: Column, ties: [Curve]) -> DrawnPiece {
 fn draw_staff(line: Line, arches: [Curve], meter: Meter) -> Ink {
   var drawn = Ink { marks: staff.lines(line.end) }
   drawn.add(line.opening.ink)
-  for bar in line.bars {
+  for i, bar in line.bars {
     drawn.add(triplets.draw(bar.columns, arches, meter))
     drawn.marks.extend(bar.beams)
-    drawn.marks.append(staff.bar_line(bar.end, line.is_last and bar.end == line.end))
+    drawn.marks.append(repeat_signs(bar.columns, i == 0) + end_of_bar(line, i))
   }
 
   drawn
+}
+
+// The signs that stand before a bar's columns. At a line break, ":|" is left to the line before.
+fn repeat_signs(columns: [Column], begins_line: Bool) -> List<Mark> {
+  var marks = List<Mark>()
+  for i, column in columns {
+    (closes, opens) = (column.post.closes and not (begins_line and i == 0), column.post.opens)
+    if closes or opens {
+      marks.append(staff.repeat_sign(column.post_x, closes, opens))
+    }
+  }
+
+  marks
+}
+
+fn end_of_bar(line: Line, index: Int) -> List<Mark> {
+  bar = line.bars[index]
+  if line.bars.get(index + 1) is some(next) {
+    return if next.columns[0].post.has_sign() { [] } else { staff.bar_line(bar.end, false) }
+  }
+
+  if bar.closes_repeat { return staff.repeat_sign(bar.end, true, false) }
+  staff.bar_line(bar.end, line.is_last)
 }
 
 fn framed(take shared: Ink, take pieces: List<DrawnPiece>, width: Int) -> System {

@@ -1,7 +1,7 @@
 import ../examples
+import ../music/key { Key }
 import ../song { Song }
 import ./figures { Bounds, Figure }
-import ./ink { Mark }
 
 fn engraved(text: Str, width: Int = 9000) -> List<System> { engrave(Score(Song { text }), width) }
 
@@ -266,4 +266,54 @@ test "a syllable that's held for several lines has an extension line or a hyphen
   for system in held {
     expect system.marks(drawn).size == 1 and system.marks(other) == []
   }
+}
+
+table sketch_of(name: Str) -> Text? {
+  "bar_line" or "repeat_thin"                 => "|"
+  "final_line" or "repeat_thick"              => "I"
+  "repeat_dot"                                => "."
+  "whole_head" or "half_head" or "black_head" => "o"
+  "whole_rest"                                => "-"
+  "sharp"                                     => "#"
+  else                                        => none
+}
+
+// A line from left to right, with an I for a thick line.
+fn sketch(system: System) -> Text {
+  all = system.ink.marks + system.pieces.flat_map(piece => piece.ink.marks)
+  all.sorted_by(mark => mark.x).filter_map(mark => sketch_of(mark.name)).join("").replace("..", ":")
+}
+
+test "a repeat sign replaces the bar line that it falls on, even the final one" {
+  expect engraved("|: C4 D4 :| E4").map(sketch) == ["I|:o|o:|Io|I"]
+  expect engraved("C4 D4 :|").map(sketch) == ["o|o:|I"]
+  expect engraved("|:C4:|:D4:|").map(sketch) == ["I|:o:|I|:o:|I"]
+  expect engraved("R4 |: R8 :|").map(sketch) == ["-I|:-|-:|I"]
+}
+
+test "one inside a bar leaves it one bar, on one line" {
+  song = Song { text: "D G2 B G2 :|: B D'2 B G2 :|", meter: :three_four, pickup: 24 }
+  expect engrave(Score(song), 9000).map(sketch) == ["o|oo|o:|I|:o|oo|o:|I"]
+  narrow = engrave(Score(song), 1000)[2]
+  expect sketch(narrow) == "o:|I|:o|" and narrow.ink.labels.map(label => label.text) == ["2"]
+}
+
+test "at a line break, a closing sign ends its line, and an opening one follows the signature" {
+  song = Song { text: "C4 |: D4 :|: E4 :| G4", key: Key { fifths: 1 } }
+  expect engrave(Score(song), 1000).map(sketch) == ["#o|", "#I|:o:|I", "#I|:o:|I", "#o|I"]
+}
+
+test "no beam crosses a repeat sign or the start of an ending" {
+  song = Song { text: "G/ C'. E/ D/ :|: G/ C'. C :|", meter: :six_eight, pickup: 12 }
+  system = engrave(Score(song), 9000)[0]
+  [beam] = system.bounds_of("beam") else panic("only the E and the D are beamed")
+  expect (beam.left, beam.right) == (F64(system.pieces[2].x + 50), F64(system.pieces[3].x + 62))
+  expect system.pieces[4].ink.marks.any(mark => mark.name == "flag_up")
+  expect marks("R/ |: R7/2 E/ [1 F/ R3 G/ :| [2 A/", "beam") == []
+}
+
+test "a wrong repeat's signs aren't drawn, even where a good one shares its symbol" {
+  expect engraved("|: C4 :|: D4").map(sketch) == ["I|:o:|Io|I"]
+  text = each("|: C4 D :|", "|: C4 D4", "|: C4 [1 D4 :| E4", "C4 |: :|", "C/3 |: D/3 E/3 F3 G/3 :|")
+  expect engraved(text) == engraved(text.replace("|:", "").replace(":|", "").replace("[1", ""))
 }

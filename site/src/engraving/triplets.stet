@@ -2,7 +2,7 @@
 import ../music/groups
 import ../music/meter { Meter }
 import ./ink { Ink, Label, Mark }
-import ./columns { Column }
+import ./columns { Column, beams_of }
 import ./curves { Curve }
 
 const clearance = 120
@@ -13,7 +13,7 @@ const thickness = 10
 // `arches` are the line's ties and slurs, which a 3 has to clear.
 pub fn draw(columns: [Column], arches: [Curve], meter: Meter) -> Ink {
   pieces = columns.map(column => column.piece)
-  beams = groups.beams(meter, pieces)
+  beams = beams_of(columns, meter)
   var drawn = Ink {}
   for group in groups.triplets(pieces) {
     (left, right) = (columns[group.first].left(), columns[group.last].right())

@@ -23,26 +23,31 @@ spec fn can_be_beamed(piece: Piece) -> Bool {
   piece.pitch is not none and piece.value.shape is not (:whole | :half | :quarter)
 }
 
-// Short notes that follow each other within a beat share a beam.
-spec fn belong_together(meter: Meter, piece: Piece, next: Piece) -> Bool {
-  can_be_beamed(piece) and can_be_beamed(next) and next.start < meter.beat_at(piece.start).end
+// Short notes that follow each other within a beat share a beam, unless there's a break between
+// them.
+spec fn belong_together(meter: Meter, breaks: [Int], piece: Piece, next: Piece) -> Bool {
+  can_be_beamed(piece)
+    and can_be_beamed(next)
+    and next.start < meter.beat_at(piece.start).end
+    and not breaks.has(next.start)
 }
 
-pub fn beams(meter: Meter, pieces: [Piece]) -> List<Group> {
+// `breaks` are the ticks of the bar that no beam may cross.
+pub fn beams(meter: Meter, breaks: [Int], pieces: [Piece]) -> List<Group> {
   claim are_separate(result, 2, pieces.size)
   claim every i in 1..pieces.size {
-    are_together(result, i - 1, i) == belong_together(meter, pieces[i - 1], pieces[i])
+    are_together(result, i - 1, i) == belong_together(meter, breaks, pieces[i - 1], pieces[i])
   }
 
   var groups = List<Group>(), first = 0
   for i, piece in pieces {
     invariant 0 <= first <= i and (first == i or i < pieces.size) and are_separate(groups, 2, first)
-    invariant every j in first + 1..=i { belong_together(meter, pieces[j - 1], pieces[j]) }
+    invariant every j in first + 1..=i { belong_together(meter, breaks, pieces[j - 1], pieces[j]) }
     invariant every j in 1..min(first + 1, pieces.size) {
-      are_together(groups, j - 1, j) == belong_together(meter, pieces[j - 1], pieces[j])
+      are_together(groups, j - 1, j) == belong_together(meter, breaks, pieces[j - 1], pieces[j])
     }
 
-    if pieces.get(i + 1) is some(next) and share_beam(meter, piece, next) { continue }
+    if pieces.get(i + 1) is some(next) and share_beam(meter, breaks, piece, next) { continue }
     if first < i { groups.push(Group { first, last: i }) }
     first = i + 1
   }
@@ -50,8 +55,11 @@ pub fn beams(meter: Meter, pieces: [Piece]) -> List<Group> {
   groups
 }
 
-fn share_beam(meter: Meter, piece: Piece, next: Piece) -> Bool {
-  is_short_note(piece) and is_short_note(next) and next.start < meter.beat_at(piece.start).end
+fn share_beam(meter: Meter, breaks: [Int], piece: Piece, next: Piece) -> Bool {
+  is_short_note(piece)
+    and is_short_note(next)
+    and next.start < meter.beat_at(piece.start).end
+    and not breaks.has(next.start)
 }
 
 fn is_short_note(piece: Piece) -> Bool { piece.pitch is not none and piece.value.shape.flags > 0 }

@@ -12,7 +12,7 @@ fn bar_of(meter: Meter, lengths: [Int]) -> List<Piece> {
 }
 
 fn beamed(meter: Meter, lengths: [Int]) -> List<(Int, Int)> {
-  beams(meter, bar_of(meter, lengths)).map(group => (group.first, group.last))
+  beams(meter, [], bar_of(meter, lengths)).map(group => (group.first, group.last))
 }
 
 fn bracketed(lengths: [Int]) -> List<(Int, Int)> {

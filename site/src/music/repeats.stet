@@ -1,5 +1,5 @@
 // Repeats, and the order in which they have the notes played.
-import ./bars { Note }
+import ./bars { Note, Piece }
 import ./meter { Meter }
 
 // It runs from the note at `start` to just before the one at `end`, which is where its ":|" stands.
@@ -29,6 +29,32 @@ pub spec fn have_whole_bars(repeats: [Repeat], notes: [Note], meter: Meter) -> B
     is_whole_bars(notes, meter, repeat.start, repeat.end)
       and is_whole_bars(notes, meter, repeat.shared_end(), repeat.end)
   }
+}
+
+// What stands just before a note: a repeat sign that faces either way or both, and the number of an
+// ending that begins there.
+pub data Signpost { closes: Bool = false, opens: Bool = false, ending: Int? = none }
+
+pub fn Signpost.has_sign(self) -> Bool { @closes or @opens }
+
+pub fn signpost_at(repeats: [Repeat], note: Int) -> Signpost {
+  claim result.closes == any repeat in repeats { repeat.end == note }
+  claim result.opens == any repeat in repeats { repeat.start == note and repeat.has_opening_sign }
+
+  var post = Signpost {}
+  for repeat in repeats {
+    if repeat.start == note and repeat.has_opening_sign { post.opens = true }
+    if repeat.end == note { post.closes = true }
+    first_ending = repeat.first_ending else continue
+    if first_ending == note { post.ending = 1 }
+    if repeat.end == note { post.ending = 2 }
+  }
+
+  post
+}
+
+pub fn signpost_before(repeats: [Repeat], piece: Piece) -> Signpost {
+  if piece.is_continuation() { Signpost {} } else { signpost_at(repeats, piece.note) }
 }
 
 // Which time a note is being played. One in an ending is played only once.
