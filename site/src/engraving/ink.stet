@@ -41,6 +41,7 @@ pub table Lettering | size: Int | weight: Str | slant: Str {
   title             | 340       | "normal"    | "normal"
   lyric             | 175       | "normal"    | "normal"
   triplet           | 160       | "bold"      | "italic"
+  ending | 160 | "bold" | "normal"
   bar_number        | 125       | "normal"    | "italic"
 }
 

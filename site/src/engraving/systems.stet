@@ -2,6 +2,7 @@
 import ../music/meter { Meter }
 import ../score { Score }
 import ./curves { Curve }
+import ./endings
 import ./heads
 import ./ink { Ink, Mark }
 import ./lines { Line }
@@ -35,20 +36,21 @@ pub fn engrave(score: Score, width: Int) -> List<System> {
     columns = line.bars.flat_map(bar => bar.columns)
     following = if line.is_last { none } else { some(all[i + 1].bars[0].columns[0]) }
     sung = SungLine { columns, end: line.end, held_over, following }
-    engraved.push(draw(line, sung, score.song.meter, width))
+    engraved.push(draw(line, sung, score, width))
     held_over = sung.held_on()
   }
 
   engraved
 }
 
-fn draw(line: Line, sung: SungLine, meter: Meter, width: Int) -> System {
+fn draw(line: Line, sung: SungLine, score: Score, width: Int) -> System {
   columns = sung.columns
   ties = List.filled_by(columns.size, i => curves.ties(columns, i, line.end))
   slurs = curves.slurs(columns, line.end)
-  var shared = draw_staff(line, ties.flatten() + slurs, meter)
+  var shared = draw_staff(line, ties.flatten() + slurs, score.song.meter)
   shared.marks.append(slurs.map(slur => slur.mark))
   var pieces = List.filled_by(columns.size, i => draw_piece(columns[i], ties[i]))
+  shared.add(endings.draw(line, columns, score.tune.repeats, highest(shared, pieces)))
 
   // The lyrics come last, since they go below everything else.
   baseline = max(lowest(shared, pieces), ink.staff_bottom + ink.staff_space) + lyric_drop
@@ -98,10 +100,13 @@ fn end_of_bar(line: Line, index: Int) -> List<Mark> {
 }
 
 fn framed(take shared: Ink, take pieces: List<DrawnPiece>, width: Int) -> System {
-  highest = min(shared.top(), pieces.map(piece => piece.ink.top()).min() else 0)
-  top = min(highest, -least_reach) - edge_margin
+  top = min(highest(shared, pieces), -least_reach) - edge_margin
   bottom = max(lowest(shared, pieces), least_reach) + edge_margin
   System { width, top, height: bottom - top, ink: shared, pieces }
+}
+
+fn highest(shared: Ink, pieces: [DrawnPiece]) -> Int {
+  min(shared.top(), pieces.map(piece => piece.ink.top()).min() else 0)
 }
 
 fn lowest(shared: Ink, pieces: [DrawnPiece]) -> Int {

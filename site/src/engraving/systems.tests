@@ -317,3 +317,36 @@ test "a wrong repeat's signs aren't drawn, even where a good one shares its symb
   text = each("|: C4 D :|", "|: C4 D4", "|: C4 [1 D4 :| E4", "C4 |: :|", "C/3 |: D/3 E/3 F3 G/3 :|")
   expect engraved(text) == engraved(text.replace("|:", "").replace(":|", "").replace("[1", ""))
 }
+
+// Each part of a bracket: its hooks, its number, and the notes that have a piece under it.
+fn brackets(system: System) -> Text {
+  hooks = system.marks("ending_hook").map(mark => F64(mark.x))
+  system.bounds_of("ending")
+    .map(line => {
+      number = system.ink.labels.first_where(
+        label => label.lettering is :ending and line.left < F64(label.x) < line.right
+      )
+      notes = system.pieces.filter(piece => line.left < F64(piece.x) < line.right)
+      (if hooks.has(line.left) { "[" } else { "" })
+        + (number?.text else "")
+        + notes.map(piece => "{"CDEFGAB"[piece.note..=piece.note]}").join("")
+        + (if hooks.has(line.right) { "]" } else { "" })
+    })
+    .join(" ")
+}
+
+test "the first ending's bracket is closed, and the second's is open and ends with its bar" {
+  expect engraved("|: C4 [1 D4 :| [2 E4 F4").map(brackets) == ["[1.D] [2.E"]
+  expect engraved("C |: D4 [1 E4 :| [2 F G6").map(brackets) == ["[1.EE] [2.FG"]
+}
+
+test "the second ends sooner at a repeat sign" {
+  expect engraved("C4 [1 D4 :| [2 E2 |: F2 G2 :|").map(brackets) == ["[1.D] [2.E"]
+}
+
+test "the first runs on over line breaks, and is numbered once" {
+  expect engraved("|: C4 [1 D12 :| [2 E4 F4", width: 1000).map(brackets)
+    == ["", "[1.D", "D", "D]", "[2.E", ""]
+  long = engraved("|: C4 [1 D64 :| [2 E4 F4", width: 4800).map(brackets)
+  expect long.size > 2 and long.join("").replace(" ", "") == "[1.{"D".repeat(16)}][2.E"
+}
