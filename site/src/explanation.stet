@@ -32,7 +32,12 @@ fn describe_values(pieces: [Signed], ticks: Int) -> Text {
 
 fn reason_for_sign(score: Score, bar: Int, index: Int, pitch: Pitch) -> Text {
   (key, sign) = (score.song.key, pitch.accidental.label)
-  earlier = score.bars[bar].filter(signed => signed.piece.note < index)
+  as_written = score.readings.as_written[bar]
+  if as_written.all(signed => signed.piece.note != index or signed.sign is none) {
+    return "Its {sign} is there because a repeat could leave it in doubt."
+  }
+
+  earlier = as_written.filter(signed => signed.piece.note < index)
   if not accidentals.needs_sign(key, earlier, pitch) {
     return "Its {sign} is a reminder that it differs from the last {pitch.letter.label}."
   }

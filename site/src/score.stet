@@ -2,6 +2,7 @@
 import ./music/accidentals { Signed }
 import ./music/bars { Note, Piece }
 import ./music/groups
+import ./music/readings { Readings, has_right_signs, pieces_in }
 import ./music/repeats { Step }
 import ./music/value
 import ./reading/tune { BarCheck, Problem, Tune, read_tune }
@@ -22,6 +23,7 @@ pub type Score {
   pub readonly tune: Tune,
   pub readonly bars: List<List<Signed>>,
   pub readonly played: List<Step>,
+  pub readonly readings: Readings,
 }
   // Nothing larger than this is ever laid out, drawn or played.
   claim @bars.size <= max_bars and @song.text.char_count() <= max_characters
@@ -46,23 +48,22 @@ pub type Score {
     (from, to) = (@played[i - 1].note + 1, @played[i].note)
     repeats.is_whole_bars(@notes(), @song.meter, min(from, to), max(from, to))
   }
-  // Each bar has just the signs that it should, in the song's own key and after the bar before.
-  claim every at, bar in @bars {
-    every i, signed in bar {
-      accidentals.is_right(@song.key, @bar_before(at), bar[..i], signed)
-    }
-  }
+  // A sign is printed just when one of the three readings calls for it, in the song's own key.
+  claim @readings.follow(@pieces(), @tune.repeats, @played)
+  claim every reading in @readings.all() { has_right_signs(@song.key, reading) }
+  claim @bars == @readings.as_written.map(bar => @readings.printed(bar))
 
-spec fn pieces_in(bar: [Signed]) -> [Piece] { bar.map(signed => signed.piece) }
+// However the page is read, its signs give every note its typed pitch.
+pub proof fn Score.is_never_misread(self) {
+  claim every reading in @readings.all() {
+    every bar in reading { accidentals.reads_as_typed(@song.key, @readings.printed(bar)) }
+  }
+}
 
 spec fn length_of(bar: [Signed]) -> Int { pieces_in(bar).sum(piece => piece.value.ticks) }
 
 spec fn room_in(song: Song, bar: Int) -> Int {
   if bar == 0 { song.first_bar() } else { song.meter.bar_ticks() }
-}
-
-spec fn Score.bar_before(self, at: Int) -> [Piece] {
-  if 0 < at <= @bars.size { pieces_in(@bars[at - 1]) } else { [] }
 }
 
 spec fn Score.notes(self) -> [Note] { @tune.notes.map(typed => typed.note) }
@@ -99,15 +100,13 @@ pub fn Score.new(song: Song) -> Score {
   // A short text can have very many bars, so they're counted before they're made.
   if bars.count(notes, song.meter, song.first_bar()) > max_bars { fail TooLong {} }
   divided = bars.divide(notes, song.meter, song.first_bar())
-  signed = List.filled_by(divided.size, i => {
-    bar_before: [Piece] = if i == 0 { [] } else { divided[i - 1].pieces }
-    accidentals.add_signs(song.key, bar_before, divided[i].pieces)
-  })
+  played = repeats.playing_order(tune.repeats, notes.size)
+  readings = Readings(song.key, divided, tune.repeats, played)
+  signed = readings.merged()
 
   prove every i, bar in signed { pieces_in(bar) == divided[i].pieces }
   proof flat_map_same(signed, bar => pieces_in(bar), divided, bar => bar.pieces)
-  played = repeats.playing_order(tune.repeats, notes.size)
-  Score { song, tune, bars: signed, played }
+  Score { song, tune, bars: signed, played, readings }
 }
 
 // Where in `played` this note first comes.

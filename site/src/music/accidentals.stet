@@ -51,6 +51,14 @@ pub spec fn is_right(key: Key, bar_before: [Piece], earlier: [Signed], signed: S
   (signed.sign else implied) == pitch.accidental and (signed.sign is not none) == is_called_for
 }
 
+pub spec fn reads_as_typed(key: Key, bar: [Signed]) -> Bool {
+  every i, signed in bar {
+    if signed.piece.pitch is some(pitch) and signed.piece.elapsed <= 0 {
+      (signed.sign else as_read(key, bar[..i], pitch)) == pitch.accidental
+    }
+  }
+}
+
 // Gives the pieces of one bar their signs.
 pub fn add_signs(key: Key, bar_before: [Piece], pieces: [Piece]) -> List<Signed> {
   claim result.map(signed => signed.piece) == pieces

@@ -2,8 +2,8 @@ import ../score { Score }
 import ../song { Song }
 
 // The signs in each bar of 4/4.
-fn printed(fifths: key.Fifths, text: Str) -> Text {
-  Score(Song { text, key: Key { fifths } }).bars
+fn printed(fifths: key.Fifths, text: Str, pickup: Int = 0) -> Text {
+  Score(Song { text, key: Key { fifths }, pickup }).bars
     .map(bar => bar.map(signed => signed.sign?.name else "-").join(" "))
     .join(" | ")
 }
@@ -44,3 +44,22 @@ test "it goes by the latest note of that letter, in any octave" {
 test "any piece of that note counts, though a tied piece gets no sign itself" {
   expect printed(0, "F#8 F4") == "sharp | - | natural"
 }
+
+test "a note gets a sign that's called for as the tune is played" {
+  expect printed(0, "|: F4 G4 F#4 :|") == "natural | - | sharp"
+  expect printed(0, "|: F4 F#4 G4 :|") == "- | sharp | -"
+  expect printed(0, "|: F#4 [1 G4 A4 :| [2 F4") == "sharp | - | - | natural"
+  expect printed(1, "|: F#4 G4 F4 :|") == "sharp | - | natural"
+  expect printed(0, "F2 F#2 :|", pickup: 48) == "natural | sharp"
+}
+
+test "it keeps one that's called for only as it's written" {
+  expect printed(0, "|: G4 [1 F#4 :| [2 F4") == "- | sharp | natural"
+}
+
+test "a repeat sign may be taken for a bar line, but the start of a first ending may not" {
+  expect printed(0, "G2 F#2 :|: F#2 F#2 :|", pickup: 48) == "- | sharp sharp | sharp"
+  expect printed(0, "G2 F#2 [1 F#2 G2 :| [2 G2", pickup: 48) == "- | sharp - | - -"
+}
+
+test "a wrong repeat adds no sign" { expect printed(0, "|: F4 F# :|") == "- | sharp" }

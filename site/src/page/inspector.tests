@@ -15,6 +15,10 @@ test "the note at the caret is explained" {
     ("C F", "F Bar 1: quarter note. It needs a natural because G major has F♯."),
     ("C F F#", "F♯ Bar 1: quarter note. It needs a sharp because of an earlier note in the bar."),
     ("C# C", "C Bar 1: quarter note. Its natural is a reminder that it differs from the last C."),
+    (
+      "|: C2 C# :|: C#3 :|\nla la la",
+      "C♯ Bar 1: quarter note tied to half note. Its sharp is there because a repeat could leave it in doubt.",
+    ),
   ] {
     tab.type(editor, text)
     expect tab.texts(css(".inspector strong, .inspector p")).join(" ") == expected
