@@ -84,12 +84,12 @@ fn would_look_tied(score: Score, note: Int) -> Bool {
   score.tune.notes[note - 1].note.pitch == score.tune.notes[note].note.pitch
 }
 
-// Whether a note holds the first verse's syllable from the note before, with no rest between them.
+// Whether a note holds a syllable from the note before, with no rest between them.
 fn shares_syllable(score: Score, note: Int) -> Bool {
   notes = score.tune.notes
   0 < note < notes.size
     and notes[note - 1].note.pitch is not none
-    and notes[note].lyrics.any(lyric => lyric.verse == 0 and lyric.sung is :held)
+    and score.tune.is_held_for_slur(note)
 }
 
 fn syllable_of(lyric: Lyric) -> Syllable? {

@@ -350,3 +350,40 @@ test "the first runs on over line breaks, and is numbered once" {
   long = engraved("|: C4 [1 D64 :| [2 E4 F4", width: 4800).map(brackets)
   expect long.size > 2 and long.join("").replace(" ", "") == "[1.{"D".repeat(16)}][2.E"
 }
+
+test "a verse that has skipped to the second ending keeps its row, and has its own slur there" {
+  system = engraved("|: C2 D2 [1 E4 :| [2 G2 F2\none two three\nfour five [2 six _")[0]
+  [one, four, _, _, three, six] = system.lyrics() else panic("there are six words")
+  [_, _, e, g, f] = system.pieces.map(piece => piece.x) else panic("there are five notes")
+  expect (three.text, three.x, three.y) == ("three", e, one.y)
+  expect (six.text, six.x, six.y) == ("six", g, four.y)
+  expect system.bounds_of("extender").map(line => line.right) == [F64(f + 62)]
+  expect system.bounds_of("slur").map(slur => (slur.left, slur.right)) == [(F64(g), F64(f))]
+}
+
+test "it decides slurs only from there on, and where the first verse has no words" {
+  tune = "|: C2 D2 [1 E4 :| [2 G2 F2"
+  expect marks("{tune}\none\nah _ [2 six", "slur") == []
+  expect marks("{tune}\none\nah * * six _", "slur") == []
+  expect marks("{tune}\nla la la la la\n[2 six _", "slur") == []
+  expect marks("{tune}\none\n[2 six\nA B\n* *\nah _", "slur").size == 1
+}
+
+test "no slur or held syllable crosses a closing sign, even at a line break" {
+  systems = engraved("|: C2 D2 :| E4\nah _ _", width: each(9000, 1000))
+  d = F64(systems[0].pieces[1].x)
+  expect systems.flat_map(system => system.bounds_of("slur")).map(slur => slur.right) == [d]
+  expect systems.flat_map(system => system.bounds_of("extender")).map(line => line.right)
+    == [d + 62.0]
+}
+
+test "they may cross an opening sign, or go into a first ending" {
+  system = engraved("C4 |: D4 [1 E4 :| [2 F4\nah _ _ _")[0]
+  expect system.bounds_of("slur").map(slur => (slur.left, slur.right))
+    == [(F64(system.pieces[0].x), F64(system.pieces[2].x))]
+}
+
+test "a word that's finished after the jump back has its hyphen before the closing sign" {
+  system = engraved("|: C4 [1 D4 :| [2 E4 F4 G4\nmen A-")[0]
+  expect system.pieces[1].x < system.marks("hyphen")[0].x < system.marks("repeat_thick")[1].x
+}

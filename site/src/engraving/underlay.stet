@@ -61,9 +61,11 @@ fn take_up_held(line: SungLine, baseline: Int) -> List<Mark> {
   })
 }
 
+// A verse that has no syllable just after a ":|" stops at that sign.
 fn next_syllable_start(later: [Column], verse: Int) -> Int? {
   for column in later {
     if column.syllable(verse) is some(syllable) { return column.x - syllable.width / 2 }
+    if column.post.closes { return column.post_x }
   }
 
   none

@@ -1,4 +1,5 @@
 // Reads a line of lyrics into what goes under each note.
+import ./repeat_symbols { spellings }
 import ./words { Span, Word }
 
 pub type Sung =
@@ -10,17 +11,27 @@ pub type Sung =
 
 pub data Lyric { verse: Int, sung: Sung, span: Span }
 
-pub fn read_lyrics(line: Word, verse: Int) -> List<Lyric> {
-  var lyrics = List<Lyric>()
-  for word in words.words_of(line, ["-", "_", "|"]) {
+// A "[2" skips ahead to a second ending.
+pub type Entry = lyric(Lyric) | skip(Span)
+
+pub fn read_lyrics(line: Word, verse: Int) -> List<Entry> {
+  var entries = List<Entry>()
+  for word in words.words_of(line, ["-", "_"]).flat_map(word => split_at_symbols(word)) {
     match word.text {
-      "|" => {}
-      "-" => hyphenate_last(edit lyrics)
-      else => lyrics.push(Lyric { verse, sung: read_sung(word.text), span: word.span() })
+      "[2" => entries.push(:skip(word.span()))
+      "-" => hyphenate_last(edit entries)
+      text if spellings.has(text) => {}
+      text => entries.push(:lyric(Lyric { verse, sung: read_sung(text), span: word.span() }))
     }
   }
 
-  lyrics
+  entries
+}
+
+// A "|" may touch a syllable, but a repeat's symbols may not, so "said:|" keeps its colon.
+fn split_at_symbols(word: Word) -> List<Word> {
+  parts = words.words_of(word, spellings)
+  if parts.all(part => spellings.has(part.text)) { parts } else { words.words_of(word, ["|"]) }
 }
 
 fn read_sung(text: Str) -> Sung {
@@ -31,7 +42,10 @@ fn read_sung(text: Str) -> Sung {
   }
 }
 
-fn hyphenate_last(edit lyrics: List<Lyric>) {
-  index = lyrics.find_last_where(lyric => lyric.sung is not :held) else return
-  if lyrics[index].sung is :syllable(text, _) { lyrics[index].sung = :syllable(text, true) }
+fn hyphenate_last(edit entries: List<Entry>) {
+  index = entries.find_last_where(entry => entry is :lyric(lyric) and lyric.sung is not :held)
+    else return
+  if entries[index] is :lyric(lyric) and lyric.sung is :syllable(text, _) {
+    entries[index] = :lyric(Lyric { ..lyric, sung: :syllable(text, true) })
+  }
 }

@@ -26,10 +26,15 @@ pub data Tune {
   // These leave out any repeat that's wrong.
   repeats: List<Repeat> = [],
   lyric_lines: List<Span> = [],
+  // For each verse that has skipped to a second ending, the note where it first did.
+  first_skips: Map<Int, Int> = Map(),
   problems: List<Problem> = [],
   // Whether a word on a line of notes has been left out.
   has_unread_note: Bool = false,
 }
+
+// A line of lyrics, for the notes from `first_note` to just before `end`.
+data Verse { number: Int, line: Word, first_note: Int, end: Int }
 
 pub spec fn Tune.has_sound_repeats(self, meter: Meter) -> Bool {
   repeats.are_in_order(@repeats, @notes.size)
@@ -40,16 +45,16 @@ pub spec fn Tune.has_sound_repeats(self, meter: Meter) -> Bool {
 pub fn read_tune(text: Str, clef: Clef, meter: Meter) -> Tune {
   claim result.has_sound_repeats(meter)
 
-  var tune = Tune {}, first_note: Int? = none, verse = 0
+  var tune = Tune {}, first_note: Int? = none, number = 0, verses = List<Verse>()
   for line in words.lines_of(text) {
     if words.words_of(line, []).is_empty() { continue }
     if first_note is some(first) and as_lyrics(line) is some(sung) {
       tune.lyric_lines.push(line.span())
-      tune.add_lyrics(lyrics.read_lyrics(sung, verse), first)
-      verse += 1
+      verses.push(Verse { number, line: sung, first_note: first, end: tune.notes.size })
+      number += 1
     } else {
       first_note = tune.notes.size
-      verse = 0
+      number = 0
       for word in words.words_of(line, spellings) { tune.add_word(word, clef) }
     }
   }
@@ -58,6 +63,9 @@ pub fn read_tune(text: Str, clef: Clef, meter: Meter) -> Tune {
     repeat_symbols.read_repeats(tune.symbols, tune.notes.map(typed => typed.note), meter)
   tune.repeats = found
   tune.problems.append(problems)
+
+  // The lyrics come last, since they depend on which repeats are right.
+  for verse in verses { tune.add_verse(verse) }
   tune
 }
 
@@ -116,21 +124,62 @@ fn Tune.add_word(edit self, word: Word, clef: Clef) {
   @ticks += note.ticks
 }
 
-// Deals a verse out to the notes from `first_note` on. Rests get none of it.
-fn Tune.add_lyrics(edit self, verse: [Lyric], first_note: Int) {
-  var dealt = 0
-  for index in first_note..@notes.size {
-    if @notes[index].note.pitch is none { continue }
-    lyric = verse.get(dealt) else return
-    @notes[index].lyrics.push(lyric)
-    dealt += 1
+// Deals a verse out to its notes. Rests get none of it.
+fn Tune.add_verse(edit self, verse: Verse) {
+  var next = verse.first_note, last_skip: Int? = none, spare = List<Span>()
+  for entry in lyrics.read_lyrics(verse.line, verse.number) {
+    match entry {
+      :skip(span) => {
+        from = if last_skip == next { next + 1 } else { next }
+        next = @skip_ahead(verse, from, span) else continue
+        last_skip = next
+      }
+      :lyric(lyric) => {
+        while next < verse.end and @notes[next].note.pitch is none { next += 1 }
+        if next == verse.end {
+          spare.push(lyric.span)
+        } else {
+          @add_lyric(next, lyric)
+          next += 1
+        }
+      }
+    }
   }
 
-  extra = verse.get(dealt) else return
+  if spare.is_empty() { return }
   @problems.push(Problem {
-    span: Span { start: extra.span.start, end: verse[verse.size - 1].span.end },
-    message: "These words have {(verse.size - dealt).with_noun("syllable", "syllables")} more than the line above has notes.",
+    span: Span { start: spare[0].start, end: spare[spare.size - 1].end },
+    message: "These words have {spare.size.with_noun("syllable", "syllables")} more than the line above has notes.",
   })
+}
+
+// Returns the first note from `from` on that begins a second ending, or else marks the "[2".
+fn Tune.skip_ahead(edit self, verse: Verse, from: Int, span: Span) -> Int? {
+  for repeat in @repeats {
+    if repeat.first_ending is none or not (from <= repeat.end < verse.end) { continue }
+    if not @first_skips.has(verse.number) { @first_skips[verse.number] = repeat.end }
+    return repeat.end
+  }
+
+  message = "This “[2” has no second ending to skip to on its line of notes. Remove it, or add one."
+  @problems.push(Problem { span, message })
+  none
+}
+
+// No syllable is held across a ":|".
+fn Tune.add_lyric(edit self, note: Int, lyric: Lyric) {
+  is_cut_off = lyric.sung is :held and repeats.signpost_at(@repeats, note).closes
+  @notes[note].lyrics.push(if is_cut_off { Lyric { ..lyric, sung: :nothing } } else { lyric })
+}
+
+// Slurs follow the first verse. Where that has no words, they follow one that has skipped ahead.
+pub fn Tune.is_held_for_slur(self, note: Int) -> Bool {
+  deciding = @notes[note].lyrics.first_where(lyric => {
+    lyric.sung is not :nothing
+      and (lyric.verse == 0 or (@first_skips.get(lyric.verse) is some(skip) and skip <= note))
+  })
+
+  deciding is some(lyric) and lyric.sung is :held
 }
 
 // The note whose letter or syllable touches this place in the text.

@@ -94,3 +94,34 @@ test "whichever spaces are left out, each word of a line of notes is either read
   expect spans.sorted_by(span => span.start).map(span => "{text[span.start..span.end]}").join(" ")
     == text.words().list().join(" ")
 }
+
+test "a verse can skip to the second ending" {
+  text = "|: C2 D2 [1 E4 :| [2 G2 F2\none two three\nfour five [2 six _"
+  expect underlay(text) == "C2(0:one)(1:four) D2(0:two)(1:five) E4(0:three) G2(1:six) F2(1:_)"
+  expect problems(text) == []
+  expect underlay("C4 [1 D4 :| [2 R E\n{each("a- [2 men", "a-[2 men", "a [2 -men", "a- :|[2 men")}")
+    == "C4(0:a-) D4 R E(0:men)"
+}
+
+test "it goes to the next one, even if that's the very next note" {
+  tune = "C4 [1 D4 :| [2 E4 |: F4 [1 G4 :| [2 A4"
+  expect underlay("{tune}\none two [2 three") == "C4(0:one) D4(0:two) E4(0:three) F4 G4 A4"
+  expect underlay("{tune}\n[2 one [2 two") == "C4 D4 E4(0:one) F4 G4 A4(0:two)"
+  expect underlay("{tune}\n[2 [2 one") == "C4 D4 E4 F4 G4 A4(0:one)"
+  expect underlay("C4 [1 D4 :| [2\nE4\n[2 one") == "C4 D4 E4(0:one)"
+}
+
+test "a skip is marked if no second ending begins later on its line" {
+  expect underlay("C2 D2\none [2 two") == "C2(0:one) D2(0:two)"
+  expect problems("C2 D2\none [2 two") == ["[2"]
+  expect problems("C4 :| D4\none [2 two") == ["[2"]
+  expect problems("C4 [1 D4 :|\none [2 two\n[2 E4") == ["[2"]
+  expect problems("C4 [1 D4 :| [2 E F\none two three [2 four") == ["[2"]
+  expect problems("C4 [1 D3 :| [2 E\none [2 two") == ["[1", "[2"]
+}
+
+test "the other symbols are ignored in lyrics, if they stand alone" {
+  text = "|: C2 D2 :|\n{each("|: one two :|", "[1 one :|: two", "one :||: two")}"
+  expect underlay(text) == "C2(0:one) D2(0:two)" and problems(text) == []
+  expect underlay("C D E\nsaid:| [1st [2nd") == "C(0:said:) D(0:[1st) E(0:[2nd)"
+}
