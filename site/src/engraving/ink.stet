@@ -9,8 +9,9 @@ pub const staff_bottom = 2 * staff_space
 // The height of a line or a space, given how many of those it's above the middle line.
 pub fn y_of(place: Int) -> Int { -place * staff_space / 2 }
 
-// A filled outline whose origin is at `x` and `y`. It reaches from `top` to `bottom`.
-pub data Mark { name: Text, x: Int, y: Int, outline: Text, top: Int, bottom: Int }
+// A filled outline whose origin is at `x` and `y`. It reaches from `top` to `bottom`. A hyphen or an
+// extension line belongs to a verse.
+pub data Mark { name: Text, x: Int, y: Int, outline: Text, top: Int, bottom: Int, verse: Int? = none }
 
 pub fn glyph(symbol: Glyph, x: Int, y: Int) -> Mark {
   Mark {
@@ -46,7 +47,7 @@ pub table Lettering | size: Int | weight: Str | slant: Str {
 }
 
 // Text that's centered on `x`, with its baseline at `y`.
-pub data Label { lettering: Lettering, text: Text, x: Int, y: Int }
+pub data Label { lettering: Lettering, text: Text, x: Int, y: Int, verse: Int? = none }
 
 pub data Ink { marks: List<Mark> = [], labels: List<Label> = [] }
 

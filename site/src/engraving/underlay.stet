@@ -35,14 +35,17 @@ pub fn draw(line: SungLine, index: Int, baseline: Int) -> Ink {
   later = line.columns[index + 1..]
   var drawn = Ink { marks: if index == 0 { take_up_held(line, baseline) } else { [] } }
   for syllable in column.syllables {
-    y = baseline + syllable.verse * verse_spacing
+    verse = syllable.verse
+    y = baseline + verse * verse_spacing
     end = column.x + syllable.width / 2
-    drawn.labels.push(Label { lettering: :lyric, text: syllable.text, x: column.x, y })
-    if syllable.is_hyphenated {
-      drawn.marks.push(hyphen(end, next_syllable_start(later, syllable.verse) else line.end, y))
-    } else if first_extender(line, index, syllable.verse, end + extender_gap, y) is some(mark) {
-      drawn.marks.push(mark)
+    drawn.labels.push(Label { lettering: :lyric, text: syllable.text, x: column.x, y, verse })
+    dash = if syllable.is_hyphenated {
+      hyphen(end, next_syllable_start(later, verse) else line.end, y)
+    } else {
+      first_extender(line, index, verse, end + extender_gap, y) else continue
     }
+
+    drawn.marks.push(Mark { ..dash, verse })
   }
 
   drawn
@@ -51,13 +54,15 @@ pub fn draw(line: SungLine, index: Int, baseline: Int) -> Ink {
 fn take_up_held(line: SungLine, baseline: Int) -> List<Mark> {
   left = line.columns[0].left() - lead_in
   line.held_over.map(syllable => {
-    y = baseline + syllable.verse * verse_spacing
-    if syllable.is_hyphenated {
-      return hyphen(left, next_syllable_start(line.columns, syllable.verse) else line.end, y)
+    verse = syllable.verse
+    y = baseline + verse * verse_spacing
+    dash = if syllable.is_hyphenated {
+      hyphen(left, next_syllable_start(line.columns, verse) else line.end, y)
+    } else {
+      extender(left, end_of_hold(line.columns, verse) else panic("the first column holds it"), y)
     }
 
-    right = end_of_hold(line.columns, syllable.verse) else panic("the first column holds it")
-    extender(left, right, y)
+    Mark { ..dash, verse }
   })
 }
 

@@ -12,7 +12,7 @@ const placeholder = "C C G G A A G2\nTwin-kle, twin-kle, lit-tle star"
 const max_problems_shown = 3
 
 pub view Editor() {
-  live colored = runs_of(desk.song.text, desk.tune, player.lit)
+  live colored = runs_of(desk.song.text, desk.tune, player.lit, turn: player.turn)
 
   <div class="editor" on.mount={document.on_selectionchange(_ => follow_caret())}>
     <div class="layers">

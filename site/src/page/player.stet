@@ -1,5 +1,6 @@
 // Sounds the open song.
 import ../cues { Cue }
+import ../reading/lyrics { Turn }
 import ./desk
 import ./scrolling
 import ./speaker { Speaker }
@@ -15,8 +16,9 @@ var position = 0
 pub live is_playing = play.running
 live sounding = if @is_playing { desk.score?.played.get(@position) } else { none }
 
-// The note that's picked out in both panes.
+// The note that's picked out in both panes, and the verses that light up with it.
 pub live lit = if @is_playing { @sounding?.note } else { desk.selected }
+pub live turn = if @sounding is some(step) { desk.tune.turn_at(step) } else { Turn.all_verses }
 
 // Starts at the first time that this note is played.
 pub fn play_from(note: Int) {

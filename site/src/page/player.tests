@@ -130,6 +130,51 @@ test "a new tempo keeps the pass" {
   expect played()[before..] == [(60, 0, 2000), (64, 2000, 4000), (65, 4000, 6000)]
 }
 
+// The words that are lit in each of these seconds, which have to be the same in both panes.
+fn words_lit(text: Str, seconds: [Int]) -> List<Text> {
+  tab = open_song(text)
+  tab.click("Play")
+  wait(500ms)
+  var found = List<Text>(), now = 0
+  for second in seconds {
+    wait(1s * (second - now))
+    now = second
+    words = tab.texts(css(".note.lit .lyric:not(.unsung)"))
+    expect words == tab.texts(css(".lit_lyric")).filter(word => word != "_")
+    found.push(words.join(" "))
+  }
+
+  found
+}
+
+const verse_tune = "|: C2 D2 [1 E4 :| [2 G2 F2"
+
+test "two verses take turns" {
+  expect words_lit("{verse_tune}\none two three\nfour five [2 six _", [1, 3, 5, 9, 11, 13, 15])
+    == ["one", "two", "three", "four", "five", "six", ""]
+}
+
+test "a single verse is lit on both passes" {
+  expect words_lit("{verse_tune}\none two three six _", [1, 3, 5, 9, 11, 13])
+    == ["one", "two", "three", "one", "two", "six"]
+}
+
+test "verses are counted by the line, and all are lit at a note that's played once" {
+  text = "|: C D\none only\ntwo\nthree\nE2\nalone\n[1 F4 :| [2 G4\nup on\ndown off"
+  expect words_lit(text, [0, 1, 3, 5, 8, 9, 11, 13])
+    == ["one three", "only", "alone", "up down", "two", "", "alone", "on off"]
+}
+
+test "hyphens and extension lines wait their verse's turn, and a click lights every verse" {
+  tab = open_song("|: C8 D4 :|\nA-men\nah")
+  tab.click("Play")
+  expect tab.attribute(css("path.unsung"), "data-mark") == "extender"
+  wait(13s)
+  expect tab.attribute(css("path.unsung"), "data-mark") == "hyphen"
+  tab.click(css("[data-note='0'] + [data-note='0']"))
+  expect tab.count(css(".unsung")) == 0 and lit_text(tab) == ["C8", "A", "ah"]
+}
+
 test "a new meter stops playback only if it changes the repeats" {
   tab = open_song(with_endings)
   tab.click("Play")

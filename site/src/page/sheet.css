@@ -34,6 +34,7 @@ svg {
 
 @media screen {
   .note.lit { fill: var(--lit-ink); }
+  .note.lit .unsung { fill: currentColor; }
   .note.lit rect {
     fill: #ffeacd;
     mix-blend-mode: multiply;

@@ -2,6 +2,7 @@
 import browser
 import ../engraving/ink { Ink }
 import ../engraving/systems { DrawnPiece, System, page_width, units_per_pixel }
+import ../reading/lyrics { Turn }
 import ../score { too_long_message }
 import ./desk
 import ./editor
@@ -91,20 +92,23 @@ view Staff(system: System, number: Int) {
           height={system.height - 80}
           rx="50"
         />
-        <Inked drawn={piece.ink}/>
+        <Inked drawn={piece.ink} turn={if piece.note == player.lit { player.turn } else { :all_verses }}/>
       </g>
     }
   </svg>
 }
 
-view Inked(drawn: Ink) {
+fn is_unsung(verse: Int?, turn: Turn) -> Bool { verse is some(number) and not turn.includes(number) }
+
+view Inked(drawn: Ink, turn: Turn = :all_verses) {
   for i, mark in drawn.marks key i {
-    <path data-mark={mark.name} d={mark.outline} transform="translate({mark.x} {mark.y})"/>
+    <path class.unsung={is_unsung(mark.verse, turn)} data-mark={mark.name} d={mark.outline} transform="translate({mark.x} {mark.y})"/>
   }
   for i, label in drawn.labels key i {
     lettering = label.lettering
     <text
       class={lettering.name}
+      class.unsung={is_unsung(label.verse, turn)}
       x={label.x}
       y={label.y}
       font-size={lettering.size}

@@ -11,6 +11,14 @@ pub type Sung =
 
 pub data Lyric { verse: Int, sung: Sung, span: Span }
 
+// Which verses are being sung.
+pub type Turn = all_verses | odd_verses | even_verses
+
+// `verse` counts from 0, so the first verse, which is odd, has an even number.
+pub fn Turn.includes(self, verse: Int) -> Bool {
+  self is :all_verses or (self is :odd_verses) == (verse % 2 == 0)
+}
+
 // A "[2" skips ahead to a second ending.
 pub type Entry = lyric(Lyric) | skip(Span)
 

@@ -1,4 +1,5 @@
 // Cuts the typed text into runs that the editor can color.
+import ./lyrics { Turn }
 import ./tune { Tune }
 import ./words { Span }
 
@@ -6,14 +7,16 @@ pub type Tint = notes | lyrics | problem | lit_note | lit_lyric
 
 pub data Run { start: Int, text: Text, tint: Tint }
 
-// `lit` is the index of a note to pick out, along with its syllables.
-pub fn runs_of(text: Str, tune: Tune, lit: Int?) -> List<Run> {
+// `lit` is the index of a note to pick out, along with its syllables in the verses whose turn it is.
+pub fn runs_of(text: Str, tune: Tune, lit: Int?, turn: Turn = :all_verses) -> List<Run> {
   var tints = List.filled(text.size, Tint.notes)
   for line in tune.lyric_lines { paint(edit tints, line, :lyrics) }
   for problem in tune.problems { paint(edit tints, problem.span, :problem) }
   if lit is some(index) and tune.notes.get(index) is some(typed) {
     paint(edit tints, typed.span, :lit_note)
-    for lyric in typed.lyrics { paint(edit tints, lyric.span, :lit_lyric) }
+    for lyric in typed.lyrics {
+      if turn.includes(lyric.verse) { paint(edit tints, lyric.span, :lit_lyric) }
+    }
   }
 
   var runs = List<Run>(), start = 0

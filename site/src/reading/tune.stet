@@ -2,8 +2,8 @@
 import ../music/bars { Note }
 import ../music/clef { Clef }
 import ../music/meter { Meter }
-import ../music/repeats { Repeat }
-import ./lyrics { Lyric }
+import ../music/repeats { Repeat, Step }
+import ./lyrics { Lyric, Turn }
 import ./notes
 import ./repeat_symbols { Symbol, spellings }
 import ./words { Span, Word }
@@ -11,7 +11,13 @@ import ./words { Span, Word }
 // This begins a line of lyrics that would otherwise be taken for notes, as in the alphabet song.
 const lyrics_prefix = "words:"
 
-pub data TypedNote { note: Note, span: Span, lyrics: List<Lyric> = [] }
+pub data TypedNote {
+  note: Note,
+  span: Span,
+  lyrics: List<Lyric> = [],
+  // This goes by its line, even if some of those verses give this note no words.
+  has_several_verses: Bool = false,
+}
 
 // A "|" that was typed this many ticks into the tune. It only asks for the counting to be checked.
 pub data BarCheck { time: Int, span: Span }
@@ -126,6 +132,10 @@ fn Tune.add_word(edit self, word: Word, clef: Clef) {
 
 // Deals a verse out to its notes. Rests get none of it.
 fn Tune.add_verse(edit self, verse: Verse) {
+  if verse.number == 1 {
+    for note in verse.first_note..verse.end { @notes[note].has_several_verses = true }
+  }
+
   var next = verse.first_note, last_skip: Int? = none, spare = List<Span>()
   for entry in lyrics.read_lyrics(verse.line, verse.number) {
     match entry {
@@ -180,6 +190,16 @@ pub fn Tune.is_held_for_slur(self, note: Int) -> Bool {
   })
 
   deciding is some(lyric) and lyric.sung is :held
+}
+
+// Verses take turns at a note that's played twice.
+pub fn Tune.turn_at(self, step: Step) -> Turn {
+  if not @notes[step.note].has_several_verses { return :all_verses }
+  match step.pass {
+    :only => :all_verses
+    :first => :odd_verses
+    :second => :even_verses
+  }
 }
 
 // The note whose letter or syllable touches this place in the text.
