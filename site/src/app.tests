@@ -138,6 +138,27 @@ test "help opens and closes" {
   expect not tab.is_visible("A triplet")
 }
 
+test "the hints and Help explain repeats, and Help's long examples fit a phone" {
+  tab = open_tab("/")
+  expect tab.is_visible("|: :|") and tab.is_visible("1st, 2nd ending")
+  tab.resize(320, 640)
+  tab.click("Help")
+  expect tab.is_visible("D |: G2 B [1 A2 D :| [2 G3")
+  expect not tab.overflows_horizontally(css(".help, .help dl"))
+}
+
+test "Jingle Bells is an example, and loses its endings while its repeat is wrong" {
+  tab = open_tab("/")
+  tab.click("Tunes")
+  tab.click("Jingle Bells")
+  expect tab.texts(css("text.ending")) == ["1.", "2."] and count_marks(tab, "repeat_dot") == 4
+
+  tab.type("Time", "3/4")
+  expect tab.texts(css("text.ending")) == [] and count_marks(tab, "repeat_dot") == 0
+  expect tab.texts(css(".copy .problem")) == ["[1"]
+  expect tab.has_text(css(".problems"), "This first ending is 1 quarter short of 3 bars.")
+}
+
 test "transposing rewrites the letters and the key, and keeps the selection" {
   tab = open_tab("/")
   tab.type(editor, "G A B")

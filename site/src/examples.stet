@@ -100,10 +100,32 @@ const mountain_king = Song {
     """,
 }
 
+const jingle_bells = Song {
+  title: "Jingle Bells",
+  tempo: 160,
+  text: """
+    |: E E E2  E E E2
+    Jin-gle bells, jin-gle bells,
+
+    E G C. D/ E4
+    jin-gle all the way!
+
+    F F F. F/ F E E E/ E/
+    Oh, what fun it is to ride in a
+
+    [1 E D D E D2 G2 :|
+    one-horse o-pen sleigh, hey!
+
+    [2 G G F D C4
+    one-horse o-pen sleigh!
+    """,
+}
+
 pub const all: List<Song> = [
   amazing_grace,
   frere_jacques,
   greensleeves,
   the_entertainer,
   mountain_king,
+  jingle_bells,
 ]

@@ -7,3 +7,9 @@ test "every example is free of mistakes, and gives all its notes the same number
     expect tune.notes.all(typed => typed.lyrics.size == tune.notes[0].lyrics.size)
   }
 }
+
+test "the chorus of Jingle Bells is written in 10 bars, and plays for 16" {
+  chorus = Score(jingle_bells)
+  expect chorus.bars.size == 10
+  expect chorus.played.sum(step => chorus.tune.notes[step.note].note.ticks) == 16 * 96
+}

@@ -16,6 +16,12 @@ dt {
 
 dd { margin: 0; }
 
+.long-examples dl { grid-template-columns: max-content 1fr; }
+
+@media (width < 560px) {
+  .long-examples dl { grid-template-columns: 1fr; }
+}
+
 .essentials dl,
 .essentials p {
   color: var(--muted-foreground);

@@ -13,6 +13,8 @@ const essentials = [
   Hint { typed: "C' C,", meaning: "octave up, down" },
   Hint { typed: "C. R", meaning: "dotted, rest" },
   Hint { typed: "a-men _", meaning: "split, hold" },
+  Hint { typed: "|: :|", meaning: "repeat" },
+  Hint { typed: "[1 [2", meaning: "1st, 2nd ending" },
 ]
 
 const pitches = [
@@ -43,6 +45,23 @@ const lengths = [
   Hint { typed: "|", meaning: "Never needed, but warns you if it doesn’t fall on a bar line" },
 ]
 
+const repeats = [
+  Hint {
+    typed: "|: C4 D4 :|",
+    meaning: "Played twice. It has to last whole bars, though it may start inside one",
+  },
+  Hint { typed: "C4 D4 :|", meaning: "The tune’s first repeat needs no |: to go back to the beginning" },
+  Hint { typed: ":|:", meaning: "Closes one repeat and opens the next. One can’t be inside another" },
+  Hint {
+    typed: "|: C4 [1 D4 :| [2 E4",
+    meaning: "First and second endings, played C D C E. The first has to last whole bars too",
+  },
+  Hint {
+    typed: "D |: G2 B [1 A2 D :| [2 G3",
+    meaning: "Endings with a pickup, here in 3/4. Open the repeat after the pickup, and type the pickup again to finish the first ending",
+  },
+]
+
 const lyrics = [
   Hint {
     typed: "twin-kle",
@@ -51,6 +70,10 @@ const lyrics = [
   Hint { typed: "_", meaning: "Holds the last syllable through this note" },
   Hint { typed: "*", meaning: "Leaves this note without a syllable" },
   Hint { typed: "of~the", meaning: "Puts two words under one note" },
+  Hint {
+    typed: "[2",
+    meaning: "Skips this verse to the second ending. In a repeat, odd verses are sung the first time, and even ones the second",
+  },
   Hint { typed: "words: A B C", meaning: "Lyrics that would be mistaken for notes" },
 ]
 
@@ -79,6 +102,8 @@ pub view HelpButton() {
       <Hints hints={pitches}/>
       <h3>"Lengths"</h3>
       <Hints hints={lengths}/>
+      <h3>"Repeats"</h3>
+      <div class="long-examples"><Hints hints={repeats}/></div>
       <h3>"Lyrics, on the line beneath their notes"</h3>
       <Hints hints={lyrics}/>
       <h3>"Shortcuts"</h3>
