@@ -32,12 +32,12 @@ pub fn draw(line: Line, columns: [Column], repeats: [Repeat], ceiling: Int) -> I
 // This line's part of the bracket over the notes from `start` to just before `end`.
 fn first_ending(line: Line, columns: [Column], start: Int, end: Int, y: Int) -> Ink {
   first = columns.first_where(column => start <= column.piece.note < end) else return Ink {}
-  after = columns.first_where(column => column.piece.note == end)
-  if after is none and not line.bars[line.bars.size - 1].closes_repeat {
+  sign_x = columns.first_where(column => column.piece.note == end)?.post_x
+  if sign_x is none and not line.bars[line.bars.size - 1].closes_repeat {
     return bracket(first, line.end, y)
   }
 
-  right = (after?.post_x else line.end) - inset
+  right = (sign_x else line.end) - inset
   var drawn = bracket(first, right, y)
   drawn.marks.push(ink.vertical("ending_hook", right, y, y + hook, thickness))
   drawn

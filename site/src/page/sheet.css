@@ -34,10 +34,15 @@ svg {
 
 @media screen {
   .note.lit { fill: var(--lit-ink); }
-  .note.lit .unsung { fill: currentColor; }
   .note.lit rect {
     fill: #ffeacd;
     mix-blend-mode: multiply;
+  }
+
+  /* The lit strip runs behind every verse, so one that's waiting its turn fades. */
+  .note.lit .unsung {
+    fill: currentColor;
+    opacity: 0.35;
   }
 }
 
