@@ -217,9 +217,9 @@ fn is_short_note(written: Written) -> Bool {
 }
 
 // Lines are stacked by their frames, so ink that left its frame could run into the next line.
-fn check_is_legible(staff: Staff, system: System) {
+pub fn check_is_legible(staff: Staff, system: System) {
   (top, bottom) = (system.top, system.top + system.height)
-  for mark in staff.seen {
+  for mark in staff.seen + staff.brackets {
     expect F64(top) <= mark.bounds.top and mark.bounds.bottom <= F64(bottom)
     expect 0.0 <= mark.bounds.left and mark.bounds.right <= F64(system.width)
   }
@@ -239,7 +239,7 @@ fn check_is_legible(staff: Staff, system: System) {
 }
 
 // The reader above finds a mark even under other ink, where a musician wouldn't.
-fn check_nothing_is_covered(staff: Staff, system: System) {
+pub fn check_nothing_is_covered(staff: Staff, system: System) {
   marks = staff.seen.filter(mark => not staff.lines.has(mark))
   for dot in marks.filter(mark => mark.name() == "dot") {
     // A curve's bounds are mostly empty, and may well hold a dot.

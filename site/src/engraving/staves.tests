@@ -11,6 +11,7 @@ const near = 60.0
 // A head or a rest, and all that's attached to it. `step` counts lines and spaces up from middle C,
 // and a rest has none.
 pub data Written {
+  x: F64,
   step: Int?,
   sign: Int?,
   ticks: Int,
@@ -22,17 +23,34 @@ pub data Written {
   syllables: List<Text>,
 }
 
-// `seen` runs from left to right, and `lines` from top to bottom.
-pub data Staff { seen: List<Seen>, labels: List<Label>, lines: List<Seen>, stems: List<Bounds> }
+// `seen` runs from left to right, and `lines` from top to bottom. The lines and hooks of endings'
+// brackets are in `brackets`, and not in `seen`.
+pub data Staff {
+  seen: List<Seen>,
+  brackets: List<Seen>,
+  labels: List<Label>,
+  lines: List<Seen>,
+  stems: List<Bounds>,
+}
 
 pub fn Staff.new(system: System) -> Staff {
   marks = system.ink.marks + system.pieces.flat_map(piece => piece.ink.marks)
-  seen = marks.map(see).sorted_by(mark => mark.x())
-  if seen.any(mark => mark.name() == "blot") { panic("a mark looks like nothing in music") }
+  labels = system.ink.labels + system.pieces.flat_map(piece => piece.ink.labels)
+  all = marks.map(see).sorted_by(mark => mark.x())
+  if all.any(mark => mark.name() == "blot") { panic("a mark looks like nothing in music") }
+
+  // An ending's line is above every symbol and every triplet's 3.
+  tops = all.filter(mark => mark.look is :symbol(_)).map(mark => mark.bounds.top)
+    + labels.filter(label => label.lettering is :triplet).map(label => F64(label.y) - near)
+  ceiling = min(tops.min() else 0.0, -300.0)
+  endings = all.filter(mark => mark.look is :level and mark.y < ceiling)
+  brackets = endings + all.filter(hook => endings.any(line => hangs_from(hook, line)))
+  seen = all.filter(mark => not brackets.has(mark))
   heads = seen.filter(is_head)
   Staff {
     seen,
-    labels: system.ink.labels + system.pieces.flat_map(piece => piece.ink.labels),
+    brackets,
+    labels,
     lines: seen
       .filter(mark => mark.look is :level and mark.bounds.left == 0.0)
       .sorted_by(line => line.y),
@@ -49,6 +67,15 @@ pub fn Staff.bar_lines(self) -> List<Bounds> {
     .filter(mark => mark.look is :upright)
     .map(mark => mark.bounds)
     .filter(line => line.top == @lines[0].y and line.bottom == @lines[4].y and not @stems.has(line))
+}
+
+// Whether a bar line has a repeat's two dots on this side, which is -1 or 1, and its thick line on
+// the other.
+pub fn Staff.has_repeat_dots(self, line: Bounds, side: F64) -> Bool {
+  (dotted, other) = (line.moved(side * near, 0.0), line.moved(-side * near, 0.0))
+  dots = @seen.filter(mark => mark.bounds.touches(dotted) and mark.name() == "dot")
+  dots.map(dot => @place_at(dot.y)).sorted() == [-1, 1]
+    and @seen.any(mark => mark.look is :block and mark.bounds.touches(other))
 }
 
 pub fn Staff.bars(self) -> List<List<Written>> {
@@ -80,6 +107,7 @@ fn Staff.read_symbol(self, symbol: Seen) -> Written {
   arches = @seen.filter(mark => mark.look is :arch)
   ties = arches.filter(mark => (mark.y - symbol.y).abs() < 2.0 * near)
   Written {
+    x: symbol.x(),
     step: if is_head(symbol) { @step_of(symbol) } else { none },
     sign: @seen.filter(mark => stands_before(mark, symbol)).filter_map(alteration_of).first(),
     ticks: @ticks_of(symbol),

@@ -92,17 +92,27 @@ view Staff(system: System, number: Int) {
           height={system.height - 80}
           rx="50"
         />
-        <Inked drawn={piece.ink} turn={if piece.note == player.lit { player.turn } else { :all_verses }}/>
+        <Inked
+          drawn={piece.ink}
+          turn={if piece.note == player.lit { player.turn } else { :all_verses }}
+        />
       </g>
     }
   </svg>
 }
 
-fn is_unsung(verse: Int?, turn: Turn) -> Bool { verse is some(number) and not turn.includes(number) }
+fn is_unsung(verse: Int?, turn: Turn) -> Bool {
+  verse is some(number) and not turn.includes(number)
+}
 
 view Inked(drawn: Ink, turn: Turn = :all_verses) {
   for i, mark in drawn.marks key i {
-    <path class.unsung={is_unsung(mark.verse, turn)} data-mark={mark.name} d={mark.outline} transform="translate({mark.x} {mark.y})"/>
+    <path
+      class.unsung={is_unsung(mark.verse, turn)}
+      data-mark={mark.name}
+      d={mark.outline}
+      transform="translate({mark.x} {mark.y})"
+    />
   }
   for i, label in drawn.labels key i {
     lettering = label.lettering

@@ -15,7 +15,7 @@ import ../song { Song }
 const sampler = Song {
   key: Key { fifths: -2 },
   text: """
-    C#4 Ab2 B. F##/ R4 R2 R Dbb'/ R/
+    |: C#4 Ab2 B. F##/ [1 R4 :| [2 R2 R Dbb'/ R/
     R/4 G/8 R/8 A/12 R/24 A5/8 C/3 D/3 E/3 G'2/3 R/3 G,3
     One two-fold _ long-er _ than all the rest _ _ of them
     """,
