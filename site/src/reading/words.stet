@@ -24,15 +24,15 @@ pub fn lines_of(text: Str) -> List<Word> {
 // Spaces separate words, and each of `symbols` is a word by itself wherever it stands. Where two of
 // them match, the earlier one is taken.
 pub fn words_of(line: Word, symbols: [Text]) -> List<Word> {
-  bytes = line.text.bytes
   var words = List<Word>(), start = 0, at = 0
+  bytes = line.text.bytes
   for character in line.text.chars {
     next = at + character.utf8_size()
-    symbol = symbols.first_where(wanted => bytes[at..].starts_with(wanted))
-    if start <= at and (is_space(character) or symbol is not none) {
+    symbol_end = at + symbol_size(bytes, at, symbols)
+    if start <= at and (is_space(character) or symbol_end > at) {
       if start < at { words.push(line.slice(start, at)) }
-      start = if symbol is some(found) { at + found.size } else { next }
-      if symbol is not none { words.push(line.slice(at, start)) }
+      if at < symbol_end { words.push(line.slice(at, symbol_end)) }
+      start = max(next, symbol_end)
     }
 
     at = next
@@ -40,6 +40,15 @@ pub fn words_of(line: Word, symbols: [Text]) -> List<Word> {
 
   if start < at { words.push(line.slice(start, at)) }
   words
+}
+
+// This is 0 if no symbol begins there. It runs for every character, so it tries one byte first.
+fn symbol_size(bytes: [u8], at: Int, symbols: [Text]) -> Int {
+  for symbol in symbols {
+    if symbol[0] == bytes[at] and bytes[at..].starts_with(symbol) { return symbol.size }
+  }
+
+  0
 }
 
 // Pasted text often has no-break spaces, and East Asian keyboards type a wide one.
