@@ -56,7 +56,11 @@ pub type Score {
 // However the page is read, its signs give every note its typed pitch.
 pub proof fn Score.is_never_misread(self) {
   claim every reading in @readings.all() {
-    every bar in reading { accidentals.reads_as_typed(@song.key, @readings.printed(bar)) }
+    every at, bar in reading {
+      accidentals.reads_as_typed(@song.key, @readings.printed(bar))
+    }
+  } by {
+    @readings.agree_on(@song.key, reading, at)
   }
 }
 

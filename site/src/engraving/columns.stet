@@ -15,8 +15,8 @@ pub data Syllable { verse: Int, text: Text, width: Int, is_hyphenated: Bool }
 // `tip` is the y of a stem's far end. One that's beamed has no flags.
 pub data Stem { is_up: Bool, x: Int, tip: Int, flags: Int }
 
-// A note's head or a rest, centered on `x`. A rest's place is the middle line. The last three fields
-// are filled in once the bar has its place on a line.
+// A note's head or a rest, centered on `x`. A rest's place is the middle line. The last three
+// fields are filled in once the bar has its place on a line.
 pub data Column {
   piece: Piece,
   symbol: Glyph,

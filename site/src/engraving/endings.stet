@@ -22,7 +22,8 @@ pub fn draw(line: Line, columns: [Column], repeats: [Repeat], ceiling: Int) -> I
 
   for bar in line.bars {
     first = bar.columns.find_where(column => column.post.ending == 2) else continue
-    end = bar.columns[first + 1..].first_where(column => column.post.has_sign())?.post_x else bar.end
+    end = bar.columns[first + 1..].first_where(column => column.post.has_sign())?.post_x
+      else bar.end
     drawn.add(bracket(bar.columns[first], end - inset, y))
   }
 

@@ -9,9 +9,17 @@ pub const staff_bottom = 2 * staff_space
 // The height of a line or a space, given how many of those it's above the middle line.
 pub fn y_of(place: Int) -> Int { -place * staff_space / 2 }
 
-// A filled outline whose origin is at `x` and `y`. It reaches from `top` to `bottom`. A hyphen or an
-// extension line belongs to a verse.
-pub data Mark { name: Text, x: Int, y: Int, outline: Text, top: Int, bottom: Int, verse: Int? = none }
+// A filled outline whose origin is at `x` and `y`. It reaches from `top` to `bottom`. A hyphen or
+// an extension line belongs to a verse.
+pub data Mark {
+  name: Text,
+  x: Int,
+  y: Int,
+  outline: Text,
+  top: Int,
+  bottom: Int,
+  verse: Int? = none,
+}
 
 pub fn glyph(symbol: Glyph, x: Int, y: Int) -> Mark {
   Mark {
@@ -42,7 +50,7 @@ pub table Lettering | size: Int | weight: Str | slant: Str {
   title             | 340       | "normal"    | "normal"
   lyric             | 175       | "normal"    | "normal"
   triplet           | 160       | "bold"      | "italic"
-  ending | 160 | "bold" | "normal"
+  ending            | 160       | "bold"      | "normal"
   bar_number        | 125       | "normal"    | "italic"
 }
 

@@ -35,7 +35,12 @@ pub fn Measure.new(score: Score, index: Int) -> Measure {
     if i == 0 or column.post.has_sign() { gaps.push(Gap { ideal: 0, least: room_before(column) }) }
 
     // A repeat sign keeps its neighbors apart as a bar line does.
-    next = if columns.get(i + 1) is some(other) and not other.post.has_sign() { some(other) } else { none }
+    next = if columns.get(i + 1) is some(other) and not other.post.has_sign() {
+      some(other)
+    } else {
+      none
+    }
+
     is_beamed = beams.any(group => group.first <= i <= group.last)
     for_sign = room_for_sign(columns.get(i + 1)?.post.closes else closes_repeat)
     least = max(room_for_symbols(column, next, is_beamed) + for_sign, room_for_words(column, next))
@@ -62,8 +67,11 @@ fn is_one_rest(columns: [Column], bar_ticks: Int) -> Bool {
 
 // In any meter, a bar of silence is shown by a whole rest in its middle.
 fn silent_measure(first: Column, closes_repeat: Bool) -> Measure {
-  gaps = [first.post.opens, closes_repeat]
-    .map(has_sign => Gap { ideal: 450, least: 300 + room_for_sign(has_sign) })
+  gaps = [first.post.opens, closes_repeat].map(has_sign => Gap {
+    ideal: 450,
+    least: 300 + room_for_sign(has_sign),
+  })
+
   rest = Column { ..first, symbol: :whole_rest, piece: Piece { ..first.piece, value: :whole } }
   Measure { columns: [rest], gaps, closes_repeat }
 }

@@ -59,6 +59,44 @@ pub spec fn reads_as_typed(key: Key, bar: [Signed]) -> Bool {
   }
 }
 
+// A note may be given its own sign where it needs none, and no note is read any differently.
+pub proof fn more_signs_do_no_harm(key: Key, bar_before: [Piece], bar: [Signed], more: [Signed]) {
+  require more.size == bar.size
+  require every i, signed in bar { is_right(key, bar_before, bar[..i], signed) }
+  require every i, signed in more {
+    signed.piece == bar[i].piece
+      and (signed.sign == bar[i].sign
+        or (signed.piece.elapsed <= 0 and signed.sign == signed.piece.pitch?.accidental))
+  }
+
+  claim every pitch: Pitch { as_read(key, more, pitch) == as_read(key, bar, pitch) }
+  claim reads_as_typed(key, more)
+
+  if bar.size > 0 {
+    spec last = bar.size - 1
+    more_signs_do_no_harm(key, bar_before, bar[..last], more[..last])
+    if bar[last].piece.pitch is some(own) {
+      prove every pitch: Pitch {
+        if is_level_with(bar[last].piece, pitch) {
+          as_read(key, bar[..last], pitch) == as_read(key, bar[..last], own)
+        }
+      } by {
+        is_read_by_height(key, bar[..last], pitch, own)
+      }
+    }
+  }
+}
+
+proof fn is_read_by_height(key: Key, earlier: [Signed], pitch: Pitch, other: Pitch) {
+  claim if pitch.letter == other.letter and pitch.octave == other.octave {
+    as_read(key, earlier, pitch) == as_read(key, earlier, other)
+  }
+
+  if earlier.size > 0 {
+    is_read_by_height(key, earlier[..earlier.size - 1], pitch, other)
+  }
+}
+
 // Gives the pieces of one bar their signs.
 pub fn add_signs(key: Key, bar_before: [Piece], pieces: [Piece]) -> List<Signed> {
   claim result.map(signed => signed.piece) == pieces

@@ -17,7 +17,12 @@ pub spec fn pieces_in(bar: [Signed]) -> [Piece] { bar.map(signed => signed.piece
 pub spec fn has_right_signs(key: Key, reading: Reading) -> Bool {
   every at, bar in reading {
     every i, signed in bar {
-      accidentals.is_right(key, if at == 0 { [] } else { pieces_in(reading[at - 1]) }, bar[..i], signed)
+      accidentals.is_right(
+        key,
+        if at == 0 { [] } else { pieces_in(reading[at - 1]) },
+        bar[..i],
+        signed,
+      )
     }
   }
 }
@@ -28,9 +33,8 @@ spec fn has_pieces_of(reading: Reading, divided: [Bar]) -> Bool {
 
 // The reading has just these pieces, and a new bar at each downbeat and each sign of these repeats.
 spec fn is_cut_from(reading: Reading, pieces: [Piece], repeats: [Repeat]) -> Bool {
-  reading.flat_map(bar => pieces_in(bar)) == pieces and every at, bar in reading {
-    is_one_bar(pieces_in(bar), at == 0, repeats)
-  }
+  reading.flat_map(bar => pieces_in(bar)) == pieces
+    and every at, bar in reading { is_one_bar(pieces_in(bar), at == 0, repeats) }
 }
 
 spec fn is_one_bar(pieces: [Piece], is_first: Bool, repeats: [Repeat]) -> Bool {
@@ -41,7 +45,8 @@ spec fn is_one_bar(pieces: [Piece], is_first: Bool, repeats: [Repeat]) -> Bool {
 
 pub spec fn Readings.follow(self, pieces: [Piece], repeats: [Repeat], played: [Step]) -> Bool {
   if repeats.is_empty() { return @as_played.is_empty() and @in_sections.is_empty() }
-  is_cut_from(@as_played, as_heard(pieces, played), []) and is_cut_from(@in_sections, pieces, repeats)
+  is_cut_from(@as_played, as_heard(pieces, played), [])
+    and is_cut_from(@in_sections, pieces, repeats)
 }
 
 spec fn as_heard(pieces: [Piece], played: [Step]) -> [Piece] {
@@ -50,11 +55,16 @@ spec fn as_heard(pieces: [Piece], played: [Step]) -> [Piece] {
 
 pub spec fn Readings.all(self) -> [Reading] { [@as_written, @as_played, @in_sections] }
 
-spec fn calls_for_sign(reading: Reading, note: Int) -> Bool {
-  any bar in reading { any signed in bar { signed.piece.note == note and signed.sign is not none } }
+spec fn has_sign_on(bar: [Signed], note: Int) -> Bool {
+  any signed in bar { signed.piece.note == note and signed.sign is not none }
 }
 
-// A note's first piece has the note's own sign if any reading calls for one, and no other piece has.
+spec fn calls_for_sign(reading: [List<Signed>], note: Int) -> Bool {
+  any bar in reading { has_sign_on(bar, note) }
+}
+
+// A note's first piece has the note's own sign if any reading calls for one, and no other piece
+// has.
 spec fn Readings.with_sign(self, piece: Piece) -> Signed {
   has_sign = piece.elapsed <= 0 and any reading in @all() { calls_for_sign(reading, piece.note) }
   Signed { piece, sign: if has_sign { piece.pitch?.accidental } else { none } }
@@ -63,6 +73,24 @@ spec fn Readings.with_sign(self, piece: Piece) -> Signed {
 // A bar of any reading, with the signs that are on the page.
 pub spec fn Readings.printed(self, bar: [Signed]) -> [Signed] {
   bar.map(signed => @with_sign(signed.piece))
+}
+
+// The signs that one reading adds never mislead another.
+pub proof fn Readings.agree_on(self, key: Key, reading: Reading, at: Int) {
+  require @all().has(reading) and has_right_signs(key, reading) and 0 <= at < reading.size
+  claim accidentals.reads_as_typed(key, @printed(reading[at]))
+
+  spec bar = reading[at]
+  prove every signed in bar {
+    signed.sign is none or calls_for_sign(reading, signed.piece.note)
+  }
+
+  accidentals.more_signs_do_no_harm(
+    key,
+    if at == 0 { [] } else { pieces_in(reading[at - 1]) },
+    bar,
+    @printed(bar),
+  )
 }
 
 pub fn Readings.new(key: Key, divided: [Bar], repeats: [Repeat], played: [Step]) -> Readings {
@@ -92,10 +120,21 @@ pub fn Readings.merged(self) -> Reading {
 }
 
 fn add_signed_notes(edit notes: Set<Int>, reading: Reading) {
-  claim every note: Int { notes.has(note) == ((old notes).has(note) or calls_for_sign(reading, note)) }
+  claim every note: Int {
+    notes.has(note) == ((old notes).has(note) or calls_for_sign(reading, note))
+  }
 
-  for bar in reading {
-    for signed in bar {
+  for at, bar in reading {
+    invariant every note: Int {
+      notes.has(note) == ((old notes).has(note) or calls_for_sign(reading[..at], note))
+    }
+
+    spec before = notes
+    for i, signed in bar {
+      invariant every note: Int {
+        notes.has(note) == (before.has(note) or has_sign_on(bar[..i], note))
+      }
+
       if signed.sign is not none { notes.add(signed.piece.note) }
     }
   }
@@ -119,7 +158,15 @@ fn cut_and_sign(key: Key, pieces: [Piece], repeats: [Repeat]) -> Reading {
   claim is_cut_from(result, pieces, repeats) and has_right_signs(key, result)
 
   var divided = List<Bar>(), open = Bar {}
-  for piece in pieces {
+  for i, piece in pieces {
+    invariant divided.flat_map(bar => bar.pieces) + open.pieces == pieces[..i]
+    invariant every at, bar in divided { is_one_bar(bar.pieces, at == 0, repeats) }
+    invariant if open.pieces.is_empty() {
+      divided.is_empty()
+    } else {
+      is_one_bar(open.pieces, divided.is_empty(), repeats)
+    }
+
     if begins_bar(piece, repeats) and not open.pieces.is_empty() {
       divided.push(replace(edit open, Bar {}))
     }
@@ -128,11 +175,19 @@ fn cut_and_sign(key: Key, pieces: [Piece], repeats: [Repeat]) -> Reading {
   }
 
   if not open.pieces.is_empty() { divided.push(open) }
-  sign_bars(key, divided)
+  reading = sign_bars(key, divided)
+  proof flat_map_same(reading, bar => pieces_in(bar), divided, bar => bar.pieces)
+  reading
 }
 
 // No jump changes the place in the bar, so a downbeat is a downbeat however it's reached.
 fn begins_bar(piece: Piece, repeats: [Repeat]) -> Bool {
+  spec has_sign = any repeat in repeats {
+    repeat.end == piece.note or (repeat.has_opening_sign and repeat.start == piece.note)
+  }
+
+  claim result == (piece.start == 0 or (has_sign and piece.elapsed <= 0))
+
   piece.start == 0 or signpost_before(repeats, piece).has_sign()
 }
 
@@ -140,6 +195,13 @@ fn in_playing_order(pieces: [Piece], played: [Step]) -> List<Piece> {
   claim result == as_heard(pieces, played)
 
   var by_note = Map<Int, List<Piece>>()
-  for piece in pieces { by_note.get_or_insert(piece.note, []).push(piece) }
+  for i, piece in pieces {
+    invariant every note: Int {
+      (by_note.get(note) else []) == pieces[..i].filter(other => other.note == note)
+    }
+
+    by_note.get_or_insert(piece.note, []).push(piece)
+  }
+
   played.flat_map(step => by_note.get(step.note) else panic("every note has a piece"))
 }

@@ -9,7 +9,12 @@ pub data Repeat { start: Int, first_ending: Int?, end: Int, has_opening_sign: Bo
 // The second pass stops just before this note.
 fn Repeat.shared_end(self) -> Int { @first_ending else @end }
 
-// The repeats are in order and don't overlap, and each of their parts has some of the `count` notes.
+spec fn Repeat.second_ending(self) -> Int? {
+  if @first_ending is none { none } else { @end }
+}
+
+// The repeats are in order and don't overlap, and each of their parts has some of the `count`
+// notes.
 pub spec fn are_in_order(repeats: [Repeat], count: Int) -> Bool {
   every i, repeat in repeats {
     0 <= repeat.start < repeat.shared_end() <= repeat.end <= count
@@ -40,6 +45,17 @@ pub fn Signpost.has_sign(self) -> Bool { @closes or @opens }
 pub fn signpost_at(repeats: [Repeat], note: Int) -> Signpost {
   claim result.closes == any repeat in repeats { repeat.end == note }
   claim result.opens == any repeat in repeats { repeat.start == note and repeat.has_opening_sign }
+  claim if result.ending == 1 {
+    any repeat in repeats { repeat.first_ending == note }
+  }
+
+  claim if result.ending == 2 {
+    any repeat in repeats { repeat.second_ending() == note }
+  }
+
+  claim (result.ending == 1 or result.ending == 2) == any repeat in repeats {
+    repeat.first_ending == note or repeat.second_ending() == note
+  }
 
   var post = Signpost {}
   for repeat in repeats {
@@ -71,29 +87,44 @@ pub spec fn is_first_at(repeats: [Repeat], step: Step, note: Int) -> Bool {
   step.note == note and step.pass == if is_played_twice(repeats, note) { :first } else { :only }
 }
 
-// A musician goes back from a ":|" the first time, and the second time goes on past it, skipping any
-// first ending. Anywhere else they go on to the next note.
+// A musician goes back from a ":|" the first time, and the second time goes on past it, skipping
+// any first ending. Anywhere else they go on to the next note.
 pub spec fn leads_to(repeats: [Repeat], step: Step, next: Step) -> Bool {
   place = step.note + 1
   if step.pass is :second {
     if any repeat in repeats { repeat.shared_end() == place } {
-      any repeat in repeats { repeat.shared_end() == place and is_first_at(repeats, next, repeat.end) }
+      any repeat in repeats {
+        repeat.shared_end() == place and is_first_at(repeats, next, repeat.end)
+      }
     } else {
       next.note == place and next.pass is :second
     }
   } else if any repeat in repeats { repeat.end == place } {
-    any repeat in repeats { repeat.end == place and next.note == repeat.start and next.pass is :second }
+    any repeat in repeats {
+      repeat.end == place and next.note == repeat.start and next.pass is :second
+    }
   } else {
     is_first_at(repeats, next, place)
   }
 }
 
+spec fn comes_next(repeats: [Repeat], steps: [Step], next: Step) -> Bool {
+  last = steps.last() else return is_first_at(repeats, next, 0)
+  leads_to(repeats, last, next)
+}
+
+spec fn is_path(repeats: [Repeat], count: Int, steps: [Step]) -> Bool {
+  every i, step in steps {
+    0 <= step.note < count and comes_next(repeats, steps[..i], step)
+  }
+}
+
 // The steps go from the first of `count` notes to the end, as a musician would.
 pub spec fn is_playing_order(repeats: [Repeat], count: Size, steps: [Step]) -> Bool {
-  path = steps + [Step { note: count, pass: :only }]
-  is_first_at(repeats, path[0], 0)
-    and every i, step in steps { 0 <= step.note < count and leads_to(repeats, step, path[i + 1]) }
+  is_path(repeats, count, steps) and comes_next(repeats, steps, Step { note: count, pass: :only })
 }
+
+spec fn times_in(steps: [Step], note: Int) -> Int { steps.count(step => step.note == note) }
 
 pub fn playing_order(repeats: [Repeat], count: Size) -> List<Step> {
   proved require are_in_order(repeats, count)
@@ -101,14 +132,37 @@ pub fn playing_order(repeats: [Repeat], count: Size) -> List<Step> {
 
   // No note is left out, or played too often.
   claim every note in 0..count {
-    result.count(step => step.note == note) == if is_played_twice(repeats, note) { 2 } else { 1 }
+    times_in(result, note) == if is_played_twice(repeats, note) { 2 } else { 1 }
   }
 
   var steps = List<Step>(), next = 0
-  for repeat in repeats {
+  for i, repeat in repeats {
+    invariant next == (if i == 0 { 0 } else { repeats[i - 1].end })
+      and is_path(repeats, count, steps)
+    invariant comes_next(repeats, steps, Step {
+      note: next,
+      pass: if is_played_twice(repeats, next) { :first } else { :only },
+    })
+
+    invariant every note in 0..count {
+      times_in(steps, note)
+        == if note >= next { 0 } else if is_played_twice(repeats, note) { 2 } else { 1 }
+    }
+
+    prove every note in next..repeat.end {
+      is_played_twice(repeats, note) == (repeat.start <= note < repeat.shared_end())
+    }
+
+    prove every other in repeats {
+      other == repeat or other.end <= next or repeat.end <= other.start
+    }
+
     add_steps(edit steps, next, repeat.start, :only)
+    prove is_path(repeats, count, steps)
     add_steps(edit steps, repeat.start, repeat.shared_end(), :first)
+    prove is_path(repeats, count, steps)
     add_steps(edit steps, repeat.shared_end(), repeat.end, :only)
+    prove is_path(repeats, count, steps)
     add_steps(edit steps, repeat.start, repeat.shared_end(), :second)
     next = repeat.end
   }
@@ -118,5 +172,23 @@ pub fn playing_order(repeats: [Repeat], count: Size) -> List<Step> {
 }
 
 fn add_steps(edit steps: List<Step>, from: Int, to: Int, pass: Pass) {
-  for note in from..to { steps.push(Step { note, pass }) }
+  proved require from <= to
+  spec before = (old steps).size
+  claim steps.size == before + to - from and steps[..before] == old steps
+  claim every i in before..steps.size {
+    steps[i].note == from + i - before and steps[i].pass == pass
+  }
+
+  claim every note: Int {
+    times_in(steps, note) == times_in(old steps, note) + if from <= note < to { 1 } else { 0 }
+  }
+
+  for note in from..to {
+    invariant every other: Int {
+      times_in(steps, other)
+        == times_in(old steps, other) + if from <= other < note { 1 } else { 0 }
+    }
+
+    steps.push(Step { note, pass })
+  }
 }

@@ -50,8 +50,14 @@ const repeats = [
     typed: "|: C4 D4 :|",
     meaning: "Played twice. It has to last whole bars, though it may start inside one",
   },
-  Hint { typed: "C4 D4 :|", meaning: "The tune’s first repeat needs no |: to go back to the beginning" },
-  Hint { typed: ":|:", meaning: "Closes one repeat and opens the next. One can’t be inside another" },
+  Hint {
+    typed: "C4 D4 :|",
+    meaning: "The tune’s first repeat needs no |: to go back to the beginning",
+  },
+  Hint {
+    typed: ":|:",
+    meaning: "Closes one repeat and opens the next. One can’t be inside another",
+  },
   Hint {
     typed: "|: C4 [1 D4 :| [2 E4",
     meaning: "First and second endings, played C D C E. The first has to last whole bars too",

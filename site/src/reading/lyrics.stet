@@ -51,8 +51,8 @@ fn read_sung(text: Str) -> Sung {
 }
 
 fn hyphenate_last(edit entries: List<Entry>) {
-  index = entries.find_last_where(entry => entry is :lyric(lyric) and lyric.sung is not :held)
-    else return
+  index =
+    entries.find_last_where(entry => entry is :lyric(lyric) and lyric.sung is not :held) else return
   if entries[index] is :lyric(lyric) and lyric.sung is :syllable(text, _) {
     entries[index] = :lyric(Lyric { ..lyric, sung: :syllable(text, true) })
   }

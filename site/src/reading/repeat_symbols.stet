@@ -44,6 +44,11 @@ pub fn read_repeats(
 
   var found = List<Repeat>(), problems = List<Problem>(), first = 0
   for i in 0..symbols.size {
+    invariant 0 <= first <= i
+      and are_in_order(found, notes.size)
+      and have_whole_bars(found, notes, meter)
+    invariant every earlier in found { first > 0 and earlier.end <= symbols[first - 1].note }
+
     (group, is_first, next) = (symbols[first..=i], first == 0, symbols.get(i + 1))
     if next is some(symbol) and goes_on_with(group, symbol) { continue }
     first = i + 1
@@ -77,6 +82,15 @@ fn has(group: [Symbol], kind: Kind) -> Bool { group.any(symbol => symbol.kind ==
 
 // `notes` are those before the next symbol that isn't in the group. Fails with a Problem.
 fn read_repeat(group: [Symbol], is_first: Bool, notes: [Note], meter: Meter) -> Repeat {
+  proved require not group.is_empty() and are_among(group, notes.size)
+  claim if succeeds {
+    are_in_order([result], notes.size) and have_whole_bars([result], notes, meter)
+  }
+
+  claim if succeeds {
+    (is_first or result.start == group[0].note) and result.end <= group[group.size - 1].note
+  }
+
   (first_ending, close) = find_ends(group, notes.size)
   has_opening_sign = group[0].kind is :open
   if not has_opening_sign and not is_first {

@@ -7,7 +7,8 @@ pub type Tint = notes | lyrics | problem | lit_note | lit_lyric
 
 pub data Run { start: Int, text: Text, tint: Tint }
 
-// `lit` is the index of a note to pick out, along with its syllables in the verses whose turn it is.
+// `lit` is the index of a note to pick out, along with its syllables in the verses whose turn it
+// is.
 pub fn runs_of(text: Str, tune: Tune, lit: Int?, turn: Turn = :all_verses) -> List<Run> {
   var tints = List.filled(text.size, Tint.notes)
   for line in tune.lyric_lines { paint(edit tints, line, :lyrics) }

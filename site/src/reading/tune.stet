@@ -5,7 +5,7 @@ import ../music/meter { Meter }
 import ../music/repeats { Repeat, Step }
 import ./lyrics { Lyric, Turn }
 import ./notes
-import ./repeat_symbols { Symbol, spellings }
+import ./repeat_symbols { Symbol, are_among, spellings }
 import ./words { Span, Word }
 
 // This begins a line of lyrics that would otherwise be taken for notes, as in the alphabet song.
@@ -53,6 +53,8 @@ pub fn read_tune(text: Str, clef: Clef, meter: Meter) -> Tune {
 
   var tune = Tune {}, first_note: Int? = none, number = 0, verses = List<Verse>()
   for line in words.lines_of(text) {
+    invariant are_among(tune.symbols, tune.notes.size)
+
     if words.words_of(line, []).is_empty() { continue }
     if first_note is some(first) and as_lyrics(line) is some(sung) {
       tune.lyric_lines.push(line.span())
@@ -61,7 +63,11 @@ pub fn read_tune(text: Str, clef: Clef, meter: Meter) -> Tune {
     } else {
       first_note = tune.notes.size
       number = 0
-      for word in words.words_of(line, spellings) { tune.add_word(word, clef) }
+      for word in words.words_of(line, spellings) {
+        invariant are_among(tune.symbols, tune.notes.size)
+
+        tune.add_word(word, clef)
+      }
     }
   }
 
@@ -110,6 +116,9 @@ fn looks_like_one_note(word: Str) -> Bool {
 }
 
 fn Tune.add_word(edit self, word: Word, clef: Clef) {
+  proved require are_among(@symbols, @notes.size)
+  claim are_among(@symbols, @notes.size)
+
   span = word.span()
   if word.text == "|" {
     @bar_checks.push(BarCheck { time: @ticks, span })
@@ -130,8 +139,15 @@ fn Tune.add_word(edit self, word: Word, clef: Clef) {
   @ticks += note.ticks
 }
 
+spec fn Tune.has_music_of(self, other: Tune) -> Bool {
+  @repeats == other.repeats
+    and @notes.map(typed => typed.note) == other.notes.map(typed => typed.note)
+}
+
 // Deals a verse out to its notes. Rests get none of it.
 fn Tune.add_verse(edit self, verse: Verse) {
+  claim @has_music_of(old self)
+
   if verse.number == 1 {
     for note in verse.first_note..verse.end { @notes[note].has_several_verses = true }
   }
