@@ -75,25 +75,6 @@ pub proof fn more_signs_do_no_harm(key: Key, bar_before: [Piece], bar: [Signed],
   if bar.size > 0 {
     spec last = bar.size - 1
     more_signs_do_no_harm(key, bar_before, bar[..last], more[..last])
-    if bar[last].piece.pitch is some(own) {
-      prove every pitch: Pitch {
-        if is_level_with(bar[last].piece, pitch) {
-          as_read(key, bar[..last], pitch) == as_read(key, bar[..last], own)
-        }
-      } by {
-        is_read_by_height(key, bar[..last], pitch, own)
-      }
-    }
-  }
-}
-
-proof fn is_read_by_height(key: Key, earlier: [Signed], pitch: Pitch, other: Pitch) {
-  claim if pitch.letter == other.letter and pitch.octave == other.octave {
-    as_read(key, earlier, pitch) == as_read(key, earlier, other)
-  }
-
-  if earlier.size > 0 {
-    is_read_by_height(key, earlier[..earlier.size - 1], pitch, other)
   }
 }
 

@@ -81,9 +81,6 @@ pub proof fn Readings.agree_on(self, key: Key, reading: Reading, at: Int) {
   claim accidentals.reads_as_typed(key, @printed(reading[at]))
 
   spec bar = reading[at]
-  prove every signed in bar {
-    signed.sign is none or calls_for_sign(reading, signed.piece.note)
-  }
 
   accidentals.more_signs_do_no_harm(
     key,
@@ -124,11 +121,7 @@ fn add_signed_notes(edit notes: Set<Int>, reading: Reading) {
     notes.has(note) == ((old notes).has(note) or calls_for_sign(reading, note))
   }
 
-  for at, bar in reading {
-    invariant every note: Int {
-      notes.has(note) == ((old notes).has(note) or calls_for_sign(reading[..at], note))
-    }
-
+  for bar in reading {
     spec before = notes
     for i, signed in bar {
       invariant every note: Int {

@@ -153,16 +153,9 @@ pub fn playing_order(repeats: [Repeat], count: Size) -> List<Step> {
       is_played_twice(repeats, note) == (repeat.start <= note < repeat.shared_end())
     }
 
-    prove every other in repeats {
-      other == repeat or other.end <= next or repeat.end <= other.start
-    }
-
     add_steps(edit steps, next, repeat.start, :only)
-    prove is_path(repeats, count, steps)
     add_steps(edit steps, repeat.start, repeat.shared_end(), :first)
-    prove is_path(repeats, count, steps)
     add_steps(edit steps, repeat.shared_end(), repeat.end, :only)
-    prove is_path(repeats, count, steps)
     add_steps(edit steps, repeat.start, repeat.shared_end(), :second)
     next = repeat.end
   }
@@ -183,12 +176,5 @@ fn add_steps(edit steps: List<Step>, from: Int, to: Int, pass: Pass) {
     times_in(steps, note) == times_in(old steps, note) + if from <= note < to { 1 } else { 0 }
   }
 
-  for note in from..to {
-    invariant every other: Int {
-      times_in(steps, other)
-        == times_in(old steps, other) + if from <= other < note { 1 } else { 0 }
-    }
-
-    steps.push(Step { note, pass })
-  }
+  for note in from..to { steps.push(Step { note, pass }) }
 }
