@@ -18,6 +18,7 @@ pub table Kind  | typed: Str {
 pub const spellings: List<Text> = [":|:", ":|", "|:", "|", "[1", "[2"]
 
 const endings_advice = "Type a repeat with endings as “|: … [1 … :| [2 …”."
+const pickup_advice = "If the repeat begins with a pickup, put “|:” after that, as Help shows."
 
 // It stands just before the note that has this index.
 pub data Symbol { kind: Kind, note: Int, span: Span }
@@ -101,7 +102,16 @@ fn read_repeat(group: [Symbol], is_first: Bool, notes: [Note], meter: Meter) -> 
   check_has_notes(start, first_ending else close)
   if first_ending is some(ending) {
     check_has_notes(ending.note, close)
-    check_is_whole_bars("first ending", ending, notes[ending.note..close.note], meter)
+    check_is_whole_bars(
+      "first ending",
+      ending,
+      notes[ending.note..close.note],
+      meter,
+    ) catch problem {
+      // If the repeat is whole bars already, mending only its ending would put the repeat out.
+      is_whole = notes[start..close.note].sum(note => note.ticks) % meter.bar_ticks() == 0
+      fail if is_whole { ending.problem("{problem.message} {pickup_advice}") } else { problem }
+    }
   }
 
   check_is_whole_bars("repeat", close, notes[start..close.note], meter)

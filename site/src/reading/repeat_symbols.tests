@@ -63,7 +63,8 @@ test "a wrong repeat is marked, with what to change" {
 test "a first ending has to be whole bars, even if its repeat is" {
   expect message("|: D G2 B [1 A2 :| [2 G3", meter: :three_four)
     == "This first ending is 1 quarter short of a bar. "
-      + "Lengthen it by that much, so that it lasts whole bars."
+      + "Lengthen it by that much, so that it lasts whole bars. "
+      + "If the repeat begins with a pickup, put “|:” after that, as Help shows."
 }
 
 test "the other repeats still work" {
