@@ -291,6 +291,10 @@ test "a repeat sign replaces the bar line that it falls on, even the final one" 
   expect engraved("R4 |: R8 :|").map(sketch) == ["-I|:-|-:|I"]
 }
 
+test "a repeat of 500 bars is drawn" {
+  expect engraved("C4 ".repeat(500) + ":|").map(sketch).join("") == "o|".repeat(499) + "o:|I"
+}
+
 test "one inside a bar leaves it one bar, on one line" {
   song = Song { text: "D G2 B G2 :|: B D'2 B G2 :|", meter: :three_four, pickup: 24 }
   expect engrave(Score(song), 9000).map(sketch) == ["o|oo|o:|I|:o|oo|o:|I"]
