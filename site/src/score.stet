@@ -48,9 +48,12 @@ pub type Score {
     (from, to) = (@played[i - 1].note + 1, @played[i].note)
     repeats.is_whole_bars(@notes(), @song.meter, min(from, to), max(from, to))
   }
-  // A sign is printed just when one of the three readings calls for it, in the song's own key.
+  // A sign is printed just when one of the three readings calls for it, in the song's own key,
+  // and with or without courtesy signs as the song has it.
   claim @readings.follow(@pieces(), @tune.repeats, @played)
-  claim every reading in @readings.all() { has_right_signs(@song.key, reading) }
+  claim every reading in @readings.all() {
+    has_right_signs(@song.key, @song.has_courtesy_signs, reading)
+  }
   claim @bars == @readings.as_written.map(bar => @readings.printed(bar))
 
 // However the page is read, its signs give every note its typed pitch.
@@ -60,7 +63,7 @@ pub proof fn Score.is_never_misread(self) {
       accidentals.reads_as_typed(@song.key, @readings.printed(bar))
     }
   } by {
-    @readings.agree_on(@song.key, reading, at)
+    @readings.agree_on(@song.key, @song.has_courtesy_signs, reading, at)
   }
 }
 
@@ -105,7 +108,7 @@ pub fn Score.new(song: Song) -> Score {
   if bars.count(notes, song.meter, song.first_bar()) > max_bars { fail TooLong {} }
   divided = bars.divide(notes, song.meter, song.first_bar())
   played = repeats.playing_order(tune.repeats, notes.size)
-  readings = Readings(song.key, divided, tune.repeats, played)
+  readings = Readings(song.key, song.has_courtesy_signs, divided, tune.repeats, played)
   signed = readings.merged()
 
   prove every i, bar in signed { pieces_in(bar) == divided[i].pieces }

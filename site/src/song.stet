@@ -17,6 +17,7 @@ pub data Song {
   // The ticks that come before the first full bar.
   pickup: Int = 0,
   tempo: Tempo = 100,
+  has_courtesy_signs: Bool = true,
 }
 
 Song is Json

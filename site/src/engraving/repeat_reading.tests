@@ -103,7 +103,7 @@ fn Page.route(self) -> List<Int> {
 data Head { spot: Int, bar: Int, step: Int, alteration: Int, is_doubtful: Bool }
 
 // `start` is how far into a bar the tune begins, and `signature` is as Staff gives it.
-data Setting { bar_ticks: Int, start: Int, signature: List<(Int, Int)> }
+data Setting { bar_ticks: Int, start: Int, signature: List<(Int, Int)>, has_reminders: Bool }
 
 fn Page.read(self, route: [Int], setting: Setting, signs_end_bars: Bool) -> List<Head> {
   var heads = List<Head>(), signs = Map<Int, Int>(), time = setting.start, bar = 0
@@ -129,8 +129,8 @@ fn Page.read(self, route: [Int], setting: Setting, signs_end_bars: Bool) -> List
       heads.last_where(head => head.step == step and head.bar == bar),
       heads.last_where(head => (head.step - step) % 7 == 0 and head.bar >= bar - 1),
     ]
-    is_doubtful =
-      alteration != implied or earlier.any(head => (head?.alteration else alteration) != alteration)
+    differs = earlier.any(head => (head?.alteration else alteration) != alteration)
+    is_doubtful = alteration != implied or (setting.has_reminders and differs)
     heads.push(Head { spot, bar, step, alteration, is_doubtful })
   }
 
@@ -197,6 +197,12 @@ fn Page.check_what_crosses(self) {
 }
 
 fn check_page_matches_playback(song: Song, width: Int) {
+  (ticked, unticked) = (song, Song { ..song, has_courtesy_signs: false })
+  expect cues.cues_from(Score(ticked), 0) == cues.cues_from(Score(unticked), 0)
+  for version in [ticked, unticked] { check_page(version, width) }
+}
+
+fn check_page(song: Song, width: Int) {
   typed = Score(song)
   bar_ticks = 96 * song.meter.count / song.meter.unit
   var page = Page {}, signature = List<(Int, Int)>()
@@ -209,7 +215,13 @@ fn check_page_matches_playback(song: Song, width: Int) {
     check_brackets_are_clear(staff)
   }
 
-  setting = Setting { bar_ticks, start: bar_ticks - song.pickup, signature }
+  setting = Setting {
+    bar_ticks,
+    start: bar_ticks - song.pickup,
+    signature,
+    has_reminders: song.has_courtesy_signs,
+  }
+
   page.check_bars(setting)
   page.check_what_crosses()
 

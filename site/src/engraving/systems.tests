@@ -391,3 +391,10 @@ test "a word that's finished after the jump back has its hyphen before the closi
   system = engraved("|: C4 [1 D4 :| [2 E4 F4 G4\nmen A-")[0]
   expect system.pieces[1].x < system.marks("hyphen")[0].x < system.marks("repeat_thick")[1].x
 }
+
+test "no room is kept for a courtesy sign that's left out" {
+  song = Song { text: "F#4 F4", has_courtesy_signs: false }
+  places = engrave(Score(song), 9000)[0].pieces.map(piece => piece.x)
+  expect places == engraved("F#4 G4")[0].pieces.map(piece => piece.x)
+  expect places[1] < engraved(song.text)[0].pieces[1].x
+}

@@ -38,16 +38,22 @@ spec fn follows_other_accidental(recent: [Piece], pitch: Pitch) -> Bool {
 }
 
 // A note is read at the pitch that was typed. It has a sign just when it would be misread without
-// one, or to tell it from the last note on its line or space, or from the last of its letter in
-// this bar or the one before. A rest has no sign, and nor has a continuation, which gets its pitch
-// through its tie.
-pub spec fn is_right(key: Key, bar_before: [Piece], earlier: [Signed], signed: Signed) -> Bool {
+// one or, with courtesy signs, to tell it from the last note on its line or space, or from the last
+// of its letter in this bar or the one before. A rest has no sign, and nor has a continuation,
+// which gets its pitch through its tie.
+pub spec fn is_right(
+  key: Key,
+  with_courtesy: Bool,
+  bar_before: [Piece],
+  earlier: [Signed],
+  signed: Signed,
+) -> Bool {
   pitch = signed.piece.pitch else return signed.sign is none
   if signed.piece.elapsed > 0 { return signed.sign is none }
   implied = as_read(key, earlier, pitch)
-  is_called_for = implied != pitch.accidental
-    or follows_other_pitch(earlier, pitch)
+  follows_other = follows_other_pitch(earlier, pitch)
     or follows_other_accidental(bar_before + earlier.map(other => other.piece), pitch)
+  is_called_for = implied != pitch.accidental or (with_courtesy and follows_other)
   (signed.sign else implied) == pitch.accidental and (signed.sign is not none) == is_called_for
 }
 
@@ -60,9 +66,15 @@ pub spec fn reads_as_typed(key: Key, bar: [Signed]) -> Bool {
 }
 
 // A note may be given its own sign where it needs none, and no note is read any differently.
-pub proof fn more_signs_do_no_harm(key: Key, bar_before: [Piece], bar: [Signed], more: [Signed]) {
+pub proof fn more_signs_do_no_harm(
+  key: Key,
+  with_courtesy: Bool,
+  bar_before: [Piece],
+  bar: [Signed],
+  more: [Signed],
+) {
   require more.size == bar.size
-  require every i, signed in bar { is_right(key, bar_before, bar[..i], signed) }
+  require every i, signed in bar { is_right(key, with_courtesy, bar_before, bar[..i], signed) }
   require every i, signed in more {
     signed.piece == bar[i].piece
       and (signed.sign == bar[i].sign
@@ -74,32 +86,50 @@ pub proof fn more_signs_do_no_harm(key: Key, bar_before: [Piece], bar: [Signed],
 
   if bar.size > 0 {
     spec last = bar.size - 1
-    more_signs_do_no_harm(key, bar_before, bar[..last], more[..last])
+    more_signs_do_no_harm(key, with_courtesy, bar_before, bar[..last], more[..last])
   }
 }
 
 // Gives the pieces of one bar their signs.
-pub fn add_signs(key: Key, bar_before: [Piece], pieces: [Piece]) -> List<Signed> {
+pub fn add_signs(
+  key: Key,
+  with_courtesy: Bool,
+  bar_before: [Piece],
+  pieces: [Piece],
+) -> List<Signed> {
   claim result.map(signed => signed.piece) == pieces
-  claim every i, signed in result { is_right(key, bar_before, result[..i], signed) }
+  claim every i, signed in result {
+    is_right(key, with_courtesy, bar_before, result[..i], signed)
+  }
 
   var done = List<Signed>(), recent: List<Piece> = bar_before
   for piece in pieces {
-    done.push(Signed { piece, sign: sign_for(key, recent, done, piece) })
+    done.push(Signed { piece, sign: sign_for(key, with_courtesy, recent, done, piece) })
     recent.push(piece)
   }
 
   done
 }
 
-fn sign_for(key: Key, recent: [Piece], earlier: [Signed], piece: Piece) -> Accidental? {
+fn sign_for(
+  key: Key,
+  with_courtesy: Bool,
+  recent: [Piece],
+  earlier: [Signed],
+  piece: Piece,
+) -> Accidental? {
   pitch = try piece.pitch
   if piece.is_continuation() { return none }
-  has_sign = needs_sign(key, earlier, pitch) or gets_courtesy_sign(recent, pitch)
+  has_sign = if with_courtesy {
+    needs_sign(key, earlier, pitch) or gets_courtesy_sign(recent, pitch)
+  } else {
+    in_force(key, earlier, pitch) != pitch.accidental
+  }
+
   if has_sign { pitch.accidental } else { none }
 }
 
-// Any sign that a note has without needing it is a courtesy.
+// Whether the note's own bar accounts for its sign, by its signs or by a note that's tied into it.
 pub fn needs_sign(key: Key, earlier: [Signed], pitch: Pitch) -> Bool {
   in_force(key, earlier, pitch) != pitch.accidental or differs_from_last(earlier, pitch)
 }

@@ -2,8 +2,13 @@ import ../score { Score }
 import ../song { Song }
 
 // The signs in each bar of 4/4.
-fn printed(fifths: key.Fifths, text: Str, pickup: Int = 0) -> Text {
-  Score(Song { text, key: Key { fifths }, pickup }).bars
+fn printed(
+  fifths: key.Fifths,
+  text: Str,
+  pickup: Int = 0,
+  has_courtesy_signs: Bool = true,
+) -> Text {
+  Score(Song { text, key: Key { fifths }, pickup, has_courtesy_signs }).bars
     .map(bar => bar.map(signed => signed.sign?.name else "-").join(" "))
     .join(" | ")
 }
@@ -63,3 +68,45 @@ test "a repeat sign may be taken for a bar line, but the start of a first ending
 }
 
 test "a wrong repeat adds no sign" { expect printed(0, "|: F4 F# :|") == "- | sharp" }
+
+fn unticked(fifths: key.Fifths, text: Str, pickup: Int = 0) -> Text {
+  printed(fifths, text, pickup: pickup, has_courtesy_signs: false)
+}
+
+test "without courtesy signs, a note has none if the key and its bar's signs give its pitch" {
+  for (fifths, text, with_them, without) in [
+    (0, "F#4 F4", "sharp | natural", "sharp | -"),
+    (0, "F# F' G2", "sharp natural -", "sharp - -"),
+    (1, "F4 F#4", "natural | sharp", "natural | -"),
+    (-1, "B4 Bb4", "natural | flat", "natural | -"),
+    (0, "F# F' F# G", "sharp natural sharp -", "sharp - - -"),
+  ] {
+    expect printed(fifths, text) == with_them and unticked(fifths, text) == without
+  }
+}
+
+test "a sign that's needed is there either way" {
+  for (fifths, text, signs) in [
+    (0, "F# F F# F#", "sharp natural sharp -"),
+    (0, "F# F#' G2", "sharp sharp -"),
+    (1, "F F# G2", "natural sharp -"),
+  ] {
+    expect printed(fifths, text) == signs and unticked(fifths, text) == signs
+  }
+}
+
+test "a tie is no sign, so the natural after a tied sharp is only a reminder" {
+  expect unticked(0, "F#5 F F") == "sharp | - - -"
+  expect unticked(0, "F#5 F# F") == "sharp | - sharp natural"
+}
+
+test "the reminders that a repeat calls for are left out too" {
+  expect unticked(0, "|: F4 G4 F#4 :|") == "- | - | sharp"
+  expect unticked(0, "|: F#4 [1 G4 A4 :| [2 F4") == "sharp | - | - | -"
+}
+
+test "a sign stays if any reading needs it, though its written bar gives the pitch" {
+  expect unticked(0, "F2 F#2 :|", pickup: 48) == "natural | sharp"
+  expect unticked(0, "G2 F#2 :|: F#2 F#2 :|", pickup: 48) == "- | sharp sharp | sharp"
+  expect unticked(0, "|: G2 F#2 [1 G2 G2 :| [2 F2", pickup: 48) == "- | sharp - | - natural"
+}
