@@ -121,6 +121,12 @@ pub fn Score.first_step_at(self, note: Int) -> Int? {
   @played.find_where(step => step.note == note)
 }
 
+// Whether this note is printed with a sharp, a flat or a natural.
+pub fn Score.has_sign_on(self, note: Int) -> Bool {
+  first_bar = @bars.partition_point(bar => bar[bar.size - 1].piece.note < note)
+  @bars[first_bar].any(signed => signed.piece.note == note and signed.sign is not none)
+}
+
 // Returns none if the text is too long to read.
 pub fn read_song(song: Song) -> Tune? {
   claim (result is none) == (song.text.char_count() > max_characters)

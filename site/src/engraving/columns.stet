@@ -78,10 +78,11 @@ fn is_slurred_to(score: Score, note: Int) -> Bool {
   not (is_pair and would_look_tied(score, note))
 }
 
-// A curve between two notes of one pitch is read as a tie. If they only share a height, the second
-// always has a sign that tells them apart.
+// A curve between two notes at one height is read as a tie, unless the second has a sign that
+// changes its pitch. After a bar line, that may be a courtesy sign that's left out.
 fn would_look_tied(score: Score, note: Int) -> Bool {
-  score.tune.notes[note - 1].note.pitch == score.tune.notes[note].note.pitch
+  (first, second) = (score.tune.notes[note - 1].note.pitch, score.tune.notes[note].note.pitch)
+  first == second or (first?.step() == second?.step() and not score.has_sign_on(note))
 }
 
 // Whether a note holds a syllable from the note before, with no rest between them.

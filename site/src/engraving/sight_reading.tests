@@ -111,6 +111,7 @@ fn hear(edit heard: List<Heard>, next: Heard) {
 }
 
 data Reader {
+  has_reminders: Bool,
   heard: List<Heard> = [],
   bar_lengths: List<Int> = [],
   is_tied: Bool = false,
@@ -123,8 +124,9 @@ data Reader {
 data Head { bar: Int, step: Int, alteration: Int }
 
 // A sign that changes nothing is there just when the note differs from the bar's last at its
-// height, or from the last of its letter in this bar or the one before.
+// height, or from the last of its letter in this bar or the one before, and reminders are wanted.
 fn Reader.expects_reminder(self, head: Head) -> Bool {
+  if not @has_reminders { return false }
   at_height = @heads.last_where(other => other.step == head.step and other.bar == head.bar)
   of_letter =
     @heads.last_where(other => (other.step - head.step) % 7 == 0 and other.bar >= head.bar - 1)
@@ -279,7 +281,7 @@ fn check_reads_back(notes: [Typed], settings: Song, width: Int = 8800) {
   bar_ticks = 96 * count / unit
   has_pickup = 0 < song.pickup < bar_ticks and (song.pickup is 6 | 18 or song.pickup % 12 == 0)
 
-  var reader = Reader {}
+  var reader = Reader { has_reminders: song.has_courtesy_signs }
   for i, system in engraved {
     staff = Staff(system)
     signature = staff.signature()
@@ -314,6 +316,7 @@ test "what's drawn reads back as what was typed" (
 ) {
   settings = Song { key: signature, meter, clef, pickup: pickup.length() }
   check_reads_back(notes, settings, width: width)
+  check_reads_back(notes, Song { ..settings, has_courtesy_signs: false }, width: width)
 
   // One stray third turns most of what follows into triplets, so try the tune without them too.
   check_reads_back(notes.filter(note => note.meant(clef).ticks % 3 == 0), settings, width: width)
@@ -359,7 +362,18 @@ test "a tune that keeps repeating its notes reads back, whichever syllables are 
     verses: 0,
   })
 
-  check_reads_back(notes, Song { meter }, width: width)
+  for has_courtesy_signs in [true, false] {
+    check_reads_back(notes, Song { meter, has_courtesy_signs }, width: width)
+  }
+}
+
+test "a syllable that's held over a bar line reads back, whichever signs its two notes have" {
+  first = Typed { letter: 3, alteration: each(-1..=1), length: :ticks(each(96, 120)), verses: 1 }
+  second = Typed { letter: 3, alteration: each(-1..=1), length: :ticks(24), is_held: true }
+  check_reads_back([first, second], Song {
+    key: Key { fifths: each(0, 1) },
+    has_courtesy_signs: each(true, false),
+  })
 }
 
 type Syllable = word | hyphenated | held | skipped

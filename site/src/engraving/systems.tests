@@ -221,6 +221,21 @@ test "they are if a sign tells them apart, or if the slur takes in a third note"
     == 1
 }
 
+test "a slur goes with the courtesy sign that told it from a tie, and the other slurs stay" {
+  (text, slurs) = each(
+    ("F#4 F4\nah _", 0),
+    ("F#5 F\nah _", 0),
+    ("F4 F#8\nah _", 1),
+    ("G4 F# F\nla ah _", 1),
+    ("F#4 F'4\nah _", 1),
+    ("F#4 F2 G2\nah _ _", 1),
+  )
+
+  system = engrave(Score(Song { text, has_courtesy_signs: false }), 9000)[0]
+  expect system.marks("slur").size == slurs and system.marks("extender").size == 1
+  expect marks(text, "slur").size == 1
+}
+
 test "a line begins with the end of a slur only if the line before began one" {
   expect engraved("C C C R D E F G\nso la la _", width: 3000)
       .map(system => system.marks("slur").size)
