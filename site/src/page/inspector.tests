@@ -25,6 +25,15 @@ test "the note at the caret is explained" {
   }
 }
 
+test "without courtesy signs, a sign that only a repeat needs is put down to the repeat" {
+  tab = open_tab("/")
+  tab.type(editor, "|: C C#2 :|")
+  tab.click("Courtesy signs")
+  tab.click(note(0))
+  expect tab.texts(css(".inspector p"))
+    == ["Pickup: quarter note. Its natural is there because a repeat could leave it in doubt."]
+}
+
 test "playback can start from a note that was clicked" {
   tab = open_tab("/")
   tab.type(editor, "C D3 E3")

@@ -6,6 +6,23 @@
 
 .half { grid-column: span 2; }
 
+/* The box shares the clef's place, since a phone has no room for another row. */
+.pair {
+  display: grid;
+  grid-template-columns: minmax(0, 1fr) min-content;
+  gap: 0.5rem;
+}
+
+.courtesy {
+  display: flex;
+  align-items: center;
+  gap: 0.375rem;
+  padding-top: 1.25rem;
+  line-height: 1.15;
+}
+
+.courtesy input { flex: none; }
+
 .transposer {
   display: grid;
   grid-template: auto 1fr / 1fr 1fr;
@@ -23,7 +40,7 @@ label,
   font-size: 0.8rem;
 }
 
-input,
+input:not([type="checkbox"]),
 select {
   width: 100%;
   color: var(--foreground);

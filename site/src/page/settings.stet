@@ -1,4 +1,5 @@
-// The fields for a song's title, key, meter, clef and pickup, and the buttons that transpose it.
+// The fields for a song's title, key, meter, clef, pickup and courtesy signs, and the buttons that
+// transpose it.
 import icons { Icon }
 import widgets/toasts
 import ../music/clef { Clef }
@@ -23,12 +24,22 @@ pub view Settings() {
         on.input={desk.revise(Song { ..desk.song, title: value })}
       />
     </label>
-    <label class="half">
-      "Clef"
-      <select value={song.clef} on.change={desk.revise(Song { ..desk.song, clef: value })}>
-        for clef in Clef.all { <option value={clef.name}>{clef.label}</option> }
-      </select>
-    </label>
+    <div class="half pair">
+      <label>
+        "Clef"
+        <select value={song.clef} on.change={desk.revise(Song { ..desk.song, clef: value })}>
+          for clef in Clef.all { <option value={clef.name}>{clef.label}</option> }
+        </select>
+      </label>
+      <label class="courtesy">
+        <input
+          type="checkbox"
+          checked={song.has_courtesy_signs}
+          on.change={desk.revise(Song { ..desk.song, has_courtesy_signs: checked })}
+        />
+        "Courtesy signs"
+      </label>
+    </div>
     <label>
       "Key"
       <select value={song.key.label()} on.change={choose_key(value)}>
