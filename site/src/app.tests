@@ -147,6 +147,13 @@ test "the hints and Help explain repeats, and Help's long examples fit a phone" 
   expect not tab.overflows_horizontally(css(".help, .help dl"))
 }
 
+test "Help says what a courtesy sign is, and what the box does" {
+  tab = open_tab("/")
+  tab.click("Help")
+  expect tab.has_text(css(".help"), "A courtesy sign is a sharp, flat or natural that’s only a")
+  expect tab.has_text(css(".help"), "Untick “Courtesy signs” to leave them out of this tune")
+}
+
 test "Jingle Bells is an example, and loses its endings while its repeat is wrong" {
   tab = open_tab("/")
   tab.click("Tunes")

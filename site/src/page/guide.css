@@ -45,6 +45,11 @@ header {
 
 h3 { margin: 1rem 0 0.375rem; }
 
+h3 + p {
+  margin: 0;
+  font-size: 0.875rem;
+}
+
 /* On a small screen the editor needs the room, and Help has all of this. */
 @media (width < 800px) or (height < 560px) {
   .essentials { display: none; }

@@ -112,6 +112,13 @@ pub view HelpButton() {
       <div class="long-examples"><Hints hints={repeats}/></div>
       <h3>"Lyrics, on the line beneath their notes"</h3>
       <Hints hints={lyrics}/>
+      <h3>"Courtesy signs"</h3>
+      <p>
+        "A courtesy sign is a sharp, flat or natural that’s only a reminder, since the key "
+        "signature and the bar’s earlier signs already give the pitch. The natural in F#4 F4 is "
+        "one, as the bar line has cancelled the sharp. Untick “Courtesy signs” to leave them out "
+        "of this tune, on the page, in print and in its SVG file. It sounds the same either way."
+      </p>
       <h3>"Shortcuts"</h3>
       <shortcuts.Sheet commands={keys.commands}/>
     </dialog.Dialog>
