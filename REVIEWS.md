@@ -46,3 +46,40 @@ I saw each of these. All but the last follow README.md.
 - Two tabs, deleting and undoing twice, full storage, a killed browser, and a songbook that's damaged twice.
 - Links that are cut short or out of range, markup and control characters in the SVG file, and printing from a phone's width.
 - 500 and 501 bars, 4,000 notes, 500 repeats, 2,000 verses and a paste of 400,000 characters. None took over 2 seconds to draw.
+
+## 2027-01-08, at ddc5ad9
+
+A second look, at what the review above left out. I drove the built site in headless Chromium, and found two more bugs. Neither loses work or prints a wrong note. The code hasn't changed since that review, so its bugs are still open.
+
+### Bugs
+
+**1. A phone that's held sideways shows no music.**
+
+- Input: open the page for the first time in a window of 667 × 375, with touch, and press Play.
+- Right answer: a line of the music can be read, with the sounding note lit, as it can at 375 × 667 or 844 × 390. SPEC.md has playback follow along in both panes.
+- What it did: the settings and two lines of text took most of the window. The music got a strip 40 pixels high, with the Stop button and the tempo slider drawn on top of it. That showed the tips of the stems, and no heads or lyrics. Dragging the divider to the top brought back one line of music, but pushed the text out of view.
+- The sounding note was also out of sight at 740 × 360, 780 × 360, 799 × 400 and 667 × 500, and without touch at 683 × 384, which is a small laptop zoomed to 200%. It was in sight at 800 × 360. These are emulated sizes, since I had no real phone.
+
+**2. The warning for a `|` inside the pickup gives a wrong count.** This one is small.
+
+- Input: `C/ | D E F G |` in 4/4, with a pickup of 1 quarter.
+- Right answer: the warning says that the bar line falls half a quarter into the pickup, or that the pickup is that much short. Only an eighth comes before it, and a note's description calls that bar "Pickup".
+- What it did: it said "This bar line falls 3½ quarters into bar 0. Check the lengths before it, the time and the pickup." With a pickup of 2 quarters, `C | D E F G |` gets "3 quarters into bar 0".
+
+### For the owner to decide
+
+I saw each of these.
+
+- **Should printing or downloading warn of a marked mistake?** `C D H F G A B C'` is printed and downloaded as seven notes, with every later bar line a note late. Only the text pane has the message, so the pupils' copy looks finished. Transposing is refused for the same mistake.
+- **Should a `|` at the very end be accepted?** In 3/4 with a pickup of 1 quarter, `D | G2 B | G2 |` is rightly written, as its last bar completes the pickup. The page draws its final bar line there, but marks the last `|` and says to check the lengths.
+- **Should a deleted tune be kept for longer?** "Delete this tune" doesn't ask first, and its Undo is gone after about 10 seconds. README.md and Help don't mention that.
+
+### What else I tried, and found right
+
+- 800 generated tunes with triplets and up to three verses, in Latin, Greek, Cyrillic and Hebrew letters, at a desktop's width and a phone's. Each syllable was on its note, and overlapped no other syllable, hyphen or extension line. The number of slurs matched README.md's rules. In 100 of them, I checked that a click on each head would land on its own note.
+- 2,400 transpositions of those tunes. Each moved the key and every note by a semitone, and kept the lengths and the lyrics.
+- Playback in a hidden tab, across a rest of 38 seconds, while printing, and while opening another tune. In the hidden tab, every note reached the speaker ahead of its time.
+- Six links opened at once, going Back to a tab after another had edited its tune, a frozen tab, blocked storage, and a songbook of 300 tunes.
+- Undo and redo after New, after a transposition and after resizing the window. Ctrl+Enter with the focus on a button or on nothing.
+- Printing three pages in dark mode, and with Help or a menu open. Slashes and colons in the SVG file's name.
+- Typing through an input method, right-to-left lyrics, tabs, unusual spaces, half an emoji, and high-contrast colors.
