@@ -224,7 +224,7 @@ test "they are if a sign tells them apart, or if the slur takes in a third note"
 test "a slur goes with the courtesy sign that told it from a tie, and the other slurs stay" {
   (text, slurs) = each(
     ("F#4 F4\nah _", 0),
-    ("F#5 F\nah _", 0),
+    ("F#5 F\nah _", 1),
     ("F4 F#8\nah _", 1),
     ("G4 F# F\nla ah _", 1),
     ("F#4 F'4\nah _", 1),

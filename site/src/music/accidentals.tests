@@ -95,9 +95,24 @@ test "a sign that's needed is there either way" {
   }
 }
 
-test "a tie is no sign, so the natural after a tied sharp is only a reminder" {
-  expect unticked(0, "F#5 F F") == "sharp | - - -"
-  expect unticked(0, "F#5 F# F") == "sharp | - sharp natural"
+test "a note that differs from one tied into its bar needs its sign, ticked or not" {
+  for (fifths, text, signs) in [
+    (0, "G3 F#2 F", "- sharp | - natural"),
+    (0, "F#5 F", "sharp | - natural"),
+    (1, "G3 F2 F#", "- natural | - sharp"),
+    (0, "F#5 F F", "sharp | - natural -"),
+    (0, "F#5 G F", "sharp | - - natural"),
+    (0, "|: F#5 F G2 :|", "sharp | - natural -"),
+    (0, "F#5 F#", "sharp | - sharp"),
+    (0, "F#5 F# F", "sharp | - sharp natural"),
+  ] {
+    expect printed(fifths, text) == signs and unticked(fifths, text) == signs
+  }
+}
+
+test "in another octave or a later bar, that sign is only a reminder" {
+  expect unticked(0, "F#5 F'") == "sharp | - -"
+  expect unticked(0, "F#5 G3 F") == "sharp | - - | -"
 }
 
 test "the reminders that a repeat calls for are left out too" {

@@ -1,5 +1,8 @@
 import test_tabs { css, open_tab, wait }
 import ../helpers { SilentSpeaker, editor, note }
+import ../links
+import ../music/key { Key }
+import ../song { Song }
 import ./speaker { Speaker }
 
 with test_tabs, Speaker = SilentSpeaker {}
@@ -32,6 +35,19 @@ test "without courtesy signs, a sign that only a repeat needs is put down to the
   tab.click(note(0))
   expect tab.texts(css(".inspector p"))
     == ["Pickup: quarter note. Its natural is there because a repeat could leave it in doubt."]
+}
+
+test "the sign after a tied note is drawn, and is said to be needed, ticked or not" {
+  (fifths, text, index, sign) =
+    each((0, "G3 F#2 F", 2, "natural"), (0, "F#5 F", 1, "natural"), (1, "G3 F2 F#", 2, "sharp"))
+  tab = open_tab("/#{links.to_fragment(Song { text, key: Key { fifths } })}")
+  tab.click(note(index))
+  for _ in 0..2 {
+    expect tab.count(css(".note.lit [data-mark={sign}]")) == 1
+    expect tab.texts(css(".inspector p"))
+      == ["Bar 2: quarter note. It needs a {sign} because of an earlier note in the bar."]
+    tab.click("Courtesy signs")
+  }
 }
 
 test "playback can start from a note that was clicked" {
