@@ -125,12 +125,11 @@ fn Page.read(self, route: [Int], setting: Setting, signs_end_bars: Bool) -> List
     implied = signs.get(step) else in_key
     alteration = written.sign else implied
     signs[step] = alteration
-    earlier = [
-      heads.last_where(head => head.step == step and head.bar == bar),
-      heads.last_where(head => (head.step - step) % 7 == 0 and head.bar >= bar - 1),
-    ]
-    differs = earlier.any(head => (head?.alteration else alteration) != alteration)
-    is_doubtful = alteration != implied or (setting.has_reminders and differs)
+    at_height = heads.last_where(head => head.step == step and head.bar == bar)
+    of_letter = heads.last_where(head => (head.step - step) % 7 == 0 and head.bar >= bar - 1)
+    is_doubtful = alteration != implied
+      or alteration != (at_height?.alteration else implied)
+      or (setting.has_reminders and alteration != (of_letter?.alteration else alteration))
     heads.push(Head { spot, bar, step, alteration, is_doubtful })
   }
 

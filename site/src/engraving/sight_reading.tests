@@ -124,13 +124,13 @@ data Reader {
 data Head { bar: Int, step: Int, alteration: Int }
 
 // A sign that changes nothing is there just when the note differs from the bar's last at its
-// height, or from the last of its letter in this bar or the one before, and reminders are wanted.
-fn Reader.expects_reminder(self, head: Head) -> Bool {
-  if not @has_reminders { return false }
+// height or, if reminders are wanted, from the last of its letter in this bar or the one before.
+fn Reader.is_in_doubt(self, head: Head) -> Bool {
   at_height = @heads.last_where(other => other.step == head.step and other.bar == head.bar)
   of_letter =
     @heads.last_where(other => (other.step - head.step) % 7 == 0 and other.bar >= head.bar - 1)
-  [at_height, of_letter].any(other => (other else head).alteration != head.alteration)
+  (at_height else head).alteration != head.alteration
+    or (@has_reminders and (of_letter else head).alteration != head.alteration)
 }
 
 // Wherever its ends are, a curve from one head to the next is taken for a tie if they're at one
@@ -177,7 +177,7 @@ fn Reader.read_bar(edit self, bar: [Written], signature: [(Int, Int)], bar_ticks
       @heard[@heard.size - 1].ticks += written.ticks
       head.alteration = @heads[@heads.size - 1].alteration
     } else {
-      expect (written.sign is not none) == (head.alteration != implied or @expects_reminder(head))
+      expect (written.sign is not none) == (head.alteration != implied or @is_in_doubt(head))
       @heard.push(Heard {
         pitch: (step, head.alteration),
         ticks: written.ticks,

@@ -19,6 +19,14 @@ spec fn as_read(key: Key, earlier: [Signed], pitch: Pitch) -> Accidental {
   as_read(key, earlier[..earlier.size - 1], pitch)
 }
 
+// How a pupil may read it instead: as the bar's latest note on that line or space, even one that
+// was tied into the bar, or else by the key signature.
+spec fn as_implied(key: Key, earlier: [Signed], pitch: Pitch) -> Accidental {
+  last = earlier.last() else return as_read(key, [], pitch)
+  if last.piece.pitch is some(other) and is_level_with(last.piece, pitch) { return other.accidental }
+  as_implied(key, earlier[..earlier.size - 1], pitch)
+}
+
 // Whether the bar's latest note on this pitch's line or space is another pitch.
 spec fn follows_other_pitch(earlier: [Signed], pitch: Pitch) -> Bool {
   last = earlier.last() else return false
@@ -57,10 +65,12 @@ pub spec fn is_right(
   (signed.sign else implied) == pitch.accidental and (signed.sign is not none) == is_called_for
 }
 
+// Each note is read at its typed pitch, whether one goes by the earlier signs or the earlier notes.
 pub spec fn reads_as_typed(key: Key, bar: [Signed]) -> Bool {
   every i, signed in bar {
     if signed.piece.pitch is some(pitch) and signed.piece.elapsed <= 0 {
       (signed.sign else as_read(key, bar[..i], pitch)) == pitch.accidental
+        and (signed.sign else as_implied(key, bar[..i], pitch)) == pitch.accidental
     }
   }
 }
@@ -82,6 +92,7 @@ pub proof fn more_signs_do_no_harm(
   }
 
   claim every pitch: Pitch { as_read(key, more, pitch) == as_read(key, bar, pitch) }
+  claim every pitch: Pitch { as_implied(key, more, pitch) == as_implied(key, bar, pitch) }
   claim reads_as_typed(key, more)
 
   if bar.size > 0 {
