@@ -152,6 +152,7 @@ test "Help says what a courtesy sign is, and what the box does" {
   tab.click("Help")
   expect tab.has_text(css(".help"), "A courtesy sign is a sharp, flat or natural that’s only a")
   expect tab.has_text(css(".help"), "Untick “Courtesy signs” to leave them out of this tune")
+  expect tab.has_text(css(".help"), "The natural in F#5 F is needed, and stays")
 }
 
 test "Jingle Bells is an example, and loses its endings while its repeat is wrong" {

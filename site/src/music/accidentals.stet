@@ -22,8 +22,15 @@ spec fn as_read(key: Key, earlier: [Signed], pitch: Pitch) -> Accidental {
 // How a pupil may read it instead: as the bar's latest note on that line or space, even one that
 // was tied into the bar, or else by the key signature.
 spec fn as_implied(key: Key, earlier: [Signed], pitch: Pitch) -> Accidental {
+  claim if not follows_other_pitch(earlier, pitch) {
+    result == pitch.accidental or result == as_read(key, earlier, pitch)
+  }
+
   last = earlier.last() else return as_read(key, [], pitch)
-  if last.piece.pitch is some(other) and is_level_with(last.piece, pitch) { return other.accidental }
+  if last.piece.pitch is some(other) and is_level_with(last.piece, pitch) {
+    return other.accidental
+  }
+
   as_implied(key, earlier[..earlier.size - 1], pitch)
 }
 
@@ -46,9 +53,9 @@ spec fn follows_other_accidental(recent: [Piece], pitch: Pitch) -> Bool {
 }
 
 // A note is read at the pitch that was typed. It has a sign just when it would be misread without
-// one or, with courtesy signs, to tell it from the last note on its line or space, or from the last
-// of its letter in this bar or the one before. A rest has no sign, and nor has a continuation,
-// which gets its pitch through its tie.
+// one, or to tell it from the bar's last note on its line or space or, with courtesy signs, from
+// the last of its letter in this bar or the one before. A rest has no sign, and nor has a
+// continuation, which gets its pitch through its tie.
 pub spec fn is_right(
   key: Key,
   with_courtesy: Bool,
@@ -59,9 +66,9 @@ pub spec fn is_right(
   pitch = signed.piece.pitch else return signed.sign is none
   if signed.piece.elapsed > 0 { return signed.sign is none }
   implied = as_read(key, earlier, pitch)
-  follows_other = follows_other_pitch(earlier, pitch)
-    or follows_other_accidental(bar_before + earlier.map(other => other.piece), pitch)
-  is_called_for = implied != pitch.accidental or (with_courtesy and follows_other)
+  is_needed = implied != pitch.accidental or follows_other_pitch(earlier, pitch)
+  is_reminder = follows_other_accidental(bar_before + earlier.map(other => other.piece), pitch)
+  is_called_for = is_needed or (with_courtesy and is_reminder)
   (signed.sign else implied) == pitch.accidental and (signed.sign is not none) == is_called_for
 }
 
@@ -131,12 +138,8 @@ fn sign_for(
 ) -> Accidental? {
   pitch = try piece.pitch
   if piece.is_continuation() { return none }
-  has_sign = if with_courtesy {
-    needs_sign(key, earlier, pitch) or gets_courtesy_sign(recent, pitch)
-  } else {
-    in_force(key, earlier, pitch) != pitch.accidental
-  }
-
+  has_sign =
+    needs_sign(key, earlier, pitch) or (with_courtesy and gets_courtesy_sign(recent, pitch))
   if has_sign { pitch.accidental } else { none }
 }
 

@@ -73,7 +73,7 @@ fn unticked(fifths: key.Fifths, text: Str, pickup: Int = 0) -> Text {
   printed(fifths, text, pickup: pickup, has_courtesy_signs: false)
 }
 
-test "without courtesy signs, a note has none if the key and its bar's signs give its pitch" {
+test "without courtesy signs, a note has none if the key and its bar leave no doubt" {
   for (fifths, text, with_them, without) in [
     (0, "F#4 F4", "sharp | natural", "sharp | -"),
     (0, "F# F' G2", "sharp natural -", "sharp - -"),

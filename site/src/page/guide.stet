@@ -115,9 +115,10 @@ pub view HelpButton() {
       <h3>"Courtesy signs"</h3>
       <p>
         "A courtesy sign is a sharp, flat or natural that’s only a reminder, since the key "
-        "signature and the bar’s earlier signs already give the pitch. The natural in F#4 F4 is "
-        "one, as the bar line has cancelled the sharp. Untick “Courtesy signs” to leave them out "
-        "of this tune, on the page, in print and in its SVG file. It sounds the same either way."
+        "signature and the bar’s earlier notes leave no doubt of the pitch. The natural in F#4 F4 "
+        "is one, as the bar line has cancelled the sharp. Untick “Courtesy signs” to leave them "
+        "out of this tune, on the page, in print and in its SVG file. It sounds the same either "
+        "way. The natural in F#5 F is needed, and stays, as the F sharp is tied into its bar."
       </p>
       <h3>"Shortcuts"</h3>
       <shortcuts.Sheet commands={keys.commands}/>
