@@ -18,3 +18,36 @@ test "the limit counts written bars" {
   long = Score(Song { text: "C4 ".repeat(500) + ":|" })
   expect long.bars.size == 500 and long.played.size == 1000
 }
+
+test "a bar line inside the pickup is counted from the pickup's start" {
+  for (text, pickup, place) in [
+    ("C/ | D E F G |", 24, "½ of a quarter into the pickup"),
+    ("C | D E F G |", 48, "1 quarter into the pickup"),
+    ("C D | D E F G |", 24, "1 quarter into bar 1"),
+  ] {
+    expect messages(Song { text, pickup }) == ["This bar line falls {place}"]
+  }
+}
+
+fn waltz(text: Str, pickup: Int = 24) -> List<Text> {
+  messages(Song { text, meter: :three_four, pickup })
+}
+
+test "a bar line may end a last bar that completes the pickup" {
+  for text in [
+    "D | G2 B | G2 |",
+    "D | G2 B | G2 |\nA-maz-ing grace",
+    "D | G2 B | G R |",
+    "D | G2 B | G3 |",
+    "D | G2 B | G2 :| |",
+  ] {
+    expect waltz(text) == []
+  }
+}
+
+test "any other bar line in a short last bar is marked" {
+  expect waltz("D | G2 B | G |") == ["This bar line falls 1 quarter into bar 2"]
+  expect waltz("D | G2 B | G2 | A") == ["This bar line falls 2 quarters into bar 2"]
+  expect waltz("D | G2 B | G | R") == ["This bar line falls 1 quarter into bar 2"]
+  expect waltz("G2 B | G2 |", pickup: 0) == ["This bar line falls 2 quarters into bar 2"]
+}
