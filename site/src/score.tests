@@ -51,3 +51,47 @@ test "any other bar line in a short last bar is marked" {
   expect waltz("D | G2 B | G | R") == ["This bar line falls 1 quarter into bar 2"]
   expect waltz("G2 B | G2 |", pickup: 0) == ["This bar line falls 2 quarters into bar 2"]
 }
+
+type Sixteenths = Int where 1 <= it <= 24
+type Lengths = List<Sixteenths> where 1 <= it.size <= 12
+
+// Where a "|" before this note would be in the written bars, or none if it's at either end of one.
+fn place_before(written: Score, note: Int) -> Text? {
+  for i, bar in written.bars {
+    ticks = bar.filter(signed => signed.piece.note < note).sum(signed => signed.piece.value.ticks)
+    is_pickup = i == 0 and written.song.pickup > 0
+    if ticks == if is_pickup { written.song.pickup } else { written.song.meter.bar_ticks() } {
+      continue
+    }
+
+    if ticks == 0 { return none }
+    number = if written.song.pickup > 0 { i } else { i + 1 }
+    return "{value.in_quarters(ticks)} into {if is_pickup { "the pickup" } else { "bar {number}" }}"
+  }
+
+  none
+}
+
+test "a bar line is marked just where the written tune has none, and is told where it falls" (
+  lengths: Lengths,
+  meter: Meter,
+  choice: u8,
+  has_whole_bars: Bool,
+) {
+  offered = [0] + song.pickups(meter)
+  var ticks = lengths.map(sixteenths => 6 * sixteenths)
+  if has_whole_bars {
+    ticks.push(meter.bar_ticks() - ticks.sum() % meter.bar_ticks())
+  }
+
+  words = ticks.map(length => "C{length}/24")
+  for note in 0..=words.size {
+    text = "{words[..note].join(" ")} | {words[note..].join(" ")}"
+    typed = Song { text, meter, pickup: offered[Int(choice) % offered.size] }
+    ends_tune = note == words.size and ticks.sum() % meter.bar_ticks() == 0
+    expect messages(typed) == match place_before(Score(typed), note) {
+      some(place) if not ends_tune => ["This bar line falls {place}"]
+      else => []
+    }
+  }
+}
