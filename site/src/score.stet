@@ -5,7 +5,7 @@ import ./music/groups
 import ./music/readings { Readings, has_right_signs, pieces_in }
 import ./music/repeats { Step }
 import ./music/value
-import ./reading/tune { BarCheck, Problem, Tune, read_tune }
+import ./reading/tune { Problem, Tune, read_tune }
 import ./song { Song }
 
 const max_bars = 500
@@ -138,20 +138,28 @@ pub fn read_song(song: Song) -> Tune? {
 
   if song.text.char_count() > max_characters { return none }
   var tune = read_tune(song.text, song.clef, song.meter)
-  tune.problems.append(miscounts(song, tune.bar_checks))
+  tune.problems.append(miscounts(song, tune))
   tune.problems.sort_by(problem => problem.span.start)
   tune
 }
 
 // One slip puts every later "|" off by the same amount, so only the first of those is reported.
-fn miscounts(song: Song, checks: [BarCheck]) -> List<Problem> {
+fn miscounts(song: Song, tune: Tune) -> List<Problem> {
   bar_ticks = song.meter.bar_ticks()
   var problems = List<Problem>(), last_excess = 0
-  for check in checks {
+  for check in tune.bar_checks {
+    // The last bar may be short by the length of the pickup.
+    if check.time == tune.ticks and tune.ticks % bar_ticks == 0 { continue }
     time = check.time + bar_ticks - song.first_bar()
     excess = if check.time == 0 { 0 } else { time % bar_ticks }
     if excess != 0 and excess != last_excess {
-      place = "{value.in_quarters(excess)} into bar {song.bar_number(time / bar_ticks)}"
+      number = song.bar_number(time / bar_ticks)
+      place = if number == 0 {
+        "{value.in_quarters(check.time)} into the pickup"
+      } else {
+        "{value.in_quarters(excess)} into bar {number}"
+      }
+
       message = "This bar line falls {place}. Check the lengths before it, the time and the pickup."
       problems.push(Problem { span: check.span, message })
     }
