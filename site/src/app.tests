@@ -185,6 +185,25 @@ test "transposing rewrites the letters and the key, and keeps the selection" {
   expect tab.value(editor) == "C D/5"
 }
 
+test "past 20,000 characters, a refusal to transpose says that the tune is too long" {
+  set_time_limit(120s)
+  words = "la ".repeat(7000)
+  tab = open_tab("/")
+  tab.click("New")
+  tab.paste(editor, "C D H E\n{words}")
+  tab.click("Up a semitone")
+  expect tab.has_text(css(".toasts"), too_long) and tab.value(editor) == "C D H E\n{words}"
+
+  tab.type(editor, "C D H E")
+  tab.click("Up a semitone")
+  expect tab.has_text(css(".toasts"), "Correct the marked notes first")
+
+  tab.click("New")
+  tab.paste(editor, "C D E F\n{words}")
+  tab.click("Up a semitone")
+  expect tab.value(editor) == "Db Eb F Gb\n{words}"
+}
+
 // How far a note's head is below the staff's top line, in lines and spaces.
 fn steps_down(tab: BrowserTab) -> List<F64> {
   lines = tab.bounding_boxes(css("[data-mark=staff_line]")).map(box => box.y + box.height / 2.0)
