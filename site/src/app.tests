@@ -204,6 +204,19 @@ test "past 20,000 characters, a refusal to transpose says that the tune is too l
   expect tab.value(editor) == "Db Eb F Gb\n{words}"
 }
 
+test "on either side of each limit, a refusal points to marks just when there are some" {
+  set_time_limit(120s)
+  (note, size, long_rests) = (each("H", "B''"), each(20_000, 20_001), each(0, 32))
+  tab = open_tab("/")
+  tab.click("New")
+  tab.paste(editor, "{"R64 ".repeat(long_rests)}{note}".pad_start(size))
+  tab.click("Up a semitone")
+  is_marked = tab.count(css(".copy .problem")) > 0
+  expect tab.has_text(css(".toasts"), "marked") == is_marked
+  expect tab.has_text(css(".toasts"), too_long) == (note == "H" and not is_marked)
+  expect tab.has_text(css(".toasts"), "too far from the staff") == (note == "B''")
+}
+
 // How far a note's head is below the staff's top line, in lines and spaces.
 fn steps_down(tab: BrowserTab) -> List<F64> {
   lines = tab.bounding_boxes(css("[data-mark=staff_line]")).map(box => box.y + box.height / 2.0)
