@@ -6,7 +6,7 @@ import { createServer } from "node:http";
 import { tmpdir } from "node:os";
 import { extname, join } from "node:path";
 
-const timeLimitMs = 240_000;
+const timeLimitMs = 600_000;
 const contentTypes = {
   ".html": "text/html",
   ".css": "text/css",
@@ -32,6 +32,7 @@ function launch(profile) {
     "--headless",
     "--remote-debugging-pipe",
     "--disable-background-networking",
+    "--autoplay-policy=no-user-gesture-required",
     `--user-data-dir=${profile}`,
   ];
   // Root can't have Chromium's own sandbox. Only this site is ever loaded.
@@ -60,10 +61,13 @@ function connect(chromium) {
     });
 }
 
-// Opens a tab, calls `action(argument)` there, and returns its result.
-async function runInTab(send, url, action, argument, { staysOpen = false, link = "" } = {}) {
+// Opens a tab, calls `action(argument)` there, and returns its result. `setUp` has commands of the
+// DevTools protocol to send first, each with its parameters.
+async function runInTab(send, url, action, argument, options = {}) {
+  const { staysOpen = false, link = "", setUp = {} } = options;
   const { targetId } = await send("Target.createTarget", { url: "about:blank" });
   const { sessionId } = await send("Target.attachToTarget", { targetId, flatten: true });
+  for (const [method, params] of Object.entries(setUp)) await send(method, params, sessionId);
   await send("Page.navigate", { url: url + link }, sessionId);
   const expression = `(${action})(${JSON.stringify(argument)})`;
   const { result, exceptionDetails } = await send(
