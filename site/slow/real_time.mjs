@@ -10,6 +10,7 @@ import { missedNotes, sampleRate, samplesIn, scales, silence } from "../test/sup
 // This runs in the page. It presses Play, listens for `seconds`, and presses Stop if that's there.
 async function record({ notes, seconds, sampleRate }) {
   const sleep = (time) => new Promise((resolve) => setTimeout(resolve, 1000 * time));
+  while (document.querySelectorAll(".note").length !== notes) await sleep(0.1);
   const context = new AudioContext({ sampleRate: 6 * sampleRate });
   const recorder = `registerProcessor("recorder", class extends AudioWorkletProcessor {
     kept = new Float32Array(${Math.ceil(seconds + 20) * sampleRate});
@@ -19,7 +20,6 @@ async function record({ notes, seconds, sampleRate }) {
       return true;
     }
   })`;
-  while (document.querySelectorAll(".note").length !== notes) await sleep(0.1);
   await context.audioWorklet.addModule(
     URL.createObjectURL(new Blob([recorder], { type: "text/javascript" })),
   );

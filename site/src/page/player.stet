@@ -28,6 +28,9 @@ pub fn play_from(note: Int) {
 action play(first: Int) {
   restart if running
 
+  // The speaker isn't fed as the tune goes along, so drawing can't hold a note up.
+  claim Speaker.play.calls.size <= 1
+
   score = desk.score else return
   all = cues.cues_from(score, first)
   Speaker.reset()
