@@ -1,5 +1,6 @@
 // Reads the drawn page back, for the page tests.
 import test_tabs { BrowserTab, css, role }
+import ./cues { Cue }
 import ./page/speaker { Speaker }
 
 pub const editor = "Notes and lyrics"
@@ -26,5 +27,5 @@ pub data SilentSpeaker {}
 
 pub SilentSpeaker is Speaker {
   fn reset(self) {}
-  fn play(self, _midi: Int, _start: Duration, _end: Duration) {}
+  fn play(self, _all: [Cue]) {}
 }

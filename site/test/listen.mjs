@@ -106,7 +106,8 @@ await withSite(process.env.SITE, async (inPage) => {
   expectSilence(tune, 4.33, 5);
   assert(loudness(tune, 0, 5) < 1, "The sound is loud enough to distort");
 
-  const { samples: stopped } = await listen("C64 D", 3, [
+  // The speaker already has the later notes when Stop is pressed.
+  const { samples: stopped } = await listen("C3 D/ E/ F64 G", 3, [
     { at: 1, click: play, waitFor: [stop] },
     { at: 2, click: stop, waitFor: [play] },
   ]);

@@ -58,6 +58,8 @@ test "playback can start from a note that was clicked" {
   wait(5s)
 
   // The click itself sounds the first of these.
-  expect Speaker.play.calls.map(call => (call.args.midi, call.args.start))
+  expect Speaker.play.calls
+      .flat_map(call => call.args.all)
+      .filter_map(cue => cue.midi.map(midi => (midi, cue.start)))
     == [(62, 0s), (62, 0s), (64, 2s)]
 }

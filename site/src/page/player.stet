@@ -8,9 +8,6 @@ import ./speaker { Speaker }
 // A note that's clicked is cut off after this long.
 const longest_sample = 1500ms
 
-// Notes go to the speaker this far ahead, so that a busy page doesn't disturb the rhythm.
-const lookahead = 1s
-
 // The index of the score's step that's sounding.
 var position = 0
 pub live is_playing = play.running
@@ -35,16 +32,14 @@ action play(first: Int) {
   all = cues.cues_from(score, first)
   Speaker.reset()
   began = Clock.monotonic()
-  var sent = 0
+  Speaker.play(all)
   for i, cue in all {
-    while sent < all.size and all[sent].start < cue.end + lookahead {
-      send(all[sent])
-      sent += 1
-    }
-
+    // A note that ended while the page was busy isn't lit.
+    time_left = cue.end - (Clock.monotonic() - began)
+    if time_left <= 0s { continue }
     @position = first + i
     scrolling.bring_into_view(".lit_note")
-    await sleep(max(cue.end - (Clock.monotonic() - began), 0s))
+    await sleep(time_left)
   }
 }
 
@@ -77,9 +72,5 @@ pub fn sound_note(index: Int) {
   score = desk.score else return
   first = score.first_step_at(index) else return
   cue = cues.cues_from(score, first)[0]
-  send(Cue { ..cue, end: min(cue.end, longest_sample) })
-}
-
-fn send(cue: Cue) {
-  if cue.midi is some(midi) { Speaker.play(midi, cue.start, cue.end) }
+  Speaker.play([Cue { ..cue, end: min(cue.end, longest_sample) }])
 }

@@ -5,9 +5,11 @@ import ../song { Song }
 
 with test_tabs, Speaker = SilentSpeaker {}
 
-// Each note that has been played, as its MIDI number, start and end, in milliseconds.
+// Each note that has gone to the speaker, as its MIDI number, start and end, in milliseconds.
 fn played() -> List<(Int, Int, Int)> {
-  Speaker.play.calls.map(call => (call.args.midi, call.args.start.ms(), call.args.end.ms()))
+  Speaker.play.calls
+    .flat_map(call => call.args.all)
+    .filter_map(cue => cue.midi.map(midi => (midi, cue.start.ms(), cue.end.ms())))
 }
 
 test "clicking a note sounds it and selects its letter, ready to be typed over" {
@@ -65,7 +67,7 @@ test "playback falls silent when it's interrupted" {
   tab = open_tab("/")
   tab.type(editor, "R C6 D6 E6")
   tab.press("ctrl+enter")
-  expect tab.is_visible("Stop")
+  expect tab.is_visible("Stop") and Speaker.reset.calls.size == 1 and played().size == 3
   match each(Interruption.all) {
     :button => tab.click("Stop")
     :escape => tab.press("escape")
@@ -76,7 +78,7 @@ test "playback falls silent when it's interrupted" {
 
   expect tab.is_visible("Play") and Speaker.reset.calls.size == 2
   wait(20s)
-  expect played() == [(60, 666, 4666)]
+  expect played() == [(60, 666, 4666), (62, 4666, 8666), (64, 8666, 12_666)]
 }
 
 test "a new tempo takes over from the note that's sounding" {

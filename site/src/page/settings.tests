@@ -21,7 +21,9 @@ fn download(tab: BrowserTab) -> Text {
   tab.downloads().last()?.text() else panic("a file was downloaded")
 }
 
-fn pitches_played() -> List<Int> { Speaker.play.calls.map(call => call.args.midi) }
+fn pitches_played() -> List<Int> {
+  Speaker.play.calls.flat_map(call => call.args.all).filter_map(cue => cue.midi)
+}
 
 test "the box takes a courtesy sign away and puts it back, and keeps the text and selection" {
   tab = open_song(Song { text: "F#4 F4" })
