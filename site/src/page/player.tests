@@ -1,6 +1,8 @@
-import test_tabs { BrowserTab, css, open_tab, wait }
+import test_tabs { BoundingBox, BrowserTab, becomes_true, css, open_blank_tab, open_tab, wait }
+import ../examples
 import ../helpers { SilentSpeaker, editor, lit_notes, lit_text, note }
 import ../links
+import ../score { Score }
 import ../song { Song }
 
 with test_tabs, Speaker = SilentSpeaker {}
@@ -196,6 +198,76 @@ test "both panes scroll to keep up with a long tune" {
   for target in [css(".lit_note"), css(".note.lit")] {
     expect 50.0 < tab.bounding_box(target).y < 750.0
   }
+}
+
+fn first_visit(width: Int, height: Int, has_touch: Bool) -> BrowserTab {
+  tab = open_blank_tab()
+  if has_touch { tab.add_touch_screen() }
+  tab.resize(width, height)
+  tab.visit("/")
+  tab
+}
+
+// Scrolling goes by whole pixels.
+fn is_inside(inner: BoundingBox, outer: BoundingBox) -> Bool {
+  outer.x - 1.0 <= inner.x
+    and inner.x + inner.width <= outer.x + outer.width + 1.0
+    and outer.y - 1.0 <= inner.y
+    and inner.y + inner.height <= outer.y + outer.height + 1.0
+}
+
+// Each of `parts` is in the window, and isn't cut off by any of the `frames` that it scrolls in.
+fn check_in_sight(tab: BrowserTab, parts: Str, frames: Str) {
+  edges = tab.bounding_boxes(css(".app, main, {frames}"))
+  expect tab.bounding_boxes(css(parts)).filter(part => not edges.all(edge => is_inside(part, edge)))
+    == []
+}
+
+fn check_can_be_followed(tab: BrowserTab) {
+  line = ".sheet svg:nth-child(1 of :has(.lit))"
+  check_in_sight(tab, "{line} :is([data-mark=staff_line], .lyric, .lit path)", ".stand")
+  check_in_sight(tab, ".lit_note", ".text-pane, .editor")
+  check_in_sight(tab, ".transport > *", ".music-pane > footer")
+  expect tab.is_visible("Stop")
+  stand = tab.bounding_box(css(".stand"))
+  expect not tab.bounding_boxes(css(".transport > *, .inspector")).any(box => box.overlaps(stand))
+}
+
+const sideways = [(667, 375, true), (740, 360, true), (667, 500, true), (683, 384, false)]
+
+test "on a phone that's held sideways, both panes show each note as it's played" {
+  set_time_limit(120s)
+  (width, height, has_touch) = each(sideways)
+  tab = first_visit(width, height, has_touch)
+  tab.click("Play")
+  wait(100ms)
+  for cue in cues.cues_from(Score(examples.amazing_grace), 0) {
+    expect tab.count(css(".lit[data-note='{cue.note}']")) > 0
+    check_can_be_followed(tab)
+    wait(cue.end - cue.start)
+  }
+}
+
+test "every setting can be reached there" {
+  set_time_limit(120s)
+  (width, height, has_touch) = each(sideways)
+  tab = first_visit(width, height, has_touch)
+  expect not tab.overflows_horizontally(css("html, .text-pane, .settings, .music-pane"))
+  for setting in ["Up a semitone", "Title", "Clef", "Courtesy signs", "Key", "Time", "Pickup"] {
+    tab.focus(setting)
+    check_in_sight(tab, ".settings :focus", ".text-pane")
+  }
+}
+
+test "turning a phone doesn't stop it playing, and the next note is in sight" {
+  tab = first_visit(375, 667, true)
+  tab.tap("Play")
+  wait(20_100ms)
+  tab.resize(667, 375)
+  before = lit_text(tab)
+  expect becomes_true(2s, () => lit_text(tab) != before)
+  check_can_be_followed(tab)
+  expect Speaker.reset.calls.size == 1
 }
 
 test "there's nothing to play without notes" {
