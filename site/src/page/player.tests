@@ -270,6 +270,30 @@ test "turning a phone doesn't stop it playing, and the next note is in sight" {
   expect Speaker.reset.calls.size == 1
 }
 
+// These include the sizes on either side of each change of layout.
+const widths = [360, 479, 480, 568, 667, 740, 799, 800, 932, 1280]
+const heights = [320, 375, 440, 500, 560, 599, 600, 640, 800]
+
+test "playback can be followed in a window of any shape, as it's resized" {
+  set_time_limit(240s)
+  tab = first_visit(1280, 800, each(true, false))
+  tab.click("Play")
+  for width in widths {
+    for height in heights {
+      // An upright phone this short has no room for both panes.
+      if width < 480 and height < 600 { continue }
+      tab.resize(width, height)
+      before = tab.attribute(css(".lit_note"), "data-start")
+      while tab.is_visible("Stop") and tab.attribute(css(".lit_note"), "data-start") == before {
+        wait(300ms)
+      }
+
+      if tab.is_visible("Play") { tab.click("Play") }
+      check_can_be_followed(tab)
+    }
+  }
+}
+
 test "there's nothing to play without notes" {
   tab = open_tab("/")
   tab.type(editor, "")
