@@ -88,6 +88,14 @@
   .text-pane { padding: 0.5rem 0.625rem; }
 }
 
+/* A phone that's held sideways needs all of its height for the music. */
+@media (480px <= width < 800px) and (height < 600px) {
+  .music-pane > footer {
+    row-gap: 0;
+    padding-block: 0.25rem 0;
+  }
+}
+
 @media (width < 360px) {
   .toolbar h1 svg { display: none; }
 }

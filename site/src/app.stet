@@ -6,6 +6,7 @@ import ./page/editor { Editor, Problems }
 import ./page/guide { Essentials, HelpButton }
 import ./page/inspector { Inspector }
 import ./page/keys
+import ./page/layout { Layout }
 import ./page/settings { Settings }
 import ./page/share_menu { ShareMenu }
 import ./page/sheet { Sheet }
@@ -15,27 +16,19 @@ import ./page/tunes_menu { NewButton, TunesMenu }
 
 with Speaker = WebSpeaker {}
 
-const narrow = "(width < 800px)"
-
-const side_by_side = [
-  Pane { label: "Text", size: 450, least: 400 },
-  Pane { label: "Music", least: 320 },
-]
-
-const stacked = [Pane { label: "Text", size: 300, least: 100 }, Pane { label: "Music", least: 100 }]
-
-var is_narrow = Window.matches_media(narrow)
+table panes_of(chosen: Layout) -> List<Pane> {
+  :wide     => [Pane { label: "Text", size: 450, least: 400 }, Pane { label: "Music", least: 320 }]
+  :stacked  => [Pane { label: "Text", size: 300, least: 100 }, Pane { label: "Music", least: 100 }]
+  :sideways => [Pane { label: "Text", size: 270, least: 190 }, Pane { label: "Music", least: 280 }]
+}
 
 // This is empty until the divider is moved.
 var pane_sizes: List<Int> = []
 
-task follow_window_width {
-  loop {
-    await Window.wait_for(["resize"])
-    if Window.matches_media(narrow) == @is_narrow { continue }
-    @is_narrow = not @is_narrow
-    @pane_sizes = []
-  }
+task forget_pane_sizes {
+  restart on layout.current
+
+  @pane_sizes = []
 }
 
 view Page() {
@@ -50,8 +43,8 @@ view Page() {
     <main>
       <Panes
         sizes={edit @pane_sizes}
-        panes={if @is_narrow { stacked } else { side_by_side }}
-        is_stacked={@is_narrow}
+        panes={panes_of(layout.current)}
+        is_stacked={layout.current is :stacked}
       >
         view pane(index) {
           if index == 0 { <TextPane/> } else { <MusicPane/> }

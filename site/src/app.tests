@@ -254,6 +254,10 @@ test "the panes go back to their own sizes when they're stacked or unstacked" {
   tab = open_tab("/")
   tab.press_in(css("main [role=separator]"), "end")
   expect tab.bounding_box(css(".text-pane")).width > 800.0
+  tab.resize(1280, 500)
+  expect tab.bounding_box(css(".text-pane")).width > 800.0
+  tab.resize(667, 375)
+  expect tab.bounding_box(css(".text-pane")).width == 270.0
   tab.resize(768, 1024)
   expect tab.bounding_box(css(".text-pane")).height == 300.0
   tab.resize(1024, 768)

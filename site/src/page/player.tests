@@ -236,7 +236,7 @@ fn check_can_be_followed(tab: BrowserTab) {
 const sideways = [(667, 375, true), (740, 360, true), (667, 500, true), (683, 384, false)]
 
 test "on a phone that's held sideways, both panes show each note as it's played" {
-  set_time_limit(120s)
+  set_time_limit(240s)
   (width, height, has_touch) = each(sideways)
   tab = first_visit(width, height, has_touch)
   tab.click("Play")
@@ -244,6 +244,9 @@ test "on a phone that's held sideways, both panes show each note as it's played"
   for cue in cues.cues_from(Score(examples.amazing_grace), 0) {
     expect tab.count(css(".lit[data-note='{cue.note}']")) > 0
     check_can_be_followed(tab)
+
+    // One of the notes is tied over a line break.
+    check_in_sight(tab, ".sheet svg:has(.lit) :is([data-mark=staff_line], .lyric)", ".stand")
     wait(cue.end - cue.start)
   }
 }

@@ -55,3 +55,16 @@ input { font-size: var(--notes-size); }
     background-image: none;
   }
 }
+
+/* Beside the music on a sideways phone, they scroll by themselves, so that the text stays in sight. */
+@media (480px <= width < 800px) and (height < 600px) {
+  .settings {
+    grid-template-columns: repeat(2, minmax(0, 1fr));
+    min-height: 4.5rem;
+    /* The second row is cut off, to show that there's more. */
+    max-height: calc(3.25rem + 1.7 * var(--control-height));
+    margin: -4px;
+    padding: 4px;
+    overflow-y: auto;
+  }
+}

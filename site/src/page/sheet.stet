@@ -6,6 +6,7 @@ import ../reading/lyrics { Turn }
 import ../score { too_long_message }
 import ./desk
 import ./editor
+import ./layout
 import ./player
 import ./scrolling
 
@@ -34,6 +35,11 @@ fn pick_note(index: Int, is_touch: Bool) {
 
 task follow_lit_note {
   restart on player.lit
+
+  // A sideways phone shows just two lines, so it makes room for both of a note that's tied across.
+  if layout.current is :sideways {
+    scrolling.bring_into_view(".sheet svg:nth-last-child(1 of :has(.lit)) .lit")
+  }
 
   scrolling.bring_into_view(".note.lit")
 }

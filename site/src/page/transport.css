@@ -16,3 +16,8 @@ input {
   font-variant-numeric: tabular-nums;
   white-space: nowrap;
 }
+
+/* On a sideways phone, the music's pane can be narrower than an upright one. */
+@media (480px <= width < 800px) and (height < 600px) {
+  input { width: 4.5rem; }
+}
