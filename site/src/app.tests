@@ -1,5 +1,5 @@
-import test_tabs { BrowserTab, becomes_true, css, open_blank_tab, open_tab }
-import ./helpers { count_marks, editor, lit_text, too_long }
+import test_tabs { BrowserTab, becomes_true, css, open_tab }
+import ./helpers { count_marks, editor, lit_text, open_window, too_long }
 
 with test_tabs
 
@@ -242,10 +242,7 @@ test "random use breaks nothing" {
 }
 
 test "the page fits a small phone, with both panes in view" {
-  tab = open_blank_tab()
-  tab.add_touch_screen()
-  tab.resize(320, 640)
-  tab.visit("/")
+  tab = open_window(320, 640, true)
   expect not tab.overflows_horizontally(css("html, .toolbar, .text-pane, .music-pane"))
   expect tab.bounding_box(editor).y < tab.bounding_box(css(".sheet")).y < 400.0
 }

@@ -1,7 +1,6 @@
 import json
 import test_tabs { open_tab }
-import ../helpers { editor, saved_titles }
-import ../links
+import ../helpers { editor, link_to, open_song, saved_titles }
 
 with test_tabs
 
@@ -23,7 +22,7 @@ test "a link's tune is saved once, whatever a crash left and whatever then comes
   (left, restored) = (entries_with(each(Earlier.all)), entries_with(each(Earlier.all)) + [mine])
   tab = open_tab("/")
   tab.store(:unsent, "songbook", json.encode(Songbook { entries: left }))
-  tab.visit("/#{links.to_fragment(sent)}")
+  tab.visit(link_to(sent))
   tab.store(:unsent, "songbook", json.encode(Songbook { entries: restored, last_opened: mine.id }))
 
   saved = json.decode<Songbook>(tab.stored(:unsent, "songbook") else "")
@@ -34,7 +33,7 @@ test "a link's tune is saved once, whatever a crash left and whatever then comes
 
 test "a link's tune isn't brought back when another tab edits it or deletes it" {
   set_time_limit(120s)
-  first = open_tab("/#{links.to_fragment(sent)}")
+  first = open_song(sent)
   second = open_tab("/")
   if each(true, false) {
     second.type("Title", "Renamed")

@@ -1,7 +1,6 @@
 import json
 import test_tabs { css, open_tab }
-import ../helpers { editor, lit_text, note }
-import ../links
+import ../helpers { editor, link_to, lit_text, note, open_song }
 import ../song { Song }
 import ../songbook { Entry, Songbook }
 
@@ -44,7 +43,7 @@ test "clicking a mistake's message scrolls to the mistake" {
 }
 
 test "a click selects the note's own letters in a link that has CRLF line ends" {
-  tab = open_tab("/#{links.to_fragment(Song { text: "C D\r\nE F" })}")
+  tab = open_song(Song { text: "C D\r\nE F" })
   tab.click(note(3))
   tab.press("g")
   expect tab.value(editor) == "C D\nE g"
@@ -59,7 +58,7 @@ test "each note is where the field has it, whatever its line ends and however it
   book = json.encode(Songbook { entries: [Entry { id: "1", song }] })
   tab = open_tab("/")
   match each(Arrival.all) {
-    :link => tab.visit("/#{links.to_fragment(song)}")
+    :link => tab.visit(link_to(song))
     :saved => {
       tab.store(:unsent, "songbook", book)
       tab.reload()
@@ -121,7 +120,7 @@ test "undoing and redoing never mix old typing into a text that has replaced it"
       tab.click("Tunes")
       tab.click("Delete this tune")
     }
-    :link => tab.visit("/#{links.to_fragment(Song { title: "Sent", text: "A B" })}")
+    :link => tab.visit(link_to(Song { title: "Sent", text: "A B" }))
     :transposition => tab.click("Up a semitone")
     :other_tab => open_tab("/").type(editor, "A B")
   }

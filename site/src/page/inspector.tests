@@ -1,6 +1,5 @@
 import test_tabs { css, open_tab, wait }
-import ../helpers { SilentSpeaker, editor, note }
-import ../links
+import ../helpers { SilentSpeaker, editor, note, open_song, played }
 import ../music/key { Key }
 import ../song { Song }
 import ./speaker { Speaker }
@@ -40,7 +39,7 @@ test "without courtesy signs, a sign that only a repeat needs is put down to the
 test "the sign after a tied note is drawn, and is said to be needed, ticked or not" {
   (fifths, text, index, sign) =
     each((0, "G3 F#2 F", 2, "natural"), (0, "F#5 F", 1, "natural"), (1, "G3 F2 F#", 2, "sharp"))
-  tab = open_tab("/#{links.to_fragment(Song { text, key: Key { fifths } })}")
+  tab = open_song(Song { text, key: Key { fifths } })
   tab.click(note(index))
   for _ in 0..2 {
     expect tab.count(css(".note.lit [data-mark={sign}]")) == 1
@@ -58,8 +57,5 @@ test "playback can start from a note that was clicked" {
   wait(5s)
 
   // The click itself sounds the first of these.
-  expect Speaker.play.calls
-      .flat_map(call => call.args.all)
-      .filter_map(cue => cue.midi.map(midi => (midi, cue.start)))
-    == [(62, 0s), (62, 0s), (64, 2s)]
+  expect played().map(((midi, start, _)) => (midi, start)) == [(62, 0), (62, 0), (64, 2000)]
 }

@@ -1,18 +1,12 @@
-import test_tabs { BoundingBox, BrowserTab, becomes_true, css, open_blank_tab, open_tab, wait }
+import test_tabs { BoundingBox, BrowserTab, becomes_true, css, open_tab, wait }
 import ../examples
-import ../helpers { SilentSpeaker, editor, lit_notes, lit_text, note }
-import ../links
+import ../helpers {
+  SilentSpeaker, editor, lit_notes, lit_text, note, open_song, open_window, played,
+}
 import ../score { Score }
 import ../song { Song }
 
 with test_tabs, Speaker = SilentSpeaker {}
-
-// Each note that has gone to the speaker, as its MIDI number, start and end, in milliseconds.
-fn played() -> List<(Int, Int, Int)> {
-  Speaker.play.calls
-    .flat_map(call => call.args.all)
-    .filter_map(cue => cue.midi.map(midi => (midi, cue.start.ms(), cue.end.ms())))
-}
 
 test "clicking a note sounds it and selects its letter, ready to be typed over" {
   tab = open_tab("/")
@@ -93,14 +87,10 @@ test "a new tempo takes over from the note that's sounding" {
   expect played()[3..] == [(62, 0, 1000), (64, 1000, 2000)]
 }
 
-fn open_song(text: Str) -> BrowserTab {
-  open_tab("/#{links.to_fragment(Song { text, tempo: 60 })}")
-}
-
 const with_endings = "|: C4 [1 D4 :| [2 E4 F4"
 
 test "both panes follow the jumps of a repeat" {
-  tab = open_song(with_endings)
+  tab = open_song(Song { text: with_endings, tempo: 60 })
   tab.click("Play")
   wait(2s)
   for (letter, index) in [("C4", 0), ("D4", 1), ("C4", 0), ("E4", 2), ("F4", 3)] {
@@ -114,7 +104,7 @@ test "both panes follow the jumps of a repeat" {
 
 test "playing from a note starts at its first time, and takes every later jump" {
   (index, expected) = each((1, "62 60 64 65"), (2, "64 65"))
-  tab = open_song(with_endings)
+  tab = open_song(Song { text: with_endings, tempo: 60 })
   tab.click(note(index))
   tab.click("Play from here")
   wait(20s)
@@ -125,7 +115,7 @@ test "playing from a note starts at its first time, and takes every later jump" 
 }
 
 test "a new tempo keeps the pass" {
-  tab = open_song(with_endings)
+  tab = open_song(Song { text: with_endings, tempo: 60 })
   tab.click("Play")
   wait(9s)
   before = played().size
@@ -136,7 +126,7 @@ test "a new tempo keeps the pass" {
 
 // The words that are lit in each of these seconds, which have to be the same in both panes.
 fn words_lit(text: Str, seconds: [Int]) -> List<Text> {
-  tab = open_song(text)
+  tab = open_song(Song { text, tempo: 60 })
   tab.click("Play")
   wait(500ms)
   var found = List<Text>(), now = 0
@@ -170,7 +160,7 @@ test "verses are counted by the line, and all are lit at a note that's played on
 }
 
 test "hyphens and extension lines wait their verse's turn, and a click lights every verse" {
-  tab = open_song("|: C8 D4 :|\nA-men\nah")
+  tab = open_song(Song { text: "|: C8 D4 :|\nA-men\nah", tempo: 60 })
   tab.click("Play")
   expect tab.attribute(css("path.unsung"), "data-mark") == "extender"
   wait(13s)
@@ -180,7 +170,7 @@ test "hyphens and extension lines wait their verse's turn, and a click lights ev
 }
 
 test "a new meter stops playback only if it changes the repeats" {
-  tab = open_song(with_endings)
+  tab = open_song(Song { text: with_endings, tempo: 60 })
   tab.click("Play")
   tab.type("Time", "2/4")
   expect tab.is_visible("Stop")
@@ -198,14 +188,6 @@ test "both panes scroll to keep up with a long tune" {
   for target in [css(".lit_note"), css(".note.lit")] {
     expect 50.0 < tab.bounding_box(target).y < 750.0
   }
-}
-
-fn first_visit(width: Int, height: Int, has_touch: Bool) -> BrowserTab {
-  tab = open_blank_tab()
-  if has_touch { tab.add_touch_screen() }
-  tab.resize(width, height)
-  tab.visit("/")
-  tab
 }
 
 // Scrolling goes by whole pixels.
@@ -238,7 +220,7 @@ const sideways = [(667, 375, true), (740, 360, true), (667, 500, true), (683, 38
 test "on a phone that's held sideways, both panes show each note as it's played" {
   set_time_limit(240s)
   (width, height, has_touch) = each(sideways)
-  tab = first_visit(width, height, has_touch)
+  tab = open_window(width, height, has_touch)
   tab.click("Play")
   wait(100ms)
   for cue in cues.cues_from(Score(examples.amazing_grace), 0) {
@@ -254,7 +236,7 @@ test "on a phone that's held sideways, both panes show each note as it's played"
 test "every setting can be reached there" {
   set_time_limit(120s)
   (width, height, has_touch) = each(sideways)
-  tab = first_visit(width, height, has_touch)
+  tab = open_window(width, height, has_touch)
   expect not tab.overflows_horizontally(css("html, .text-pane, .settings, .music-pane"))
   for setting in ["Up a semitone", "Title", "Clef", "Courtesy signs", "Key", "Time", "Pickup"] {
     tab.focus(setting)
@@ -263,7 +245,7 @@ test "every setting can be reached there" {
 }
 
 test "turning a phone doesn't stop it playing, and the next note is in sight" {
-  tab = first_visit(375, 667, true)
+  tab = open_window(375, 667, true)
   tab.tap("Play")
   wait(20_100ms)
   tab.resize(667, 375)
@@ -279,7 +261,7 @@ const heights = [320, 375, 440, 500, 560, 599, 600, 640, 800]
 
 test "playback can be followed in a window of any shape, as it's resized" {
   set_time_limit(240s)
-  tab = first_visit(1280, 800, each(true, false))
+  tab = open_window(1280, 800, each(true, false))
   tab.click("Play")
   for width in widths {
     for height in heights {

@@ -1,15 +1,15 @@
 import codec
-import test_tabs { BrowserTab, css, open_blank_tab, open_tab, role, wait }
+import test_tabs { BrowserTab, css, open_tab, role, wait }
 import ../engraving/glyphs { Glyph }
-import ../helpers { SilentSpeaker, count_marks, editor, lit_text, note, saved_titles }
-import ../links
+import ../helpers {
+  SilentSpeaker, copy_link, count_marks, editor, link_to, lit_text, note, open_song, open_window,
+  played, saved_titles,
+}
 import ./speaker { Speaker }
 
 with test_tabs, Speaker = SilentSpeaker {}
 
 const box = "Courtesy signs"
-
-fn open_song(song: Song) -> BrowserTab { open_tab("/#{links.to_fragment(song)}") }
 
 fn sharps_and_naturals(tab: BrowserTab) -> (Int, Int) {
   (count_marks(tab, "sharp"), count_marks(tab, "natural"))
@@ -19,10 +19,6 @@ fn download(tab: BrowserTab) -> Text {
   tab.click("Share")
   tab.click("Download as SVG")
   tab.downloads().last()?.text() else panic("a file was downloaded")
-}
-
-fn pitches_played() -> List<Int> {
-  Speaker.play.calls.flat_map(call => call.args.all).filter_map(cue => cue.midi)
 }
 
 test "the box takes a courtesy sign away and puts it back, and keeps the text and selection" {
@@ -49,7 +45,7 @@ test "a tune sounds the same either way" {
     tab.click(box)
   }
 
-  expect pitches_played() == [66, 65, 66, 65]
+  expect played().map(cue => cue.0) == [66, 65, 66, 65]
 }
 
 test "the printout and the SVG file follow the box" {
@@ -79,7 +75,7 @@ test "unticking in the second pass of a repeat leaves it playing, on that pass" 
   tab.click(box)
   expect sharps_and_naturals(tab) == (1, 0) and tab.is_visible("Stop") and lit_text(tab) == [lit]
   wait(20s)
-  expect pitches_played().map(midi => "{midi}").join(" ") == pitches
+  expect played().map(cue => "{cue.0}").join(" ") == pitches
   expect Speaker.reset.calls.size == 1
 }
 
@@ -98,10 +94,7 @@ test "the choice stays with its tune through transposing, a reload, a link and a
   tab.reload()
   check_is_transposed_and_unticked(tab)
 
-  tab.click("Share")
-  tab.click("Copy a link")
-  link = "/#{(tab.copied() else "").cut('#').1 else ""}"
-  check_is_transposed_and_unticked(open_tab(link, browser: "pupil"))
+  check_is_transposed_and_unticked(open_tab(copy_link(tab), browser: "pupil"))
 
   for clicks in [["New"][..], ["Tunes", "Greensleeves"][..]] {
     for target in clicks { tab.click(target) }
@@ -138,15 +131,12 @@ test "a tune or a link from before the box is ticked, and differs from one that'
   expect saved_titles(tab) == ["Old"]
 
   unticked = Song { title: "Old", text: "F#4 F4", has_courtesy_signs: false }
-  tab.visit("/#{links.to_fragment(unticked)}")
+  tab.visit(link_to(unticked))
   expect saved_titles(tab) == ["Old", "Old"] and not tab.is_checked(box)
 }
 
 test "on a small phone, the box is in view, and a tap on it keeps the note that was tapped" {
-  tab = open_blank_tab()
-  tab.add_touch_screen()
-  tab.resize(320, 640)
-  tab.visit("/#{links.to_fragment(Song { text: "F#4 F4" })}")
+  tab = open_window(320, 640, true, address: link_to(Song { text: "F#4 F4" }))
   expect tab.is_visible(box) and not tab.overflows_horizontally(css(".settings, label.courtesy"))
   tab.tap(editor)
   tab.tap(note(0))

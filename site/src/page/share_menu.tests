@@ -1,5 +1,5 @@
 import test_tabs { css, open_tab }
-import ../helpers { editor, saved_titles, too_long }
+import ../helpers { copy_link, editor, link_to, open_song, saved_titles, too_long }
 import ../song { Song }
 
 with test_tabs
@@ -8,9 +8,7 @@ test "a link opens its tune in another browser, beside the tunes that are there"
   set_time_limit(120s)
   teacher = open_tab("/")
   teacher.type(editor, "C# D\nçà & là")
-  teacher.click("Share")
-  teacher.click("Copy a link")
-  link = "/#{(teacher.copied() else "").cut('#').1 else ""}"
+  link = copy_link(teacher)
 
   pupil = open_tab("/", browser: "pupil")
   pupil.type("Title", "Mine")
@@ -35,14 +33,14 @@ test "a link to a tune that's too long is refused, and changes nothing" {
   tab.type(editor, "C D")
   saved = tab.stored(:unsent, "songbook")
   text = each("C64 ".repeat(1000), "C".pad_end(20_001))
-  tab.visit("/#{links.to_fragment(Song { title: "Huge", text, meter: :three_eight })}")
+  tab.visit(link_to(Song { title: "Huge", text, meter: :three_eight }))
   expect tab.value("Title") == "Amazing Grace" and tab.is_visible(too_long)
   expect tab.value(editor) == "C D" and tab.count(css(".note")) == 2
   expect tab.stored(:unsent, "songbook") == saved and tab.address() == "/"
 }
 
 test "a link whose pickup isn't in the list opens with none" {
-  tab = open_tab("/#{links.to_fragment(Song { text: "C4 D4", pickup: 7 })}")
+  tab = open_song(Song { text: "C4 D4", pickup: 7 })
   expect tab.value("Pickup") == "0" and tab.count(css(".note")) == 2
 }
 

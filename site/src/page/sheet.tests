@@ -5,8 +5,7 @@ import ../engraving/figures { Bounds, Figure }
 import ../engraving/glyphs { Glyph }
 import ../engraving/ink { Ink }
 import ../engraving/systems { System }
-import ../helpers { editor, lit_text }
-import ../links
+import ../helpers { editor, link_to, lit_text, open_song }
 import ../music/clef { Clef }
 import ../music/key { Key }
 import ../score { Score }
@@ -105,7 +104,7 @@ fn check_shows(tab: BrowserTab, song: Song) {
 
 test "the screen shows every mark in its place, and again after a change" with test_tabs {
   set_time_limit(120s)
-  tab = open_tab("/#{links.to_fragment(sampler)}")
+  tab = open_song(sampler)
   for clef in Clef.all {
     tab.type("Clef", clef.label)
     check_shows(tab, Song { ..sampler, clef })
@@ -117,7 +116,7 @@ test "the screen shows every mark in its place, and again after a change" with t
 
 test "so do a phone and a printout" with test_tabs {
   set_time_limit(120s)
-  tab = open_tab("/#{links.to_fragment(sampler)}")
+  tab = open_song(sampler)
   tab.resize(390, 800)
   check_shows(tab, sampler)
   tab.resize(800, 800)
@@ -127,7 +126,7 @@ test "so do a phone and a printout" with test_tabs {
 
 test "a click on the edge of a sixteenth's head picks it, and not the next" with test_tabs {
   song = Song { text: "G/4 A/4" }
-  tab = open_tab("/#{links.to_fragment(song)}")
+  tab = open_song(song)
   x = systems.engrave(Score(song), 8800)[0].pieces[0].x
   tab.point_at(css(".sheet svg"), F64(x + 61), 85.0)
   tab.pointer_down()
@@ -138,7 +137,7 @@ test "a click on the edge of a sixteenth's head picks it, and not the next" with
 // Sets the syllables under notes that are as close as they can be, and measures them on the screen.
 fn check_stay_apart(tab: BrowserTab, syllables: [Text]) {
   text = "{"G/8 ".repeat(syllables.size)}\nwords: {syllables.join(" ")}"
-  tab.visit("/#{links.to_fragment(Song { text, meter: :three_eight })}")
+  tab.visit(link_to(Song { text, meter: :three_eight }))
   boxes = tab.bounding_boxes(css("text.lyric"))
   expect boxes.size == syllables.size
   var overlapped = List<Text>()
