@@ -1,145 +1,118 @@
-import codec
-import test_tabs { BrowserTab, css, open_tab, role, wait }
-import ../engraving/glyphs { Glyph }
-import ../helpers {
-  SilentSpeaker, copy_link, count_marks, editor, link_to, lit_text, note, open_song, open_window,
-  played, saved_titles,
-}
-import ./speaker { Speaker }
+import test_tabs { css, open_tab }
+import ../helpers { count_marks, editor, lit_text, too_long }
 
-with test_tabs, Speaker = SilentSpeaker {}
+with test_tabs
 
-const box = "Courtesy signs"
-
-fn sharps_and_naturals(tab: BrowserTab) -> (Int, Int) {
-  (count_marks(tab, "sharp"), count_marks(tab, "natural"))
-}
-
-fn download(tab: BrowserTab) -> Text {
-  tab.click("Share")
-  tab.click("Download as SVG")
-  tab.downloads().last()?.text() else panic("a file was downloaded")
-}
-
-test "the box takes a courtesy sign away and puts it back, and keeps the text and selection" {
-  tab = open_song(Song { text: "F#4 F4" })
-  tab.click(note(1))
-  at_first = download(tab)
-  expect tab.is_checked(box) and sharps_and_naturals(tab) == (1, 1)
-  expect tab.has_text(css(".inspector"), "natural")
-
-  tab.click(box)
-  expect not tab.is_checked(box) and sharps_and_naturals(tab) == (1, 0)
-  expect tab.texts(css(".inspector p")) == ["Bar 2: whole note."]
-  expect tab.value(editor) == "F#4 F4" and lit_text(tab) == ["F4"]
-
-  tab.click(css("label.courtesy"))
-  expect tab.is_checked(box) and lit_text(tab) == ["F4"] and download(tab) == at_first
-}
-
-test "a tune sounds the same either way" {
-  tab = open_song(Song { text: "F#4 F4" })
-  for _ in 0..2 {
-    tab.click("Play")
-    wait(6s)
-    tab.click(box)
-  }
-
-  expect played().map(cue => cue.0) == [66, 65, 66, 65]
-}
-
-test "the printout and the SVG file follow the box" {
-  text = "A B C' D' E' F#' G#' A' G' F' E' D' C' B A2"
-  tab = open_song(Song { text, key: Key { mode: :minor } })
-  for naturals in [2, 0] {
-    expect sharps_and_naturals(tab) == (2, naturals)
-    svg = download(tab)
-    expect [Glyph.sharp, :natural].map(sign => svg.split_text(sign.outline).list().size - 1)
-      == [2, naturals]
-    tab.set_printing(true)
-    expect sharps_and_naturals(tab) == (2, naturals) and not tab.is_visible(box)
-    tab.set_printing(false)
-    tab.click(box)
-  }
-}
-
-test "unticking in the second pass of a repeat leaves it playing, on that pass" {
-  (text, lit, pitches) = each(
-    ("|: F4 G4 F#4 :|", "F4", "65 67 66 65 67 66"),
-    ("|: F#4 [1 G4 A4 :| [2 F4", "F#4", "66 67 69 66 65"),
-  )
-
-  tab = open_song(Song { text, tempo: 60 })
-  tab.click("Play")
-  wait(13s)
-  tab.click(box)
-  expect sharps_and_naturals(tab) == (1, 0) and tab.is_visible("Stop") and lit_text(tab) == [lit]
-  wait(20s)
-  expect played().map(cue => "{cue.0}").join(" ") == pitches
-  expect Speaker.reset.calls.size == 1
-}
-
-fn check_is_transposed_and_unticked(tab: BrowserTab) {
-  expect tab.value(editor) == "G4 Gb4" and tab.value("Key") == "D♭ major"
-  expect not tab.is_checked(box) and tab.count(css("[data-note='0'] [data-mark=natural]")) == 1
-  expect tab.count(css(".note [data-mark=natural], .note [data-mark=flat]")) == 1
-}
-
-test "the choice stays with its tune through transposing, a reload, a link and another tune" {
-  set_time_limit(120s)
-  tab = open_song(Song { title: "Quiz", text: "F#4 F4" })
-  tab.click(box)
-  tab.click("Up a semitone")
-  check_is_transposed_and_unticked(tab)
-  tab.reload()
-  check_is_transposed_and_unticked(tab)
-
-  check_is_transposed_and_unticked(open_tab(copy_link(tab), browser: "pupil"))
-
-  for clicks in [["New"][..], ["Tunes", "Greensleeves"][..]] {
-    for target in clicks { tab.click(target) }
-    expect tab.is_checked(box)
-    tab.click("Tunes")
-    tab.click(role(:menuitemradio, "Quiz"))
-    check_is_transposed_and_unticked(tab)
-  }
-}
-
-test "unticking an example saves it, and another tab follows" {
-  first = open_tab("/")
-  first.click(box)
-  second = open_tab("/")
-  expect saved_titles(second) == ["Amazing Grace"] and not second.is_checked(box)
-  second.click(box)
-  expect first.is_checked(box)
-}
-
-const earlier_song = `{"title":"Old","text":"F#4 F4","key":{"fifths":0,"mode":"major"},`
-  + `"meter":"four_four","clef":"treble","pickup":0,"tempo":100}`
-
-test "a tune or a link from before the box is ticked, and differs from one that's unticked" {
-  set_time_limit(120s)
-  link = "/#{codec.base64_url(earlier_song)}"
-  pupil = open_tab(link, browser: "pupil")
-  expect pupil.is_checked(box) and sharps_and_naturals(pupil) == (1, 1)
-
+test "the key, the time, the clef and the pickup each change what's drawn" {
   tab = open_tab("/")
-  tab.store(:unsent, "songbook", `{"entries":[{"id":"1","song":` + earlier_song + "}]}")
-  tab.reload()
-  expect tab.is_checked(box) and sharps_and_naturals(tab) == (1, 1)
-  tab.visit(link)
-  expect saved_titles(tab) == ["Old"]
+  tab.type(editor, "F# Bb C C2")
+  expect ["sharp", "flat", "tie"].map(name => count_marks(tab, name)) == [1, 1, 1]
 
-  unticked = Song { title: "Old", text: "F#4 F4", has_courtesy_signs: false }
-  tab.visit(link_to(unticked))
-  expect saved_titles(tab) == ["Old", "Old"] and not tab.is_checked(box)
+  tab.type("Key", "G minor")
+  expect ["sharp", "flat"].map(name => count_marks(tab, name)) == [1, 2]
+
+  tab.type("Pickup", "None")
+  expect count_marks(tab, "tie") == 0
+
+  tab.type("Time", "2/4")
+  expect tab.texts(css("text.meter")) == ["2", "4"] and count_marks(tab, "bar_line") == 3
+
+  tab.type("Clef", "Bass")
+  expect ["treble_clef", "bass_clef", "ledger_line"].map(name => count_marks(tab, name))
+    == [0, 1, 0]
 }
 
-test "on a small phone, the box is in view, and a tap on it keeps the note that was tapped" {
-  tab = open_window(320, 640, true, address: link_to(Song { text: "F#4 F4" }))
-  expect tab.is_visible(box) and not tab.overflows_horizontally(css(".settings, label.courtesy"))
-  tab.tap(editor)
-  tab.tap(note(0))
-  tab.tap(css("label.courtesy"))
-  expect sharps_and_naturals(tab) == (1, 0) and lit_text(tab) == ["F#4"]
+test "a pickup is named in the largest unit that gives a whole number" {
+  expect open_tab("/").texts(css(".settings label:last-of-type option")) == [
+    "None", "1 sixteenth", "1 eighth", "3 sixteenths", "1 quarter", "3 eighths", "2 quarters",
+    "5 eighths",
+  ]
+}
+
+test "each pickup that's offered puts the first bar line where its name says" {
+  tab = open_tab("/")
+  tab.type("Time", "2/4")
+  tab.type(editor, "G/4 ".repeat(7))
+  for (name, sixteenths) in [
+    ("1 sixteenth", 1), ("1 eighth", 2), ("3 sixteenths", 3), ("1 quarter", 4),
+    ("3 eighths", 6),
+  ] {
+    tab.type("Pickup", name)
+    line = tab.bounding_boxes(css("[data-mark=bar_line]"))[0]
+    expect tab.bounding_boxes(css("[data-mark$=_head]")).count(head => head.x < line.x)
+      == sixteenths
+  }
+}
+
+test "a pickup that's too long for a new meter shows as none" {
+  tab = open_tab("/")
+  tab.type(editor, "C2 D2")
+  tab.type("Pickup", "5 eighths")
+  tab.type("Time", "2/4")
+  expect tab.value("Pickup") == "0" and count_marks(tab, "tie") == 0
+  tab.type("Time", "3/4")
+  expect tab.value("Pickup") == "60"
+}
+
+test "transposing rewrites the letters and the key, and keeps the selection" {
+  tab = open_tab("/")
+  tab.type(editor, "G A B")
+  tab.click("Up a semitone")
+  expect tab.value(editor) == "Ab Bb C'" and tab.value("Key") == "A♭ major"
+  expect lit_text(tab) == ["C'"]
+
+  tab.type(editor, "C,,")
+  tab.click("Down a semitone")
+  expect tab.is_visible("That would take a note too far from the staff.")
+  expect tab.value(editor) == "C,," and tab.value("Key") == "A♭ major"
+
+  tab.type(editor, "C D/5")
+  tab.click("Up a semitone")
+  expect tab.is_visible("Correct the marked notes first, so that they move with the rest.")
+  expect tab.value(editor) == "C D/5"
+}
+
+test "transposing can take a text over the limit, and back" {
+  set_time_limit(120s)
+  text = "C D".pad_start(20_000)
+  tab = open_tab("/")
+  tab.click("New")
+  tab.paste(editor, text)
+  expect lit_text(tab) == ["D"]
+  tab.click("Up a semitone")
+  expect tab.is_visible(too_long) and tab.value(editor) == "Db Eb".pad_start(20_002)
+  tab.click("Down a semitone")
+  expect tab.count(css(".note")) == 2 and tab.value(editor) == text
+}
+
+test "past 20,000 characters, a refusal to transpose says that the tune is too long" {
+  set_time_limit(120s)
+  words = "la ".repeat(7000)
+  tab = open_tab("/")
+  tab.click("New")
+  tab.paste(editor, "C D H E\n{words}")
+  tab.click("Up a semitone")
+  expect tab.has_text(css(".toasts"), too_long) and tab.value(editor) == "C D H E\n{words}"
+
+  tab.type(editor, "C D H E")
+  tab.click("Up a semitone")
+  expect tab.has_text(css(".toasts"), "Correct the marked notes first")
+
+  tab.click("New")
+  tab.paste(editor, "C D E F\n{words}")
+  tab.click("Up a semitone")
+  expect tab.value(editor) == "Db Eb F Gb\n{words}"
+}
+
+test "on either side of each limit, a refusal points to marks just when there are some" {
+  set_time_limit(120s)
+  (note, size, long_rests) = (each("H", "B''"), each(20_000, 20_001), each(0, 32))
+  tab = open_tab("/")
+  tab.click("New")
+  tab.paste(editor, "{"R64 ".repeat(long_rests)}{note}".pad_start(size))
+  tab.click("Up a semitone")
+  is_marked = tab.count(css(".copy .problem")) > 0
+  expect tab.has_text(css(".toasts"), "marked") == is_marked
+  expect tab.has_text(css(".toasts"), too_long) == (note == "H" and not is_marked)
+  expect tab.has_text(css(".toasts"), "too far from the staff") == (note == "B''")
 }

@@ -114,7 +114,7 @@ test "the screen shows every mark in its place, and again after a change" with t
   check_shows(tab, Song { ..sampler, clef: :bass, text: "Gb48" })
 }
 
-test "so do a phone and a printout" with test_tabs {
+test "a phone and a printout show every mark in its place" with test_tabs {
   set_time_limit(120s)
   tab = open_song(sampler)
   tab.resize(390, 800)
@@ -122,6 +122,26 @@ test "so do a phone and a printout" with test_tabs {
   tab.resize(800, 800)
   tab.set_printing(true)
   check_shows(tab, sampler)
+}
+
+// How far a note's head is below the staff's top line, in lines and spaces.
+fn steps_down(tab: BrowserTab) -> List<F64> {
+  lines = tab.bounding_boxes(css("[data-mark=staff_line]")).map(box => box.y + box.height / 2.0)
+  heads = tab.bounding_boxes(css("[data-mark$=_head]"))
+  heads.map(box => ((box.y + box.height / 2.0 - lines[0]) * 8.0 / (lines[4] - lines[0])).round())
+}
+
+test "on the screen, each head is on its line or space, with its syllable centered under it"
+    with test_tabs {
+  tab = open_tab("/")
+  tab.type(editor, "C F#2 G'\none two three")
+  expect steps_down(tab) == [10.0, 7.0, -1.0]
+  expect tab.texts(css("text.lyric")) == ["one", "two", "three"]
+  words = tab.bounding_boxes(css("text.lyric"))
+  for i, head in tab.bounding_boxes(css("[data-mark$=_head]")) {
+    expect (head.x + head.width / 2.0 - words[i].x - words[i].width / 2.0).abs() < 1.0
+    expect words[i].y > head.y + head.height
+  }
 }
 
 test "a click on the edge of a sixteenth's head picks it, and not the next" with test_tabs {
@@ -154,7 +174,7 @@ test "syllables in wide Cyrillic capitals don't overlap" with test_tabs {
   check_stay_apart(open_tab("/"), ["МЫШЬ", "ШУ", "МИТ"])
 }
 
-test "nor do those in any Western European, Greek or Cyrillic letter" with test_tabs {
+test "syllables in any Western European, Greek or Cyrillic letter don't overlap" with test_tabs {
   set_time_limit(120s)
   var syllables = List<Text>()
   for (first, last) in [('A', 'Z'), ('a', 'z'), ('À', 'ÿ'), ('Œ', 'œ'), ('Α', 'ω'), ('Ѐ', 'џ')] {
