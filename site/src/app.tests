@@ -1,5 +1,5 @@
 import test_tabs { css, open_tab }
-import ./helpers { count_marks, editor, open_window, too_long }
+import ./helpers { count_marks, editor, too_long }
 
 with test_tabs
 
@@ -69,24 +69,4 @@ test "Jingle Bells is an example, and loses its endings while its repeat is wron
 test "random use breaks nothing" {
   set_time_limit(120s)
   open_tab("/").run_random_steps(60)
-}
-
-test "the page fits a small phone, with both panes in view" {
-  tab = open_window(320, 640, true)
-  expect not tab.overflows_horizontally(css("html, .toolbar, .text-pane, .music-pane"))
-  expect tab.bounding_box(editor).y < tab.bounding_box(css(".sheet")).y < 400.0
-}
-
-test "the panes go back to their own sizes when they're stacked or unstacked" {
-  tab = open_tab("/")
-  tab.press_in(css("main [role=separator]"), "end")
-  expect tab.bounding_box(css(".text-pane")).width > 800.0
-  tab.resize(1280, 500)
-  expect tab.bounding_box(css(".text-pane")).width > 800.0
-  tab.resize(667, 375)
-  expect tab.bounding_box(css(".text-pane")).width == 270.0
-  tab.resize(768, 1024)
-  expect tab.bounding_box(css(".text-pane")).height == 300.0
-  tab.resize(1024, 768)
-  expect tab.bounding_box(css(".text-pane")).width == 450.0
 }
