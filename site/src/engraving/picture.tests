@@ -1,6 +1,7 @@
 import html
 import ../examples
 import ../song { Song }
+import ./ink_helpers { inks_of }
 import ./systems { System }
 
 // Where a group's origin is in the whole picture, and how much its contents are enlarged.
@@ -67,7 +68,7 @@ fn Picture.add(edit self, tag: html.Tag, place: Place) {
 // What a system should add to the picture, if the left end of its middle line is at `origin`.
 fn items_of(system: System, origin: Place) -> List<Item> {
   var items = List<Item>()
-  for drawn in [system.ink] + system.pieces.map(piece => piece.ink) {
+  for drawn in inks_of(system) {
     for mark in drawn.marks {
       items.push(Item { content: mark.outline, place: origin.moved(F64(mark.x), F64(mark.y)) })
     }

@@ -6,6 +6,7 @@ import ../music/meter { Meter }
 import ../score { Score, TooLong }
 import ../song { Song }
 import ./figures { Bounds }
+import ./ink_helpers { all_ink, lyrics_in }
 import ./staves { Staff, Written }
 import ./symbols
 import ./systems { System }
@@ -253,7 +254,7 @@ pub fn check_nothing_is_covered(staff: Staff, system: System) {
     expect levels.filter(other => other.bounds.touches(line.bounds)) == [line]
   }
 
-  drawn = system.ink.marks + system.pieces.flat_map(piece => piece.ink.marks)
+  drawn = all_ink(system).marks
   for three in staff.labels.filter(label => label.lettering is :triplet) {
     // In Times, a numeral is half as wide as the font's size.
     size = F64(three.lettering.size)
@@ -395,7 +396,7 @@ test "syllables never overlap or leave the line, in any rhythm" (
   typed = Score(Song { text, meter }) catch TooLong(_) { return }
   for system in systems.engrave(typed, width) {
     var edge = 0
-    for label in system.pieces.flat_map(piece => piece.ink.labels) {
+    for label in lyrics_in(system) {
       // In Times at this size, "strength" is 564 units wide, and "a" is 78.
       half = if label.text == "a" { 39 } else { 282 }
       expect edge < label.x - half

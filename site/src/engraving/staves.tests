@@ -1,7 +1,8 @@
 // Finds the notes and rests on one line of engraved music. It sees only ink and numerals: neither
 // the marks' names, nor which piece each was drawn for.
 import ./figures { Bounds }
-import ./ink { Label }
+import ./ink_helpers { all_ink }
+import ./ink { Ink, Label }
 import ./symbols { Seen, see }
 import ./systems { System }
 
@@ -34,8 +35,7 @@ pub data Staff {
 }
 
 pub fn Staff.new(system: System) -> Staff {
-  marks = system.ink.marks + system.pieces.flat_map(piece => piece.ink.marks)
-  labels = system.ink.labels + system.pieces.flat_map(piece => piece.ink.labels)
+  Ink { marks, labels } = all_ink(system)
   all = marks.map(see).sorted_by(mark => mark.x())
   if all.any(mark => mark.name() == "blot") { panic("a mark looks like nothing in music") }
 

@@ -1,23 +1,15 @@
 import ../examples
 import ../music/key { Key }
 import ../song { Song }
-import ./figures { Bounds, Figure }
-
-fn engraved(text: Str, width: Int = 9000) -> List<System> { engrave(Score(Song { text }), width) }
-
-fn System.marks(self, name: Str) -> List<Mark> {
-  (@ink.marks + @pieces.flat_map(piece => piece.ink.marks)).filter(mark => mark.name == name)
-}
-
-fn marks(text: Str, name: Str) -> List<Mark> { engraved(text)[0].marks(name) }
+import ./ink_helpers { all_ink, bounds_in, engraved, lyrics_in, marks, marks_in }
 
 test "full lines end at the margin, and a short last line doesn't" {
   ends = engraved("C D E F ".repeat(7), width: 6000)
-    .map(system => system.marks("bar_line").last()?.x else 0)
+    .map(system => marks_in(system, "bar_line").last()?.x else 0)
   expect ends[..2] == [5993, 5993] and ends.size == 3 and ends[2] < 3000
 }
 
-fn System.end(self) -> Int { (@marks("final_line").first()?.x else 0) + 24 }
+fn System.end(self) -> Int { (marks_in(self, "final_line").first()?.x else 0) + 24 }
 
 test "the last line is stretched only once it's three quarters full" {
   text = "C D E F G A B C'"
@@ -42,10 +34,10 @@ fn bars_by_line(text: Str, room: Int) -> List<Int> {
   width = waltz("G A B ".repeat(room), 20_000)[0].end()
   systems = waltz(text, width)
   for system in systems[..systems.size - 1] {
-    expect system.marks("bar_line").last()?.x == width - 7
+    expect marks_in(system, "bar_line").last()?.x == width - 7
   }
 
-  systems.map(system => system.marks("bar_line").size)
+  systems.map(system => marks_in(system, "bar_line").size)
 }
 
 test "a line of four bars or more gives one up to a last bar that would stand alone" {
@@ -128,13 +120,13 @@ test "a tie curves away from the stem" {
 
 test "a tie between opposite stems crosses neither" {
   system = engraved("R3 C/ C'3/2")[0]
-  tie = system.marks("tie")[0]
-  expect tie.y == -122 and tie.x > system.marks("stem")[1].x
+  tie = marks_in(system, "tie")[0]
+  expect tie.y == -122 and tie.x > marks_in(system, "stem")[1].x
 }
 
 test "a tie that's cut by a line break shows on both lines" {
   systems = engraved("C C C C2 C C C", width: 3000)
-  expect systems.map(system => system.marks("tie").size) == [1, 1]
+  expect systems.map(system => marks_in(system, "tie").size) == [1, 1]
 }
 
 test "a triplet has a 3, and a bracket unless its beam is under the number" {
@@ -147,21 +139,19 @@ test "a triplet has a 3, and a bracket unless its beam is under the number" {
 
 test "a flag is clear of the next note's sign" {
   system = engraved("R/ R/4 E/4 F#")[0]
-  expect system.marks("flag_up")[0].x + 105 < system.marks("sharp")[0].x
+  expect marks_in(system, "flag_up")[0].x + 105 < marks_in(system, "sharp")[0].x
 }
-
-fn System.lyrics(self) -> List<ink.Label> { @pieces.flat_map(piece => piece.ink.labels) }
 
 test "a syllable is under the first piece of its note, and each verse is below the last" {
   system = engraved("C5 R D\nla di\nho")[0]
   note_xs = system.pieces.map(piece => piece.x)
-  [la, ho, di] = system.lyrics() else panic("there are three syllables")
+  [la, ho, di] = lyrics_in(system) else panic("there are three syllables")
   expect [la.x, ho.x, di.x] == [note_xs[0], note_xs[0], note_xs[3]]
   expect la.y == di.y and la.y > 480 and ho.y > la.y + 175
 }
 
 test "long syllables push short notes apart" {
-  syllables = engraved("C/8 D/8 E/8\nstrengths {each("", "*", "_")} through")[0].lyrics()
+  syllables = lyrics_in(engraved("C/8 D/8 E/8\nstrengths {each("", "*", "_")} through")[0])
 
   // In Times at this size, the two words are 642 and 544 units wide.
   expect syllables[1].x - syllables[0].x > (642 + 544) / 2
@@ -169,37 +159,33 @@ test "long syllables push short notes apart" {
 
 test "a hyphen joins a word's syllables, and a line follows its last one while that's held" {
   system = engraved("C D E F G\nA-_men _ so")[0]
-  expect system.marks("hyphen").size == 1 and system.marks("extender").size == 1
-  expect system.pieces[2].x < system.marks("extender")[0].x < system.pieces[3].x
-}
-
-fn System.bounds_of(self, name: Str) -> List<Bounds> {
-  @marks(name).map(mark => Figure(mark.outline).bounds().moved(F64(mark.x), F64(mark.y)))
+  expect marks_in(system, "hyphen").size == 1 and marks_in(system, "extender").size == 1
+  expect system.pieces[2].x < marks_in(system, "extender")[0].x < system.pieces[3].x
 }
 
 test "a hyphen is midway between its syllables, in its own verse" {
   system = engraved("C2 D2\none two\nla-la")[0]
   [first, second] =
-    system.lyrics().filter(label => label.text == "la") else panic("the word has two syllables")
-  hyphen = system.bounds_of("hyphen")[0].center()
+    lyrics_in(system).filter(label => label.text == "la") else panic("the word has two syllables")
+  hyphen = bounds_in(system, "hyphen")[0].center()
   expect (hyphen.x - F64(first.x + second.x) / 2.0).abs() < 1.0
   expect F64(first.y - 80) < hyphen.y < F64(first.y)
 }
 
 test "an extension line ends with its last note, or else short of the next word" {
   roomy = engraved("C D E F\nah _ _ *")[0]
-  expect roomy.bounds_of("extender")[0].right == F64(roomy.pieces[2].x + 62)
+  expect bounds_in(roomy, "extender")[0].right == F64(roomy.pieces[2].x + 62)
 
   // In Times at this size, "strengths" is 642 units wide.
   tight = engraved("C D/4 E\nah _ strengths")[0]
-  expect tight.bounds_of("extender")[0].right < F64(tight.pieces[2].x - 642 / 2)
+  expect bounds_in(tight, "extender")[0].right < F64(tight.pieces[2].x - 642 / 2)
 }
 
 test "a slur runs from its syllable's first note to its last, clear of those between" {
   system = engraved("G A C A G\nso ah _ _ me")[0]
-  slur = system.bounds_of("slur")[0]
+  slur = bounds_in(system, "slur")[0]
   expect (slur.left, slur.right) == (F64(system.pieces[1].x), F64(system.pieces[3].x))
-  expect slur.bottom > system.bounds_of("black_head")[2].bottom + 50.0
+  expect slur.bottom > bounds_in(system, "black_head")[2].bottom + 50.0
 }
 
 test "only the first verse has slurs" { expect marks("C D\none two\nah _", "slur") == [] }
@@ -208,7 +194,7 @@ test "notes that share a syllable are slurred, even over a line break" {
   expect marks("C D E F G A\nA-_ _ men so _", "slur").size == 2
   expect marks("C R D\nah _", "slur") == []
   expect engraved("C C C C D E F G\nso la la la _", width: 3000)
-      .map(system => system.marks("slur").size)
+      .map(system => marks_in(system, "slur").size)
     == [1, 1]
 }
 
@@ -232,30 +218,30 @@ test "a slur goes with the courtesy sign that told it from a tie, and the other 
   )
 
   system = engrave(Score(Song { text, has_courtesy_signs: false }), 9000)[0]
-  expect system.marks("slur").size == slurs and system.marks("extender").size == 1
+  expect marks_in(system, "slur").size == slurs and marks_in(system, "extender").size == 1
   expect marks(text, "slur").size == 1
 }
 
 test "a line begins with the end of a slur only if the line before began one" {
   expect engraved("C C C R D E F G\nso la la _", width: 3000)
-      .map(system => system.marks("slur").size)
+      .map(system => marks_in(system, "slur").size)
     == [0, 0]
 }
 
 test "a dot is clear of its own note's flags" {
   system = engraved(each("G/.", "F/4."))[0]
-  expect system.bounds_of("flag_up")[0].right < system.bounds_of("dot")[0].left
+  expect bounds_in(system, "flag_up")[0].right < bounds_in(system, "dot")[0].left
 }
 
 test "the ledger lines of short notes don't run together" {
-  [first, second] = engraved("C/4 C/4")[0].bounds_of("ledger_line") else panic("each C has one")
+  [first, second] = bounds_in(engraved("C/4 C/4")[0], "ledger_line") else panic("each C has one")
   expect first.right < second.left
 }
 
 test "a triplet's bracket is above a slur or a tie" {
   (text, curve) = each(("D'/3 E'/3 D'/3\nah _ _", "slur"), ("G'/3 G'/3 G'7/3", "tie"))
   system = engraved(text)[0]
-  expect system.bounds_of("bracket")[0].bottom < system.bounds_of(curve)[0].top
+  expect bounds_in(system, "bracket")[0].bottom < bounds_in(system, curve)[0].top
 }
 
 test "Amazing Grace has extension lines under its tied note when bar 8 begins a line" {
@@ -264,7 +250,7 @@ test "Amazing Grace has extension lines under its tied note when bar 8 begins a 
     else panic("bar 8 begins a line at this width")
   (tied, next) = (system.pieces[0], system.pieces[1])
   expect next.ink.labels.map(label => label.text) == ["I", "How"]
-  extenders = system.bounds_of("extender").filter(line => line.left < F64(next.x))
+  extenders = bounds_in(system, "extender").filter(line => line.left < F64(next.x))
   expect extenders.map(line => line.center().y.floor())
     == next.ink.labels.map(label => F64(label.y))
 
@@ -279,7 +265,7 @@ test "a syllable that's held for several lines has an extension line or a hyphen
   held = engraved("A64 G4\n{words}", width: 4800).filter(system => system.pieces[0].note == 0)
   expect held.size >= 3
   for system in held {
-    expect system.marks(drawn).size == 1 and system.marks(other) == []
+    expect marks_in(system, drawn).size == 1 and marks_in(system, other) == []
   }
 }
 
@@ -295,7 +281,7 @@ table sketch_of(name: Str) -> Text? {
 
 // A line from left to right, with an I for a thick line.
 fn sketch(system: System) -> Text {
-  all = system.ink.marks + system.pieces.flat_map(piece => piece.ink.marks)
+  all = all_ink(system).marks
   all.sorted_by(mark => mark.x).filter_map(mark => sketch_of(mark.name)).join("").replace("..", ":")
 }
 
@@ -325,7 +311,7 @@ test "at a line break, a closing sign ends its line, and an opening one follows 
 test "no beam crosses a repeat sign or the start of an ending" {
   song = Song { text: "G/ C'. E/ D/ :|: G/ C'. C :|", meter: :six_eight, pickup: 12 }
   system = engrave(Score(song), 9000)[0]
-  [beam] = system.bounds_of("beam") else panic("only the E and the D are beamed")
+  [beam] = bounds_in(system, "beam") else panic("only the E and the D are beamed")
   expect (beam.left, beam.right) == (F64(system.pieces[2].x + 50), F64(system.pieces[3].x + 62))
   expect system.pieces[4].ink.marks.any(mark => mark.name == "flag_up")
   expect marks("R/ |: R7/2 E/ [1 F/ R3 G/ :| [2 A/", "beam") == []
@@ -339,8 +325,8 @@ test "a wrong repeat's signs aren't drawn, even where a good one shares its symb
 
 // Each part of a bracket: its hooks, its number, and the notes that have a piece under it.
 fn brackets(system: System) -> Text {
-  hooks = system.marks("ending_hook").map(mark => F64(mark.x))
-  system.bounds_of("ending")
+  hooks = marks_in(system, "ending_hook").map(mark => F64(mark.x))
+  bounds_in(system, "ending")
     .map(line => {
       number = system.ink.labels.first_where(
         label => label.lettering is :ending and line.left < F64(label.x) < line.right
@@ -372,12 +358,12 @@ test "the first runs on over line breaks, and is numbered once" {
 
 test "a verse that has skipped to the second ending keeps its row, and has its own slur there" {
   system = engraved("|: C2 D2 [1 E4 :| [2 G2 F2\none two three\nfour five [2 six _")[0]
-  [one, four, _, _, three, six] = system.lyrics() else panic("there are six words")
+  [one, four, _, _, three, six] = lyrics_in(system) else panic("there are six words")
   [_, _, e, g, f] = system.pieces.map(piece => piece.x) else panic("there are five notes")
   expect (three.text, three.x, three.y) == ("three", e, one.y)
   expect (six.text, six.x, six.y) == ("six", g, four.y)
-  expect system.bounds_of("extender").map(line => line.right) == [F64(f + 62)]
-  expect system.bounds_of("slur").map(slur => (slur.left, slur.right)) == [(F64(g), F64(f))]
+  expect bounds_in(system, "extender").map(line => line.right) == [F64(f + 62)]
+  expect bounds_in(system, "slur").map(slur => (slur.left, slur.right)) == [(F64(g), F64(f))]
 }
 
 test "it decides slurs only from there on, and where the first verse has no words" {
@@ -391,20 +377,22 @@ test "it decides slurs only from there on, and where the first verse has no word
 test "no slur or held syllable crosses a closing sign, even at a line break" {
   systems = engraved("|: C2 D2 :| E4\nah _ _", width: each(9000, 1000))
   d = F64(systems[0].pieces[1].x)
-  expect systems.flat_map(system => system.bounds_of("slur")).map(slur => slur.right) == [d]
-  expect systems.flat_map(system => system.bounds_of("extender")).map(line => line.right)
+  expect systems.flat_map(system => bounds_in(system, "slur")).map(slur => slur.right) == [d]
+  expect systems.flat_map(system => bounds_in(system, "extender")).map(line => line.right)
     == [d + 62.0]
 }
 
 test "they may cross an opening sign, or go into a first ending" {
   system = engraved("C4 |: D4 [1 E4 :| [2 F4\nah _ _ _")[0]
-  expect system.bounds_of("slur").map(slur => (slur.left, slur.right))
+  expect bounds_in(system, "slur").map(slur => (slur.left, slur.right))
     == [(F64(system.pieces[0].x), F64(system.pieces[2].x))]
 }
 
 test "a word that's finished after the jump back has its hyphen before the closing sign" {
   system = engraved("|: C4 [1 D4 :| [2 E4 F4 G4\nmen A-")[0]
-  expect system.pieces[1].x < system.marks("hyphen")[0].x < system.marks("repeat_thick")[1].x
+  expect system.pieces[1].x
+    < marks_in(system, "hyphen")[0].x
+    < marks_in(system, "repeat_thick")[1].x
 }
 
 test "no room is kept for a courtesy sign that's left out" {

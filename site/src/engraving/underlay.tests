@@ -2,6 +2,7 @@ import ../music/meter { Meter }
 import ../score { Score, TooLong }
 import ../song { Song }
 import ./figures { Figure }
+import ./ink_helpers { lyrics_in }
 import ./systems { System }
 
 type Sixteenths = Int where 1 <= it <= 80
@@ -72,9 +73,7 @@ fn check_line(notes: [Typed], verse: Int, system: System, next_line: System?) {
   for sung in Set.of(system.pieces.filter_map(piece => origin(notes, piece.note, verse))) {
     pieces = system.pieces.filter(piece => origin(notes, piece.note, verse) == sung)
     (first, last) = (pieces[0].x, pieces[pieces.size - 1].x)
-    words = system.pieces
-      .flat_map(piece => piece.ink.labels)
-      .filter(label => (label.y > between_verses) == (verse > 0))
+    words = lyrics_in(system).filter(label => (label.y > between_verses) == (verse > 0))
     arrives = not words.any(word => word.x == first)
     leaves = next_line is some(next) and origin(notes, next.pieces[0].note, verse) == sung
     if not arrives and not leaves { continue }

@@ -3,7 +3,7 @@
 import test_tabs { BoundingBox, BrowserTab, css, open_tab }
 import ../engraving/figures { Bounds, Figure }
 import ../engraving/glyphs { Glyph }
-import ../engraving/ink { Ink }
+import ../engraving/ink_helpers { all_ink }
 import ../engraving/systems { System }
 import ../helpers { editor, link_to, lit_text, open_song }
 import ../music/clef { Clef }
@@ -18,12 +18,6 @@ const sampler = Song {
     R/4 G/8 R/8 A/12 R/24 A5/8 C/3 D/3 E/3 G'2/3 R/3 G,3
     One two-fold _ long-er _ than all the rest _ _ of them
     """,
-}
-
-fn all_ink(system: System) -> Ink {
-  var drawn = system.ink
-  for piece in system.pieces { drawn.add(piece.ink) }
-  drawn
 }
 
 test "the sampler has every symbol" {
