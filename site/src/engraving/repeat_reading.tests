@@ -6,6 +6,7 @@ import ../music/meter { Meter }
 import ../score { Score }
 import ../song { Song }
 import ./figures { Bounds }
+import ./musician { Head, SignReader, with_full_rest }
 import ./sight_reading { check_is_legible, check_nothing_is_covered }
 import ./staves { Staff, Written }
 import ./systems
@@ -26,10 +27,9 @@ fn Page.read_line(edit self, staff: Staff, bar_ticks: Int) {
   endings = @read_brackets(staff)
   lines = staff.bar_lines()
   for i, stretch in staff.bars() {
-    is_silent = stretch is [only] and only.step is none and only.ticks == 96
-    for written in stretch {
+    for written in with_full_rest(stretch, bar_ticks) {
       @spots.push(Spot {
-        written: if is_silent { Written { ..written, ticks: bar_ticks } } else { written },
+        written,
         before: replace(edit @after, Between {}),
         ending: endings.first_where(((line, _)) => line.left < written.x < line.right)?.1,
       })
@@ -99,45 +99,31 @@ fn Page.route(self) -> List<Int> {
   route
 }
 
-// A head as one reading has it. `is_doubtful` says that it has to have a sign there.
-data Head { spot: Int, bar: Int, step: Int, alteration: Int, is_doubtful: Bool }
-
 // `start` is how far into a bar the tune begins, and `signature` is as Staff gives it.
-data Setting { bar_ticks: Int, start: Int, signature: List<(Int, Int)>, has_reminders: Bool }
+data Setting { bar_ticks: Int, start: Int, signature: List<(Int, Int)>, has_courtesy_signs: Bool }
 
-fn Page.read(self, route: [Int], setting: Setting, signs_end_bars: Bool) -> List<Head> {
-  var heads = List<Head>(), signs = Map<Int, Int>(), time = setting.start, bar = 0
+// The heads as one reading has them, each with the index of its spot.
+fn Page.read(self, route: [Int], setting: Setting, repeats_end_bars: Bool) -> List<(Int, Head)> {
+  var heads = List<(Int, Head)>(), time = setting.start
+  var signs = SignReader { has_courtesy_signs: setting.has_courtesy_signs }
   for spot in route {
     (written, before) = (@spots[spot].written, @spots[spot].before)
-    if time % setting.bar_ticks == 0 or (signs_end_bars and (before.opens or before.closes)) {
-      bar += 1
-      signs = Map()
+    if time % setting.bar_ticks == 0 or (repeats_end_bars and (before.opens or before.closes)) {
+      signs.begin_bar()
     }
 
     time += written.ticks
-    step = written.step else continue
-    if written.is_tied_back {
-      heads.push(Head { ..heads[heads.size - 1], spot, bar, is_doubtful: false })
-      continue
-    }
-
-    in_key = setting.signature.first_where(sign => sign.0 == step.floor_mod(7))?.1 else 0
-    implied = signs.get(step) else in_key
-    alteration = written.sign else implied
-    signs[step] = alteration
-    at_height = heads.last_where(head => head.step == step and head.bar == bar)
-    of_letter = heads.last_where(head => (head.step - step) % 7 == 0 and head.bar >= bar - 1)
-    is_doubtful = alteration != implied
-      or alteration != (at_height?.alteration else implied)
-      or (setting.has_reminders and alteration != (of_letter?.alteration else alteration))
-    heads.push(Head { spot, bar, step, alteration, is_doubtful })
+    if signs.read(written, setting.signature) is some(head) { heads.push((spot, head)) }
   }
 
   heads
 }
 
-fn Head.midi(self) -> Int {
-  60 + 12 * @step.floor_div(7) + [0, 2, 4, 5, 7, 9, 11][@step.floor_mod(7)] + @alteration
+fn midi_of(head: Head) -> Int {
+  60
+    + 12 * head.step.floor_div(7)
+    + [0, 2, 4, 5, 7, 9, 11][head.step.floor_mod(7)]
+    + head.alteration
 }
 
 // Each sound's MIDI number, start and end, in ticks.
@@ -218,7 +204,7 @@ fn check_page(song: Song, width: Int) {
     bar_ticks,
     start: bar_ticks - song.pickup,
     signature,
-    has_reminders: song.has_courtesy_signs,
+    has_courtesy_signs: song.has_courtesy_signs,
   }
 
   page.check_bars(setting)
@@ -228,9 +214,9 @@ fn check_page(song: Song, width: Int) {
   heads = page.read(straight, setting, false)
     + page.read(page.route(), setting, false)
     + page.read(straight, setting, true)
-  pitches = Map.of(heads, head => (head.spot, head.midi()))
-  expect heads.all(head => pitches.get(head.spot) == head.midi())
-  doubtful = Set.of(heads.filter(head => head.is_doubtful).map(head => head.spot))
+  pitches = Map.of(heads, ((spot, head)) => (spot, midi_of(head)))
+  expect heads.all(((spot, head)) => pitches.get(spot) == midi_of(head))
+  doubtful = Set.of(heads.filter(((_, head)) => head.is_doubtful).map(((spot, _)) => spot))
   for i, spot in page.spots { expect (spot.written.sign is not none) == doubtful.has(i) }
 
   expect page.sounds(pitches) == cues.cues_from(typed, 0)

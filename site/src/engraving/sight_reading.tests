@@ -7,6 +7,7 @@ import ../score { Score, TooLong }
 import ../song { Song }
 import ./figures { Bounds }
 import ./ink_helpers { all_ink, lyrics_in }
+import ./musician { SignReader, with_full_rest }
 import ./staves { Staff, Written }
 import ./symbols
 import ./systems { System }
@@ -112,26 +113,12 @@ fn hear(edit heard: List<Heard>, next: Heard) {
 }
 
 data Reader {
-  has_reminders: Bool,
+  signs: SignReader,
   heard: List<Heard> = [],
   bar_lengths: List<Int> = [],
   is_tied: Bool = false,
   // The index in `heard` of the note that began the slur that's still open.
   slur_start: Int? = none,
-  // Each head so far.
-  heads: List<Head> = [],
-}
-
-data Head { bar: Int, step: Int, alteration: Int }
-
-// A sign that changes nothing is there just when the note differs from the bar's last at its
-// height or, if reminders are wanted, from the last of its letter in this bar or the one before.
-fn Reader.is_in_doubt(self, head: Head) -> Bool {
-  at_height = @heads.last_where(other => other.step == head.step and other.bar == head.bar)
-  of_letter =
-    @heads.last_where(other => (other.step - head.step) % 7 == 0 and other.bar >= head.bar - 1)
-  (at_height else head).alteration != head.alteration
-    or (@has_reminders and (of_letter else head).alteration != head.alteration)
 }
 
 // Wherever its ends are, a curve from one head to the next is taken for a tie if they're at one
@@ -152,45 +139,33 @@ fn Reader.follow_slur(edit self, written: Written) {
   }
 }
 
-fn Reader.read_bar(edit self, bar: [Written], signature: [(Int, Int)], bar_ticks: Int) {
-  // A whole rest that's alone fills its bar, whatever the meter.
-  is_silent = bar is [only] and only.step is none and only.ticks == 96
-  var signs = Map<Int, Int>()
+fn Reader.read_bar(edit self, bar: [Written], signature: [(Int, Int)]) {
+  @signs.begin_bar()
   for written in bar {
     expect written.is_tied_back == @is_tied
     @is_tied = written.is_tied_on
-    step = written.step else {
+    head = @signs.read(written, signature) else {
       expect not written.is_tied_back and not written.is_tied_on and @slur_start is none
-      hear(edit @heard, Heard {
-        pitch: none,
-        ticks: if is_silent { bar_ticks } else { written.ticks },
-      })
-
+      hear(edit @heard, Heard { pitch: none, ticks: written.ticks })
       continue
     }
 
-    in_key = signature.first_where(sign => sign.0 == step.floor_mod(7))?.1 else 0
-    implied = signs.get(step) else in_key
-    var head = Head { bar: @bar_lengths.size, step, alteration: written.sign else implied }
-    if written.sign is some(sign) { signs[step] = sign }
+    expect (written.sign is not none) == head.is_doubtful
     if written.is_tied_back {
-      expect @heard.last()?.pitch?.0 == step and written.sign is none and written.syllables == []
+      expect @heard.last()?.pitch?.0 == head.step and written.syllables == []
       @heard[@heard.size - 1].ticks += written.ticks
-      head.alteration = @heads[@heads.size - 1].alteration
     } else {
-      expect (written.sign is not none) == (head.alteration != implied or @is_in_doubt(head))
       @heard.push(Heard {
-        pitch: (step, head.alteration),
+        pitch: (head.step, head.alteration),
         ticks: written.ticks,
         syllables: written.syllables,
       })
     }
 
-    @heads.push(head)
     @follow_slur(written)
   }
 
-  @bar_lengths.push(if is_silent { bar_ticks } else { bar.sum(written => written.ticks) })
+  @bar_lengths.push(bar.sum(written => written.ticks))
 }
 
 // Sharps go up by fifths from F, and flats go up by fourths from B.
@@ -282,7 +257,7 @@ fn check_reads_back(notes: [Typed], settings: Song, width: Int = 8800) {
   bar_ticks = 96 * count / unit
   has_pickup = 0 < song.pickup < bar_ticks and (song.pickup is 6 | 18 or song.pickup % 12 == 0)
 
-  var reader = Reader { has_reminders: song.has_courtesy_signs }
+  var reader = Reader { signs: SignReader { has_courtesy_signs: song.has_courtesy_signs } }
   for i, system in engraved {
     staff = Staff(system)
     signature = staff.signature()
@@ -290,7 +265,7 @@ fn check_reads_back(notes: [Typed], settings: Song, width: Int = 8800) {
     for bar in staff.bars() {
       is_pickup = has_pickup and reader.bar_lengths.is_empty()
       check_beams(bar, song.meter, if is_pickup { bar_ticks - song.pickup } else { 0 })
-      reader.read_bar(bar, signature, bar_ticks)
+      reader.read_bar(with_full_rest(bar, bar_ticks), signature)
     }
 
     check_is_legible(staff, system)
