@@ -14,7 +14,7 @@ test "the chorus of Jingle Bells is written in 10 bars, and plays for 16" {
   expect chorus.played.sum(step => chorus.tune.notes[step.note].note.ticks) == 16 * 96
 }
 
-test "the other examples are played straight through, with just their written signs" {
+test "every example but Jingle Bells is played straight through, with just its written signs" {
   plain = Score(each(all.filter(example => example != jingle_bells)))
   expect plain.tune.repeats == [] and plain.bars == plain.readings.as_written
   expect plain.played.map(step => step.note) == List.filled_by(plain.tune.notes.size, i => i)

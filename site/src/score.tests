@@ -14,7 +14,7 @@ test "a tune may have 20,000 characters, however many bytes they take" {
   expect Score(Song { text: "{text} " }) fails TooLong {}
 }
 
-test "the limit counts written bars" {
+test "the limit of 500 bars counts written bars, and not played ones" {
   long = Score(Song { text: "C4 ".repeat(500) + ":|" })
   expect long.bars.size == 500 and long.played.size == 1000
 }
@@ -45,7 +45,7 @@ test "a bar line may end a last bar that completes the pickup" {
   }
 }
 
-test "any other bar line in a short last bar is marked" {
+test "a bar line in a short last bar is marked unless it ends one that completes the pickup" {
   expect waltz("D | G2 B | G |") == ["This bar line falls 1 quarter into bar 2"]
   expect waltz("D | G2 B | G2 | A") == ["This bar line falls 2 quarters into bar 2"]
   expect waltz("D | G2 B | G | R") == ["This bar line falls 1 quarter into bar 2"]

@@ -61,7 +61,7 @@ test "a mistyped note isn't left behind in the old key" {
   expect moved(each("C D/5 E", "C H E", "G A\nCDEF GABC"), 2) is none
 }
 
-test "a miscounted bar or a spare syllable doesn't stop it" {
+test "a miscounted bar or a spare syllable doesn't stop a transposition" {
   expect moved("C |\nla la", 2) == "D major: D |\nla la"
 }
 
@@ -97,12 +97,12 @@ test "slips can be mended before or after a transposition, with the same result"
   }
 }
 
-test "repeat symbols are left alone" {
+test "transposing leaves repeat symbols alone" {
   expect moved("|: C4 [1 D4 :| [2 E4 F4", 1) == "D♭ major: |: Db4 [1 Eb4 :| [2 F4 Gb4"
   expect moved("|:C4:|:D4:|", 2) == "D major: |:D4:|:E4:|"
 }
 
-test "a wrong repeat doesn't stop it" {
+test "a wrong repeat doesn't stop a transposition" {
   expect moved("|: C4 D :|", 2) == "D major: |: D4 E :|"
   expect moved("|: C4 D4", 2) == "D major: |: D4 E4"
   expect moved("|: C4 [1 D4 :| E4", 2) == "D major: |: D4 [1 E4 :| F#4"

@@ -39,14 +39,14 @@ test "a courtesy sign follows a change to the same letter, in this bar or the on
   expect printed(1, "F4 F#4 F#4") == "natural | sharp | -"
 }
 
-test "it goes by the latest note of that letter, in any octave" {
+test "a courtesy sign goes by the latest note of its letter, in any octave" {
   expect printed(0, "F#' F F G") == "sharp natural - -"
   expect printed(0, "F# F' F# G") == "sharp natural sharp -"
   expect printed(0, "F#2 F'2 F") == "sharp natural | -"
   expect printed(1, "F2 R2 R2 F#'2") == "natural - | - sharp"
 }
 
-test "any piece of that note counts, though a tied piece gets no sign itself" {
+test "a tied piece can call for a later courtesy sign, though it gets no sign itself" {
   expect printed(0, "F#8 F4") == "sharp | - | natural"
 }
 
@@ -58,7 +58,7 @@ test "a note gets a sign that's called for as the tune is played" {
   expect printed(0, "F2 F#2 :|", pickup: 48) == "natural | sharp"
 }
 
-test "it keeps one that's called for only as it's written" {
+test "a note keeps a sign that's called for only as the tune is written" {
   expect printed(0, "|: G4 [1 F#4 :| [2 F4") == "- | sharp | natural"
 }
 
@@ -85,7 +85,7 @@ test "without courtesy signs, a note has none if the key and its bar leave no do
   }
 }
 
-test "a sign that's needed is there either way" {
+test "a sign that's needed is there with courtesy signs and without" {
   for (fifths, text, signs) in [
     (0, "F# F F# F#", "sharp natural sharp -"),
     (0, "F# F#' G2", "sharp sharp -"),
@@ -110,12 +110,12 @@ test "a note that differs from one tied into its bar needs its sign, ticked or n
   }
 }
 
-test "in another octave or a later bar, that sign is only a reminder" {
+test "after a tied note, a sign in another octave or a later bar is only a reminder" {
   expect unticked(0, "F#5 F'") == "sharp | - -"
   expect unticked(0, "F#5 G3 F") == "sharp | - - | -"
 }
 
-test "the reminders that a repeat calls for are left out too" {
+test "without courtesy signs, the reminders that a repeat calls for are left out" {
   expect unticked(0, "|: F4 G4 F#4 :|") == "- | - | sharp"
   expect unticked(0, "|: F#4 [1 G4 A4 :| [2 F4") == "sharp | - | - | -"
 }

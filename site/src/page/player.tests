@@ -110,7 +110,7 @@ test "playing from a note starts at its first time, and takes every later jump" 
   expect played()[1..].map(cue => "{cue.0}").join(" ") == expected
 }
 
-test "a new tempo keeps the pass" {
+test "a new tempo keeps playback on the same pass of its repeat" {
   tab = open_song(Song { text: with_endings, tempo: 60 })
   tab.click("Play")
   wait(9s)
@@ -139,7 +139,7 @@ fn words_lit(text: Str, seconds: [Int]) -> List<Text> {
 
 const verse_tune = "|: C2 D2 [1 E4 :| [2 G2 F2"
 
-test "two verses take turns" {
+test "two verses take turns to be lit in a repeat" {
   expect words_lit("{verse_tune}\none two three\nfour five [2 six _", [1, 3, 5, 9, 11, 13, 15])
     == ["one", "two", "three", "four", "five", "six", ""]
 }

@@ -31,6 +31,6 @@ test "each mistake is named" {
   expect read_note(each("C/5", "C0.33", "C/16"), 4) fails :uneven
 }
 
-test "no word makes it panic" (ending: Text) {
+test "reading a note never panics, whatever follows its letter" (ending: Text) {
   _ = read_note("C{ending}", 4) catch _ { return }
 }

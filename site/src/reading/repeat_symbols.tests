@@ -25,7 +25,7 @@ test "repeats need no spaces, and may span lines" {
   expect found(each("R4|:C4[1D4:|[2E4", "R4 | |: C4\nla\n| [1 D4 :|\n[2 E4")) == [(1, 2, 3)]
 }
 
-test "the first may start from the beginning" {
+test "a tune's first repeat may start from the beginning" {
   expect found("C4 D4 :|") == [(0, none, 2)] and found("C4 [1 D4 :| [2 E4") == [(0, 1, 2)]
 }
 
@@ -67,7 +67,7 @@ test "a first ending has to be whole bars, even if its repeat is" {
       + "If the repeat begins with a pickup, put “|:” after that, as Help shows."
 }
 
-test "the other repeats still work" {
+test "a wrong repeat leaves the tune's other repeats working" {
   (wrong, start, end) = each(
     ("|: C4 :| D4 <:|>", 0, 1),
     ("<|:> C4 |: D4 :|", 1, 2),

@@ -45,7 +45,7 @@ test "notes and words are told apart" {
   expect problems("C D\nE/5 F/5") == ["E/5", "F/5"]
 }
 
-test "repeat symbols aren't counted in telling them apart" {
+test "repeat symbols aren't counted in telling notes from words" {
   expect underlay("C4\n|: D4 :|") == "C4 D4" and underlay("C4\n|:D4[1E4:|[2F4") == "C4 D4 E4 F4"
   expect underlay("C4\n:|") == "C4"
 }
@@ -103,7 +103,7 @@ test "a verse can skip to the second ending" {
     == "C4(0:a-) D4 R E(0:men)"
 }
 
-test "it goes to the next one, even if that's the very next note" {
+test "a verse skips to the next second ending, even if that's the very next note" {
   tune = "C4 [1 D4 :| [2 E4 |: F4 [1 G4 :| [2 A4"
   expect underlay("{tune}\none two [2 three") == "C4(0:one) D4(0:two) E4(0:three) F4 G4 A4"
   expect underlay("{tune}\n[2 one [2 two") == "C4 D4 E4(0:one) F4 G4 A4(0:two)"
@@ -120,7 +120,7 @@ test "a skip is marked if no second ending begins later on its line" {
   expect problems("C4 [1 D3 :| [2 E\none [2 two") == ["[1", "[2"]
 }
 
-test "the other symbols are ignored in lyrics, if they stand alone" {
+test "repeat symbols other than a skip are ignored in lyrics, if they stand alone" {
   text = "|: C2 D2 :|\n{each("|: one two :|", "[1 one :|: two", "one :||: two")}"
   expect underlay(text) == "C2(0:one) D2(0:two)" and problems(text) == []
   expect underlay("C D E\nsaid:| [1st [2nd") == "C(0:said:) D(0:[1st) E(0:[2nd)"
