@@ -19,6 +19,11 @@ test "the limit of 500 bars counts written bars, and not played ones" {
   expect long.bars.size == 500 and long.played.size == 1000
 }
 
+test "a slip is reported at the first bar line that it puts out, and so is the next slip" {
+  expect messages(Song { text: "C D E | F G A B | C | D4 | E |" })
+    == ["This bar line falls 3 quarters into bar 1", "This bar line falls 1 quarter into bar 4"]
+}
+
 test "a bar line inside the pickup is counted from the pickup's start" {
   for (text, pickup, place) in [
     ("C/ | D E F G |", 24, "½ of a quarter into the pickup"),

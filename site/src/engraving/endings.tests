@@ -23,6 +23,10 @@ test "the first ending's bracket is closed, and the second's is open and ends wi
   expect engraved("C |: D4 [1 E4 :| [2 F G6").map(brackets) == ["[1.EE] [2.FG"]
 }
 
+test "an ending that's a bar of silence has its bracket" {
+  expect engraved("|: R4 :|: R4 [1 R4 :| [2 R4").map(brackets) == ["[1.E] [2.F"]
+}
+
 test "the second ending's bracket stops at a repeat sign inside its bar" {
   expect engraved("C4 [1 D4 :| [2 E2 |: F2 G2 :|").map(brackets) == ["[1.D] [2.E"]
 }

@@ -28,6 +28,10 @@ test "a repeat sign replaces the bar line that it falls on, even the final one" 
   expect engraved("R4 |: R8 :|").map(sketch) == ["-I|:-|-:|I"]
 }
 
+test "bars of silence have their repeat signs and bar lines between them" {
+  expect engraved("|: R4 :|: R4 [1 R4 :| [2 R4").map(sketch) == ["I|:-:|I|:-|-:|I-|I"]
+}
+
 test "a repeat of 500 bars is drawn" {
   expect engraved("C4 ".repeat(500) + ":|").map(sketch).join("") == "o|".repeat(499) + "o:|I"
 }

@@ -1,6 +1,6 @@
 import json
 import test_tabs { css, open_tab }
-import ../helpers { editor, link_to, lit_text, note, open_song }
+import ../helpers { editor, link_to, lit_text, note, open_song, too_long }
 import ../song { Song }
 import ../songbook { Entry, Songbook }
 
@@ -16,6 +16,24 @@ test "a mistake is marked and explained, and the other notes are still drawn" {
   tab.press("d")
   expect tab.value(editor) == "C d E\nlà 🎵"
   expect tab.count(css(".problems button")) == 0
+}
+
+test "mistakes of every kind are listed together, in the order of the text" {
+  tab = open_song(Song { text: "C | H |: D" })
+  expect tab.texts(css(".copy .problem")) == ["|", "H", "|:"]
+  expect tab.texts(css(".problems button")).map(message => "{message.cut('.').0}") == [
+    "This bar line falls 1 quarter into bar 1",
+    "“H” isn’t a note",
+    "Add “:|” where this repeat ends, before any other one opens",
+  ]
+}
+
+test "a miscounted bar line is marked even in a tune that has too many bars to be drawn" {
+  tab = open_tab("/")
+  tab.click("New")
+  tab.paste(editor, "C | " + "R64 ".repeat(32))
+  expect tab.is_visible(too_long) and tab.texts(css(".copy .problem")) == ["|"]
+  expect tab.has_text(css(".problems"), "falls 1 quarter into bar 1.")
 }
 
 test "a long list of mistakes is cut short" {

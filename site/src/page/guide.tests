@@ -6,6 +6,14 @@ test "the hints under the editor say to type the key's own sharps and flats" {
   expect open_tab("/").is_visible("Type a sharp or flat even when the key has it.")
 }
 
+test "the hints under the editor are left out of a window that's under 560 high" {
+  tab = open_tab("/")
+  tab.resize(800, 560)
+  expect tab.is_visible(css(".essentials"))
+  tab.resize(800, 559)
+  expect not tab.is_visible(css(".essentials"))
+}
+
 test "help opens and closes" {
   tab = open_tab("/")
   tab.click("Help")

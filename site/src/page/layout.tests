@@ -13,6 +13,18 @@ test "the page fits a small phone, with both panes in view" {
   expect tab.bounding_box(editor).y < tab.bounding_box(css(".sheet")).y < 400.0
 }
 
+test "the panes are stacked in a narrow window, unless it's low and at least 480 wide" {
+  tab = open_tab("/")
+  for (width, height, is_stacked) in [
+    (480, 599, false), (479, 599, true), (799, 599, false), (799, 600, true), (800, 599, false),
+  ] {
+    tab.resize(width, height)
+    (text, music) = (tab.bounding_box(css(".text-pane")), tab.bounding_box(css(".music-pane")))
+    expect (text.y + text.height <= music.y) == is_stacked
+    expect (text.x + text.width <= music.x) != is_stacked
+  }
+}
+
 test "the panes go back to their own sizes when they're stacked or unstacked" {
   tab = open_tab("/")
   tab.press_in(css("main [role=separator]"), "end")

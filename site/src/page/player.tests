@@ -174,6 +174,18 @@ test "a new meter stops playback only if it changes the repeats" {
   expect tab.is_visible("Play")
 }
 
+test "a new title, key or pickup leaves a tune playing, and a new clef stops it" {
+  tab = open_song(Song { text: "C16 D16" })
+  tab.click("Play")
+  for (field, choice) in [("Title", "Long"), ("Key", "G major"), ("Pickup", "1 quarter")] {
+    tab.type(field, choice)
+    expect tab.is_visible("Stop")
+  }
+
+  tab.type("Clef", "Bass")
+  expect tab.is_visible("Play")
+}
+
 test "both panes scroll to keep up with a long tune" {
   set_time_limit(120s)
   tab = open_tab("/")

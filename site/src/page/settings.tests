@@ -116,3 +116,26 @@ test "on either side of each limit, a refusal points to marks just when there ar
   expect tab.has_text(css(".toasts"), too_long) == (note == "H" and not is_marked)
   expect tab.has_text(css(".toasts"), "too far from the staff") == (note == "B''")
 }
+
+test "a mistake is the reason for refusing to transpose, even if a note is out of range too" {
+  set_time_limit(120s)
+  (words, reason) = each(
+    ("", "Correct the marked notes first, so that they move with the rest."),
+    ("la ".repeat(7000), too_long),
+  )
+
+  tab = open_tab("/")
+  tab.click("New")
+  tab.paste(editor, "C D H B''\n{words}")
+  tab.click("Up a semitone")
+  expect tab.has_text(css(".toasts"), reason)
+}
+
+test "a tune of over 500 bars can still be transposed" {
+  rests = "R64 ".repeat(32)
+  tab = open_tab("/")
+  tab.click("New")
+  tab.paste(editor, "{rests}c F♮")
+  tab.click("Up a semitone")
+  expect tab.is_visible(too_long) and tab.value(editor) == "{rests}Db Gb"
+}

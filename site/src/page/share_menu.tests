@@ -56,6 +56,14 @@ test "the picture has what the sheet has, with its text escaped" {
   expect svg.split_text("<path").list().size - 1 == tab.count(css("[data-mark]"))
 }
 
+test "the picture's file is named for the title, without the spaces round it" {
+  (title, name) = each(("", "Untitled.svg"), ("   ", "Untitled.svg"), ("  Scale  ", "Scale.svg"))
+  tab = open_song(Song { title, text: "C D" })
+  tab.click("Share")
+  tab.click("Download as SVG")
+  expect tab.downloads().map(file => file.name) == [name]
+}
+
 test "a printout has only the music, at the paper's width even from a phone" {
   tab = open_tab("/")
   tab.resize(390, 800)

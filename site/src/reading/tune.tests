@@ -45,6 +45,10 @@ test "notes and words are told apart" {
   expect problems("C D\nE/5 F/5") == ["E/5", "F/5"]
 }
 
+test "the first line is always notes, even if it begins as lyrics do" {
+  expect problems("words: la\nC D") == ["words:", "la"] and underlay("words: la\nC D") == "C D"
+}
+
 test "repeat symbols aren't counted in telling notes from words" {
   expect underlay("C4\n|: D4 :|") == "C4 D4" and underlay("C4\n|:D4[1E4:|[2F4") == "C4 D4 E4 F4"
   expect underlay("C4\n:|") == "C4"
