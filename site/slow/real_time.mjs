@@ -5,7 +5,8 @@
 //     stet build && SITE=site/tmp/site site/slow/real_time.mjs
 import assert from "node:assert/strict";
 import { withSite } from "../test/support/browser.mjs";
-import { missedNotes, sampleRate, samplesIn, scales, silence } from "../test/support/scales.mjs";
+import { missedNotes, sampleRate, samplesIn, scales } from "../test/support/scales.mjs";
+import { silence } from "../test/support/sound.mjs";
 
 // This runs in the page. It presses Play, listens for `seconds`, and presses Stop if that's there.
 async function record({ notes, seconds, sampleRate }) {

@@ -2,17 +2,15 @@
 // However long the page takes to draw, every note sounds on time, and the highlight catches up.
 import assert from "node:assert/strict";
 import { withSite } from "./support/browser.mjs";
-import { loudness, missedNotes, sampleRate, samplesIn, scales, silence } from "./support/scales.mjs";
+import { missedNotes, sampleRate, samplesIn, scales } from "./support/scales.mjs";
+import { fakeAudio, measuresAt, silence } from "./support/sound.mjs";
+
+const { loudness } = measuresAt(sampleRate);
 
 // This runs in the page. The sound is rendered into memory as fast as it can be, so the page gets no
 // time to add to what it handed over when Play was pressed.
 async function recordAtOnce({ notes, seconds, sampleRate }) {
-  const context = new OfflineAudioContext(1, seconds * sampleRate, sampleRate);
-  context.resume = async () => {};
-  window.AudioContext = function () {
-    return context;
-  };
-
+  const { context } = fakeAudio(seconds, sampleRate);
   while (document.querySelectorAll(".note").length !== notes) {
     await new Promise((resolve) => setTimeout(resolve, 20));
   }
@@ -51,7 +49,8 @@ await withSite(process.env.SITE, async (inPage) => {
     // Sound begins 30 ms after its click.
     const end = 0.03 + tune.notes * tune.noteSeconds;
     const wanted = { notes: tune.notes, seconds: Math.ceil(end + 1), sampleRate };
-    const samples = samplesIn(await inPage(recordAtOnce, wanted, { link: tune.link }));
+    const options = { link: tune.link, uses: [fakeAudio] };
+    const samples = samplesIn(await inPage(recordAtOnce, wanted, options));
     assert.equal(missedNotes(samples, 0.03, tune).length, 0, "Notes weren't heard on time");
     assert(loudness(samples, end + 0.05, end + 1) < silence, "The sound goes on after its end");
   }

@@ -3,7 +3,7 @@
 // a link to open.
 import assert from "node:assert/strict";
 import { setTimeout as sleep } from "node:timers/promises";
-import { withSite } from "./support/browser.mjs";
+import { linkTo, withSite } from "./support/browser.mjs";
 
 // This runs in the page.
 async function typeTitle(title) {
@@ -42,8 +42,7 @@ await afterCrash(async (inPage) => {
 });
 
 await afterCrash(async (inPage) => {
-  const song = JSON.stringify({ title: "Sent", text: "C D" });
-  const link = `#${Buffer.from(song).toString("base64url")}`;
+  const link = linkTo({ title: "Sent", text: "C D" });
   await inPage(tunesListedWith, "Mine", { link, staysOpen: true });
   assert.deepEqual(await inPage(tunesListedWith, "Sent"), ["Sent", "Mine"]);
 });

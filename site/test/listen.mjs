@@ -2,20 +2,15 @@
 // Records what the built site's real speaker plays, and measures its pitches and times.
 import assert from "node:assert/strict";
 import { withSite } from "./support/browser.mjs";
+import { fakeAudio, measuresAt, silence } from "./support/sound.mjs";
 
 const sampleRate = 32_000;
-const silence = 0.003;
+const { between, loudness } = measuresAt(sampleRate);
 
-// This runs in the page. It gives the site an audio context that renders into memory, and whose
-// clock moves only between steps, so a slow machine records just what a fast one does.
+// This runs in the page. The audio's clock moves only between steps, so a slow machine records just
+// what a fast one does.
 async function record({ text, steps, seconds, sampleRate }) {
-  const context = new OfflineAudioContext(1, seconds * sampleRate, sampleRate);
-  const resume = context.resume.bind(context);
-  let wakes = 0;
-  context.resume = async () => void (wakes += 1);
-  window.AudioContext = function () {
-    return context;
-  };
+  const audio = fakeAudio(seconds, sampleRate);
 
   async function find(selector, words = "") {
     for (let tries = 0; tries < 3000; tries += 1) {
@@ -33,22 +28,17 @@ async function record({ text, steps, seconds, sampleRate }) {
     field.dispatchEvent(new InputEvent("input", { bubbles: true }));
   }
 
-  const pauses = steps.map((step) => context.suspend(step.at));
-  const rendered = context.startRendering();
+  const pauses = steps.map((step) => audio.context.suspend(step.at));
+  const rendered = audio.context.startRendering();
   for (const [i, step] of steps.entries()) {
     await pauses[i];
     (await find(...step.click)).dispatchEvent(new PointerEvent("click", { bubbles: true }));
     for (const shown of step.waitFor) await find(...shown);
-    await resume();
+    await audio.resume();
   }
 
-  return { samples: [...(await rendered).getChannelData(0)], wakes };
+  return { samples: [...(await rendered).getChannelData(0)], wakes: audio.wakes };
 }
-
-const between = (samples, from, to) => samples.slice(from * sampleRate, to * sampleRate);
-
-const loudness = (samples, from, to) =>
-  between(samples, from, to).reduce((most, sample) => Math.max(most, Math.abs(sample)), 0);
 
 // A tone's period is the shortest delay after which its wave repeats.
 function frequencyOf(wave) {
@@ -89,7 +79,8 @@ const lit = (index) => [`.lit[data-note='${index}']`];
 
 // A quarter lasts half a second, and sound begins 30 ms after its click.
 await withSite(process.env.SITE, async (inPage) => {
-  const listen = (text, seconds, steps) => inPage(record, { text, steps, seconds, sampleRate });
+  const listen = (text, seconds, steps) =>
+    inPage(record, { text, steps, seconds, sampleRate }, { uses: [fakeAudio] });
 
   // This tune has a repeated note, a rest, a tie and both ends of the range.
   const { samples: tune } = await listen("A A R/ F#'2 C,, Bb/ B''/", 5, [

@@ -15,6 +15,8 @@ const contentTypes = {
   ".svg": "image/svg+xml",
 };
 
+export const linkTo = (song) => `#${Buffer.from(JSON.stringify(song)).toString("base64url")}`;
+
 async function serve(folder) {
   const server = createServer(async (request, response) => {
     const { pathname } = new URL(request.url, "http://127.0.0.1");
@@ -62,14 +64,15 @@ function connect(chromium) {
 }
 
 // Opens a tab, calls `action(argument)` there, and returns its result. `setUp` has commands of the
-// DevTools protocol to send first, each with its parameters.
+// DevTools protocol to send first, each with its parameters. An action reaches the page as text, so
+// `uses` has to list any other functions that it calls.
 async function runInTab(send, url, action, argument, options = {}) {
-  const { staysOpen = false, link = "", setUp = {} } = options;
+  const { staysOpen = false, link = "", setUp = {}, uses = [] } = options;
   const { targetId } = await send("Target.createTarget", { url: "about:blank" });
   const { sessionId } = await send("Target.attachToTarget", { targetId, flatten: true });
   for (const [method, params] of Object.entries(setUp)) await send(method, params, sessionId);
   await send("Page.navigate", { url: url + link }, sessionId);
-  const expression = `(${action})(${JSON.stringify(argument)})`;
+  const expression = `{ ${uses.join("\n")}; (${action})(${JSON.stringify(argument)}) }`;
   const { result, exceptionDetails } = await send(
     "Runtime.evaluate",
     { expression, awaitPromise: true, returnByValue: true },

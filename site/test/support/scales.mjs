@@ -1,25 +1,22 @@
 // A long, quick tune, and a way to tell from a recording which of its notes were heard on time.
+import { linkTo } from "./browser.mjs";
+import { measuresAt } from "./sound.mjs";
+
 const line = "C/4 D/4 E/4 F/4 G/4 A/4 B/4 C'/4 D'/4 C'/4 B/4 A/4 G/4 F/4 E/4 D/4\n";
 const scale = [261.63, 293.66, 329.63, 349.23, 392, 440, 493.88, 523.25, 587.33];
 const pitches = [...scale, ...scale.slice(1, -1).reverse()];
 
 export const sampleRate = 8000;
-export const silence = 0.003;
+const { between, loudness } = measuresAt(sampleRate);
 
 export function scales(lines, tempo) {
-  const song = JSON.stringify({ text: line.repeat(lines), tempo });
-  const link = `#${Buffer.from(song).toString("base64url")}`;
+  const link = linkTo({ text: line.repeat(lines), tempo });
   return { link, notes: lines * pitches.length, noteSeconds: 15 / tempo };
 }
 
 // A recording leaves the page as base64, since a list of millions of numbers takes too long.
 export const samplesIn = (base64) =>
   new Float32Array(new Uint8Array(Buffer.from(base64, "base64")).buffer);
-
-const between = (samples, from, to) => samples.subarray(from * sampleRate, to * sampleRate);
-
-export const loudness = (samples, from, to) =>
-  between(samples, from, to).reduce((most, sample) => Math.max(most, Math.abs(sample)), 0);
 
 function strengthOf(wave, hertz) {
   const turn = (2 * Math.PI * hertz) / sampleRate;
