@@ -41,7 +41,7 @@ pub type Score {
   // No plain value interrupts a triplet, which is what `groups.triplets` relies on.
   claim every bar in @bars { groups.is_like_a_bar(pieces_in(bar)) }
   // Repeats don't overlap, and they and their first endings last whole bars.
-  claim @tune.has_sound_repeats(@song.meter)
+  claim @tune.has_valid_repeats(@song.meter)
   claim repeats.is_playing_order(@tune.repeats, @tune.notes.size, @played)
   // No jump gains or loses any part of a bar.
   claim every i in 1..@played.size {
@@ -134,7 +134,7 @@ pub fn read_song(song: Song) -> Tune? {
     found.notes == read_tune(song.text, song.clef, song.meter).notes
   }
 
-  claim if result is some(found) { found.has_sound_repeats(song.meter) }
+  claim if result is some(found) { found.has_valid_repeats(song.meter) }
 
   if song.text.char_count() > max_characters { return none }
   var tune = read_tune(song.text, song.clef, song.meter)

@@ -58,7 +58,7 @@ spec fn follows_other_accidental(recent: [Piece], pitch: Pitch) -> Bool {
 // continuation, which gets its pitch through its tie.
 pub spec fn is_right(
   key: Key,
-  with_courtesy: Bool,
+  has_courtesy_signs: Bool,
   bar_before: [Piece],
   earlier: [Signed],
   signed: Signed,
@@ -68,7 +68,7 @@ pub spec fn is_right(
   implied = as_read(key, earlier, pitch)
   is_needed = implied != pitch.accidental or follows_other_pitch(earlier, pitch)
   is_reminder = follows_other_accidental(bar_before + earlier.map(other => other.piece), pitch)
-  is_called_for = is_needed or (with_courtesy and is_reminder)
+  is_called_for = is_needed or (has_courtesy_signs and is_reminder)
   (signed.sign else implied) == pitch.accidental and (signed.sign is not none) == is_called_for
 }
 
@@ -85,13 +85,16 @@ pub spec fn reads_as_typed(key: Key, bar: [Signed]) -> Bool {
 // A note may be given its own sign where it needs none, and no note is read any differently.
 pub proof fn more_signs_do_no_harm(
   key: Key,
-  with_courtesy: Bool,
+  has_courtesy_signs: Bool,
   bar_before: [Piece],
   bar: [Signed],
   more: [Signed],
 ) {
   require more.size == bar.size
-  require every i, signed in bar { is_right(key, with_courtesy, bar_before, bar[..i], signed) }
+  require every i, signed in bar {
+    is_right(key, has_courtesy_signs, bar_before, bar[..i], signed)
+  }
+
   require every i, signed in more {
     signed.piece == bar[i].piece
       and (signed.sign == bar[i].sign
@@ -104,25 +107,25 @@ pub proof fn more_signs_do_no_harm(
 
   if bar.size > 0 {
     spec last = bar.size - 1
-    more_signs_do_no_harm(key, with_courtesy, bar_before, bar[..last], more[..last])
+    more_signs_do_no_harm(key, has_courtesy_signs, bar_before, bar[..last], more[..last])
   }
 }
 
 // Gives the pieces of one bar their signs.
 pub fn add_signs(
   key: Key,
-  with_courtesy: Bool,
+  has_courtesy_signs: Bool,
   bar_before: [Piece],
   pieces: [Piece],
 ) -> List<Signed> {
   claim result.map(signed => signed.piece) == pieces
   claim every i, signed in result {
-    is_right(key, with_courtesy, bar_before, result[..i], signed)
+    is_right(key, has_courtesy_signs, bar_before, result[..i], signed)
   }
 
   var done = List<Signed>(), recent: List<Piece> = bar_before
   for piece in pieces {
-    done.push(Signed { piece, sign: sign_for(key, with_courtesy, recent, done, piece) })
+    done.push(Signed { piece, sign: sign_for(key, has_courtesy_signs, recent, done, piece) })
     recent.push(piece)
   }
 
@@ -131,7 +134,7 @@ pub fn add_signs(
 
 fn sign_for(
   key: Key,
-  with_courtesy: Bool,
+  has_courtesy_signs: Bool,
   recent: [Piece],
   earlier: [Signed],
   piece: Piece,
@@ -139,7 +142,7 @@ fn sign_for(
   pitch = try piece.pitch
   if piece.is_continuation() { return none }
   has_sign =
-    needs_sign(key, earlier, pitch) or (with_courtesy and gets_courtesy_sign(recent, pitch))
+    needs_sign(key, earlier, pitch) or (has_courtesy_signs and gets_courtesy_sign(recent, pitch))
   if has_sign { pitch.accidental } else { none }
 }
 

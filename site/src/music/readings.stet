@@ -14,12 +14,12 @@ pub data Readings { as_written: Reading, as_played: Reading = [], in_sections: R
 pub spec fn pieces_in(bar: [Signed]) -> [Piece] { bar.map(signed => signed.piece) }
 
 // Each bar has just the signs that it should, in this key and after the bar before.
-pub spec fn has_right_signs(key: Key, with_courtesy: Bool, reading: Reading) -> Bool {
+pub spec fn has_right_signs(key: Key, has_courtesy_signs: Bool, reading: Reading) -> Bool {
   every at, bar in reading {
     every i, signed in bar {
       accidentals.is_right(
         key,
-        with_courtesy,
+        has_courtesy_signs,
         if at == 0 { [] } else { pieces_in(reading[at - 1]) },
         bar[..i],
         signed,
@@ -77,9 +77,9 @@ pub spec fn Readings.printed(self, bar: [Signed]) -> [Signed] {
 }
 
 // The signs that one reading adds never mislead another.
-pub proof fn Readings.agree_on(self, key: Key, with_courtesy: Bool, reading: Reading, at: Int) {
+pub proof fn Readings.agree_on(self, key: Key, has_courtesy_signs: Bool, reading: Reading, at: Int) {
   require @all().has(reading)
-    and has_right_signs(key, with_courtesy, reading)
+    and has_right_signs(key, has_courtesy_signs, reading)
     and 0 <= at < reading.size
   claim accidentals.reads_as_typed(key, @printed(reading[at]))
 
@@ -87,7 +87,7 @@ pub proof fn Readings.agree_on(self, key: Key, with_courtesy: Bool, reading: Rea
 
   accidentals.more_signs_do_no_harm(
     key,
-    with_courtesy,
+    has_courtesy_signs,
     if at == 0 { [] } else { pieces_in(reading[at - 1]) },
     bar,
     @printed(bar),
@@ -96,22 +96,22 @@ pub proof fn Readings.agree_on(self, key: Key, with_courtesy: Bool, reading: Rea
 
 pub fn Readings.new(
   key: Key,
-  with_courtesy: Bool,
+  has_courtesy_signs: Bool,
   divided: [Bar],
   repeats: [Repeat],
   played: [Step],
 ) -> Readings {
-  claim every reading in result.all() { has_right_signs(key, with_courtesy, reading) }
+  claim every reading in result.all() { has_right_signs(key, has_courtesy_signs, reading) }
   claim has_pieces_of(result.as_written, divided)
   claim result.follow(divided.flat_map(bar => bar.pieces), repeats, played)
 
-  as_written = sign_bars(key, with_courtesy, divided)
+  as_written = sign_bars(key, has_courtesy_signs, divided)
   if repeats.is_empty() { return Readings { as_written } }
   pieces = divided.flat_map(bar => bar.pieces)
   Readings {
     as_written,
-    as_played: cut_and_sign(key, with_courtesy, in_playing_order(pieces, played), []),
-    in_sections: cut_and_sign(key, with_courtesy, pieces, repeats),
+    as_played: cut_and_sign(key, has_courtesy_signs, in_playing_order(pieces, played), []),
+    in_sections: cut_and_sign(key, has_courtesy_signs, pieces, repeats),
   }
 }
 
@@ -148,17 +148,17 @@ fn with_sign_if_among(notes: Set<Int>, piece: Piece) -> Signed {
   Signed { piece, sign: if has_sign { piece.pitch?.accidental } else { none } }
 }
 
-fn sign_bars(key: Key, with_courtesy: Bool, divided: [Bar]) -> Reading {
-  claim has_pieces_of(result, divided) and has_right_signs(key, with_courtesy, result)
+fn sign_bars(key: Key, has_courtesy_signs: Bool, divided: [Bar]) -> Reading {
+  claim has_pieces_of(result, divided) and has_right_signs(key, has_courtesy_signs, result)
 
   List.filled_by(divided.size, i => {
     bar_before: [Piece] = if i == 0 { [] } else { divided[i - 1].pieces }
-    accidentals.add_signs(key, with_courtesy, bar_before, divided[i].pieces)
+    accidentals.add_signs(key, has_courtesy_signs, bar_before, divided[i].pieces)
   })
 }
 
-fn cut_and_sign(key: Key, with_courtesy: Bool, pieces: [Piece], repeats: [Repeat]) -> Reading {
-  claim is_cut_from(result, pieces, repeats) and has_right_signs(key, with_courtesy, result)
+fn cut_and_sign(key: Key, has_courtesy_signs: Bool, pieces: [Piece], repeats: [Repeat]) -> Reading {
+  claim is_cut_from(result, pieces, repeats) and has_right_signs(key, has_courtesy_signs, result)
 
   var divided = List<Bar>(), open = Bar {}
   for i, piece in pieces {
@@ -178,7 +178,7 @@ fn cut_and_sign(key: Key, with_courtesy: Bool, pieces: [Piece], repeats: [Repeat
   }
 
   if not open.pieces.is_empty() { divided.push(open) }
-  reading = sign_bars(key, with_courtesy, divided)
+  reading = sign_bars(key, has_courtesy_signs, divided)
   proof flat_map_same(reading, bar => pieces_in(bar), divided, bar => bar.pieces)
   reading
 }

@@ -1,6 +1,6 @@
 // Reads a line of lyrics into what goes under each note.
 import ./repeat_symbols { spellings }
-import ./words { Span, Word }
+import ./words { Span, Excerpt }
 
 pub type Sung =
   // A syllable is hyphenated if its word goes on.
@@ -20,26 +20,26 @@ pub fn Turn.includes(self, verse: Int) -> Bool {
 }
 
 // A "[2" skips ahead to a second ending.
-pub type Entry = lyric(Lyric) | skip(Span)
+pub type VersePart = lyric(Lyric) | skip(Span)
 
-pub fn read_lyrics(line: Word, verse: Int) -> List<Entry> {
-  var entries = List<Entry>()
+pub fn read_lyrics(line: Excerpt, verse: Int) -> List<VersePart> {
+  var parts = List<VersePart>()
   for word in words.words_of(line, ["-", "_"]).flat_map(word => split_at_symbols(word)) {
     match word.text {
-      "[2" => entries.push(:skip(word.span()))
-      "-" => hyphenate_last(edit entries)
+      "[2" => parts.push(:skip(word.span()))
+      "-" => hyphenate_last(edit parts)
       text if spellings.has(text) => {}
-      text => entries.push(:lyric(Lyric { verse, sung: read_sung(text), span: word.span() }))
+      text => parts.push(:lyric(Lyric { verse, sung: read_sung(text), span: word.span() }))
     }
   }
 
-  entries
+  parts
 }
 
 // A "|" may touch a syllable, but a repeat's symbols may not, so "said:|" keeps its colon.
-fn split_at_symbols(word: Word) -> List<Word> {
-  parts = words.words_of(word, spellings)
-  if parts.all(part => spellings.has(part.text)) { parts } else { words.words_of(word, ["|"]) }
+fn split_at_symbols(word: Excerpt) -> List<Excerpt> {
+  split = words.words_of(word, spellings)
+  if split.all(found => spellings.has(found.text)) { split } else { words.words_of(word, ["|"]) }
 }
 
 fn read_sung(text: Str) -> Sung {
@@ -50,10 +50,10 @@ fn read_sung(text: Str) -> Sung {
   }
 }
 
-fn hyphenate_last(edit entries: List<Entry>) {
+fn hyphenate_last(edit parts: List<VersePart>) {
   index =
-    entries.find_last_where(entry => entry is :lyric(lyric) and lyric.sung is not :held) else return
-  if entries[index] is :lyric(lyric) and lyric.sung is :syllable(text, _) {
-    entries[index] = :lyric(Lyric { ..lyric, sung: :syllable(text, true) })
+    parts.find_last_where(part => part is :lyric(lyric) and lyric.sung is not :held) else return
+  if parts[index] is :lyric(lyric) and lyric.sung is :syllable(text, _) {
+    parts[index] = :lyric(Lyric { ..lyric, sung: :syllable(text, true) })
   }
 }

@@ -6,7 +6,7 @@ import ../music/repeats { Repeat, Step }
 import ./lyrics { Lyric, Turn }
 import ./notes
 import ./repeat_symbols { Symbol, are_among, spellings }
-import ./words { Span, Word }
+import ./words { Span, Excerpt }
 
 // This begins a line of lyrics that would otherwise be taken for notes, as in the alphabet song.
 const lyrics_prefix = "words:"
@@ -40,16 +40,16 @@ pub data Tune {
 }
 
 // A line of lyrics, for the notes from `first_note` to just before `end`.
-data Verse { number: Int, line: Word, first_note: Int, end: Int }
+data Verse { number: Int, line: Excerpt, first_note: Int, end: Int }
 
-pub spec fn Tune.has_sound_repeats(self, meter: Meter) -> Bool {
+pub spec fn Tune.has_valid_repeats(self, meter: Meter) -> Bool {
   repeats.are_in_order(@repeats, @notes.size)
     and repeats.have_whole_bars(@repeats, @notes.map(typed => typed.note), meter)
 }
 
 // Reads all that it can, so that one mistake doesn't blank the music.
 pub fn read_tune(text: Str, clef: Clef, meter: Meter) -> Tune {
-  claim result.has_sound_repeats(meter)
+  claim result.has_valid_repeats(meter)
 
   var tune = Tune {}, first_note: Int? = none, number = 0, verses = List<Verse>()
   for line in words.lines_of(text) {
@@ -83,7 +83,7 @@ pub fn read_tune(text: Str, clef: Clef, meter: Meter) -> Tune {
 
 // A line is lyrics unless most of its words look like notes, so that one slip doesn't turn a line
 // of notes into words.
-fn as_lyrics(line: Word) -> Word? {
+fn as_lyrics(line: Excerpt) -> Excerpt? {
   if line.text.trim().lower_ascii().starts_with(lyrics_prefix) {
     return line.slice(try line.text.find(':') + 1, line.text.size)
   }
@@ -115,7 +115,7 @@ fn looks_like_one_note(word: Str) -> Bool {
   length.bytes.all(byte => byte.is_digit() or byte is '/' | '.')
 }
 
-fn Tune.add_word(edit self, word: Word, clef: Clef) {
+fn Tune.add_word(edit self, word: Excerpt, clef: Clef) {
   proved require are_among(@symbols, @notes.size)
   claim are_among(@symbols, @notes.size)
 
@@ -153,8 +153,8 @@ fn Tune.add_verse(edit self, verse: Verse) {
   }
 
   var next = verse.first_note, last_skip: Int? = none, spare = List<Span>()
-  for entry in lyrics.read_lyrics(verse.line, verse.number) {
-    match entry {
+  for part in lyrics.read_lyrics(verse.line, verse.number) {
+    match part {
       :skip(span) => {
         from = if last_skip == next { next + 1 } else { next }
         next = @skip_ahead(verse, from, span) else continue

@@ -3,18 +3,19 @@
 // A part of the typed text, in bytes.
 pub data Span { start: Int, end: Int }
 
-pub data Word { text: Str, start: Int }
+// A line or a word, with its place in the whole text.
+pub data Excerpt { text: Str, start: Int }
 
-pub fn Word.span(self) -> Span { Span { start: @start, end: @start + @text.size } }
+pub fn Excerpt.span(self) -> Span { Span { start: @start, end: @start + @text.size } }
 
-pub fn Word.slice(self, from: Int, to: Int) -> Word {
-  Word { text: @text[from..to], start: @start + from }
+pub fn Excerpt.slice(self, from: Int, to: Int) -> Excerpt {
+  Excerpt { text: @text[from..to], start: @start + from }
 }
 
-pub fn lines_of(text: Str) -> List<Word> {
-  var lines = List<Word>(), start = 0
+pub fn lines_of(text: Str) -> List<Excerpt> {
+  var lines = List<Excerpt>(), start = 0
   for line in text.split('\n') {
-    lines.push(Word { text: line, start })
+    lines.push(Excerpt { text: line, start })
     start += line.size + 1
   }
 
@@ -23,8 +24,8 @@ pub fn lines_of(text: Str) -> List<Word> {
 
 // Spaces separate words, and each of `symbols` is a word by itself wherever it stands. Where two of
 // them match, the earlier one is taken.
-pub fn words_of(line: Word, symbols: [Text]) -> List<Word> {
-  var words = List<Word>(), start = 0, at = 0
+pub fn words_of(line: Excerpt, symbols: [Text]) -> List<Excerpt> {
+  var words = List<Excerpt>(), start = 0, at = 0
   bytes = line.text.bytes
   for character in line.text.chars {
     next = at + character.utf8_size()
