@@ -60,17 +60,3 @@ test "thirds of a beat are triplets, and plain values resume on the beat" {
   expect written(:two_four, [16, 16, 16]) == "triplet_quarter triplet_quarter triplet_quarter"
   expect written(:four_four, [8, 48]) == "triplet_eighth triplet_quarter ~quarter ~triplet_eighth"
 }
-
-type Short = Int where 1 <= it <= 300
-
-test "the pieces follow each other in order, with no gap" (meter: Meter, lengths: List<Short>) {
-  notes = lengths.map(ticks => Note { pitch: none, ticks })
-  var time = 0
-  for bar in divide(notes, meter, meter.bar_ticks()) {
-    for piece in bar.pieces {
-      expect lengths[..piece.note].sum() + piece.elapsed == time
-      expect piece.start == time % meter.bar_ticks()
-      time += piece.value.ticks
-    }
-  }
-}

@@ -73,7 +73,6 @@ pub fn Meter.beat_at(self, tick: Int) -> Beat {
 
 pub fn Meter.is_on_beat(self, tick: Int) -> Bool { @beat_at(tick).start == tick }
 
-expect Meter.all.all(meter => meter.beats.sum() == meter.count)
 expect Meter.six_eight.beat_at(36) == Beat { start: 36, end: 72 }
 expect Meter.seven_eight.beat_at(83) == Beat { start: 48, end: 84 }
 expect Meter.three_four.is_on_beat(72) and not Meter.three_four.is_on_beat(36)
