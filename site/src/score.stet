@@ -1,20 +1,14 @@
 // Turns a song into bars of written notes, ready to be laid out.
+import ./limits { max_bars, max_characters }
 import ./music/accidentals { Signed }
 import ./music/bars { Note, Piece }
 import ./music/groups
 import ./music/readings { Readings, has_right_signs, pieces_in }
 import ./music/repeats { Step }
-import ./music/value
-import ./reading/tune { Problem, Tune, read_tune }
+import ./reading/tune { Tune, read_tune, read_tune_within_limit }
 import ./song { Song }
 
-const max_bars = 500
-const max_characters = 20_000
-
 pub data TooLong {}
-
-pub const too_long_message = "That tune is too long. "
-  + "A tune may have {max_bars} bars and {max_characters.with_commas()} characters."
 
 // The page, its printout and its picture are all drawn from a Score, so the rules are stated here.
 // No other file can make one or change one.
@@ -93,14 +87,14 @@ pub proof fn Score.elapsed_shows_ties(self, i: Int) {
 }
 
 pub fn Score.new(song: Song) -> Score {
-  spec typed_notes = read_tune(song.text, song.clef, song.meter).notes
+  spec typed_notes = read_tune(song).notes
   spec room = room_in(song, 0) + (max_bars - 1) * room_in(song, 1)
   claim succeeds
     == (song.text.char_count() <= max_characters
       and typed_notes.sum(typed => typed.note.ticks) <= room)
   claim if succeeds { result.song == song and result.tune.notes == typed_notes }
 
-  tune = read_song(song) else fail TooLong {}
+  tune = read_tune_within_limit(song) else fail TooLong {}
   notes = tune.notes.map(typed => typed.note)
   prove notes.sum(note => note.ticks) == typed_notes.sum(typed => typed.note.ticks)
 
@@ -125,60 +119,4 @@ pub fn Score.first_step_at(self, note: Int) -> Int? {
 pub fn Score.has_sign_on(self, note: Int) -> Bool {
   first_bar = @bars.partition_point(bar => bar[bar.size - 1].piece.note < note)
   @bars[first_bar].any(signed => signed.piece.note == note and signed.sign is not none)
-}
-
-// Returns none if the text is too long to read.
-pub fn read_song(song: Song) -> Tune? {
-  claim (result is none) == (song.text.char_count() > max_characters)
-  claim if result is some(found) {
-    found.notes == read_tune(song.text, song.clef, song.meter).notes
-  }
-
-  claim if result is some(found) { found.has_valid_repeats(song.meter) }
-
-  if song.text.char_count() > max_characters { return none }
-  var tune = read_tune(song.text, song.clef, song.meter)
-  tune.problems.append(miscounts(song, tune))
-  tune.problems.sort_by(problem => problem.span.start)
-  tune
-}
-
-// One slip puts every later "|" off by the same amount, so only the first of those is reported.
-fn miscounts(song: Song, tune: Tune) -> List<Problem> {
-  bar_ticks = song.meter.bar_ticks()
-  var problems = List<Problem>(), last_excess = 0
-  for check in tune.bar_checks {
-    // The last bar may be short by the length of the pickup.
-    if check.time == tune.ticks and tune.ticks % bar_ticks == 0 { continue }
-    time = check.time + bar_ticks - song.first_bar()
-    excess = if check.time == 0 { 0 } else { time % bar_ticks }
-    if excess != 0 and excess != last_excess {
-      number = song.bar_number(time / bar_ticks)
-      place = if number == 0 {
-        "{value.in_quarters(check.time)} into the pickup"
-      } else {
-        "{value.in_quarters(excess)} into bar {number}"
-      }
-
-      message = "This bar line falls {place}. Check the lengths before it, the time and the pickup."
-      problems.push(Problem { span: check.span, message })
-    }
-
-    last_excess = excess
-  }
-
-  problems
-}
-
-fn messages(song: Song) -> List<Text> {
-  Score(song).tune.problems.map(problem => "{problem.message.cut('.').0}")
-}
-
-test "a typed bar line checks the counting" {
-  expect messages(Song { text: "C2 D2 | E4 |" }) == []
-  expect messages(Song { text: "| C | D4 | E3", pickup: 24 }) == []
-  expect messages(Song { text: "C4 | D. | E4 | F4 |" })
-    == ["This bar line falls 1½ quarters into bar 2"]
-  expect messages(Song { text: "C | D |", pickup: 24 })
-    == ["This bar line falls 1 quarter into bar 1"]
 }

@@ -8,7 +8,7 @@ import ./song { Song }
 // Returns none if a note would end up too far from the staff to be typed, or if one can't be read,
 // since that one would stay in the old key.
 pub fn transposed(song: Song, semitones: Int) -> Song? {
-  tune = read_tune(song.text, song.clef, song.meter)
+  tune = read_tune(song)
   if tune.has_unread_note { return none }
 
   // A semitone is seven fifths. Of the keys that sound the same, this picks the one from five flats

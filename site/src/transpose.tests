@@ -43,8 +43,7 @@ test "in any key and clef, the new text has the same tune, moved by just that mu
   )
   song = Song { text: words.map(word => "R {word}\nlà").join("\n"), key: signature, clef }
   new_song = transposed(song, semitones) else panic("these notes have room to move")
-  (before, after) =
-    (read_tune(song.text, clef, song.meter).notes, read_tune(new_song.text, clef, song.meter).notes)
+  (before, after) = (read_tune(song).notes, read_tune(new_song).notes)
   expect before.size == 2 * typed.size and after.size == before.size
   for i, was in before {
     expect after[i].note.pitch?.midi() == was.note.pitch.map(pitch => pitch.midi() + semitones)

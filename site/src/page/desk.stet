@@ -2,8 +2,8 @@
 import page
 import storage
 import ../examples
-import ../reading/tune { Tune }
-import ../score { Score, read_song }
+import ../reading/tune { Tune, read_tune_within_limit }
+import ../score { Score }
 import ../song { Song }
 import ../songbook { Entry, Songbook }
 
@@ -30,7 +30,7 @@ pub live song = @current.song.with_plain_line_ends()
 
 // A song that's too long has no score. Its text is still read, if that's within its own limit.
 pub live score = score_of(@song)
-pub live tune = @score?.tune else read_song(@song) else Tune {}
+pub live tune = @score?.tune else read_tune_within_limit(@song) else Tune {}
 
 // This counts the times that the title or the text has been replaced, other than by typing. It's
 // the key of their fields, since a browser would go on undoing its old edits in the new text.

@@ -2,12 +2,12 @@
 // transpose it.
 import icons { Icon }
 import widgets/toasts
+import ../limits { too_long_message }
 import ../music/clef { Clef }
 import ../music/key { Key, Mode }
 import ../music/meter { Meter }
 import ../music/value { Value }
 import ../reading/tune { read_tune }
-import ../score { too_long_message }
 import ../song { Song, pickups }
 import ../transpose { transposed }
 import ./desk
@@ -87,7 +87,7 @@ fn transpose_by(semitones: Int) {
   moved = transposed(desk.song, semitones) else {
     reason = if desk.tune.has_unread_note {
       "Correct the marked notes first, so that they move with the rest."
-    } else if read_tune(desk.song.text, desk.song.clef, desk.song.meter).has_unread_note {
+    } else if read_tune(desk.song).has_unread_note {
       // The text is too long for its mistakes to be marked.
       too_long_message
     } else {

@@ -5,8 +5,8 @@ import router
 import widgets/menus { Menu, MenuItem }
 import widgets/toasts
 import ../engraving/picture
+import ../limits { too_long_message }
 import ../links
-import ../score { too_long_message }
 import ./desk
 
 pub view ShareMenu() {

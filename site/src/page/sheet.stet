@@ -2,8 +2,8 @@
 import browser
 import ../engraving/ink { Ink }
 import ../engraving/systems { DrawnPiece, System, page_width, units_per_pixel }
+import ../limits { too_long_message }
 import ../reading/lyrics { Turn }
-import ../score { too_long_message }
 import ./desk
 import ./editor
 import ./layout

@@ -4,7 +4,7 @@ import ../music/meter { Meter }
 import ../music/repeats { Repeat, are_in_order, have_whole_bars }
 import ../music/rhythm
 import ../music/value { in_quarters }
-import ./tune { Problem }
+import ./problem { Problem }
 import ./words { Span }
 
 pub table Kind  | typed: Str {

@@ -1,13 +1,16 @@
+import ../song { Song }
+import ./tune { read_tune }
+
 // Each repeat, as the indexes of its start, any first ending, and its end.
 fn found(text: Str, meter: Meter = :four_four) -> List<(Int, Int?, Int)> {
-  tune.read_tune(text, :treble, meter).repeats
+  read_tune(Song { text, meter }).repeats
     .map(repeat => (repeat.start, repeat.first_ending, repeat.end))
 }
 
 // The text, with each marked part in angle brackets.
 fn marked(text: Str) -> Text {
   var shown = "", copied = 0
-  for problem in tune.read_tune(text, :treble, :four_four).problems {
+  for problem in read_tune(Song { text }).problems {
     shown += "{text[copied..problem.span.start]}<{text[problem.span.start..problem.span.end]}>"
     copied = problem.span.end
   }
@@ -16,7 +19,7 @@ fn marked(text: Str) -> Text {
 }
 
 fn message(text: Str, meter: Meter = :four_four) -> Text {
-  tune.read_tune(text, :treble, meter).problems.map(problem => problem.message).join(" / ")
+  read_tune(Song { text, meter }).problems.map(problem => problem.message).join(" / ")
 }
 
 test "repeats need no spaces, and may span lines" {

@@ -1,10 +1,14 @@
 // Reads all of the typed text: lines of notes, each with its verses beneath it.
+import ../limits { has_too_much_text, max_characters }
 import ../music/bars { Note }
 import ../music/clef { Clef }
 import ../music/meter { Meter }
 import ../music/repeats { Repeat, Step }
+import ../song { Song }
+import ./bar_checks { BarCheck, miscounts }
 import ./lyrics { Lyric, Turn }
 import ./notes
+import ./problem { Problem }
 import ./repeat_symbols { Symbol, are_among, spellings }
 import ./words { Span, Excerpt }
 
@@ -19,11 +23,6 @@ pub data TypedNote {
   has_several_verses: Bool = false,
 }
 
-// A "|" that was typed this many ticks into the tune. It only asks for the counting to be checked.
-pub data BarCheck { time: Int, span: Span }
-
-pub data Problem { span: Span, message: Text }
-
 pub data Tune {
   notes: List<TypedNote> = [],
   ticks: Int = 0,
@@ -34,6 +33,7 @@ pub data Tune {
   lyric_lines: List<Span> = [],
   // For each verse that has skipped to a second ending, the note where it first did.
   first_skips: Map<Int, Int> = Map(),
+  // These are in the order of the text.
   problems: List<Problem> = [],
   // Whether a word on a line of notes has been left out.
   has_unread_note: Bool = false,
@@ -47,12 +47,21 @@ pub spec fn Tune.has_valid_repeats(self, meter: Meter) -> Bool {
     and repeats.have_whole_bars(@repeats, @notes.map(typed => typed.note), meter)
 }
 
+pub fn read_tune_within_limit(song: Song) -> Tune? {
+  claim (result is none) == (song.text.char_count() > max_characters)
+  claim if result is some(found) {
+    found == read_tune(song) and found.has_valid_repeats(song.meter)
+  }
+
+  if has_too_much_text(song) { none } else { read_tune(song) }
+}
+
 // Reads all that it can, so that one mistake doesn't blank the music.
-pub fn read_tune(text: Str, clef: Clef, meter: Meter) -> Tune {
-  claim result.has_valid_repeats(meter)
+pub fn read_tune(song: Song) -> Tune {
+  claim result.has_valid_repeats(song.meter)
 
   var tune = Tune {}, first_note: Int? = none, number = 0, verses = List<Verse>()
-  for line in words.lines_of(text) {
+  for line in words.lines_of(song.text) {
     invariant are_among(tune.symbols, tune.notes.size)
 
     if words.words_of(line, []).is_empty() { continue }
@@ -66,18 +75,20 @@ pub fn read_tune(text: Str, clef: Clef, meter: Meter) -> Tune {
       for word in words.words_of(line, spellings) {
         invariant are_among(tune.symbols, tune.notes.size)
 
-        tune.add_word(word, clef)
+        tune.add_word(word, song.clef)
       }
     }
   }
 
   (found, problems) =
-    repeat_symbols.read_repeats(tune.symbols, tune.notes.map(typed => typed.note), meter)
+    repeat_symbols.read_repeats(tune.symbols, tune.notes.map(typed => typed.note), song.meter)
   tune.repeats = found
   tune.problems.append(problems)
 
-  // The lyrics come last, since they depend on which repeats are right.
+  // The lyrics come after the repeats, since they depend on which of those are right.
   for verse in verses { tune.add_verse(verse) }
+  tune.problems.append(miscounts(song, tune.bar_checks, tune.ticks))
+  tune.problems.sort_by(problem => problem.span.start)
   tune
 }
 

@@ -2,7 +2,7 @@ import ../music/pitch { Accidental, Letter }
 
 // Each note as it was typed, with what's sung to it in each verse.
 fn underlay(text: Str) -> Text {
-  read_tune(text, :treble, :four_four).notes
+  read_tune(Song { text }).notes
     .map(typed => text[typed.span.start..typed.span.end] + typed.lyrics.map(describe).join(""))
     .join(" ")
 }
@@ -18,8 +18,7 @@ fn describe(lyric: Lyric) -> Text {
 }
 
 fn problems(text: Str) -> List<Text> {
-  read_tune(text, :treble, :four_four).problems
-    .map(problem => "{text[problem.span.start..problem.span.end]}")
+  read_tune(Song { text }).problems.map(problem => "{text[problem.span.start..problem.span.end]}")
 }
 
 test "syllables go to the notes above them, and pass over rests" {
@@ -59,7 +58,7 @@ test "a problem points at its own text" {
 }
 
 test "the caret finds a note by its letter or its syllable" {
-  tune = read_tune("C2  D\nla-di", :treble, :four_four)
+  tune = read_tune(Song { text: "C2  D\nla-di" })
   expect [0, 2, 3, 4, 7, 9].map(offset => tune.note_at(offset) else -1) == [0, 0, -1, 1, 0, 1]
 }
 
@@ -92,7 +91,7 @@ test "whichever spaces are left out, each word of a line of notes is either read
   typed: List<Spaced>,
 ) {
   text = "G A\n" + typed.map(note => note.text()).join("")
-  tune = read_tune(text, :treble, :four_four)
+  tune = read_tune(Song { text })
   spans = tune.notes.map(note => note.span) + tune.problems.map(problem => problem.span)
   expect tune.lyric_lines == []
   expect spans.sorted_by(span => span.start).map(span => "{text[span.start..span.end]}").join(" ")
