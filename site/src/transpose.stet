@@ -1,15 +1,25 @@
 // Moves a song up or down, by rewriting its letters and its key.
+import ./limits { has_too_much_text, too_long_message }
 import ./music/key { Key }
 import ./music/pitch { Accidental, Letter, Pitch }
 import ./reading/notes
 import ./reading/tune { read_tune }
 import ./song { Song }
 
-// Returns none if a note would end up too far from the staff to be typed, or if one can't be read,
-// since that one would stay in the old key.
-pub fn transposed(song: Song, semitones: Int) -> Song? {
+pub table Refusal | message: Text {
+  unread_note     | "Correct the marked notes first, so that they move with the rest."
+  too_long        | too_long_message
+  too_far         | "That would take a note too far from the staff."
+}
+
+// Fails with a Refusal.
+pub fn transposed(song: Song, semitones: Int) -> Song {
   tune = read_tune(song)
-  if tune.has_unread_note { return none }
+
+  // A note that can't be read would stay in the old key. In too long a text, it isn't marked.
+  if tune.has_unread_note {
+    fail if has_too_much_text(song) { Refusal.too_long } else { Refusal.unread_note }
+  }
 
   // A semitone is seven fifths. Of the keys that sound the same, this picks the one from five flats
   // to six sharps.
@@ -18,10 +28,10 @@ pub fn transposed(song: Song, semitones: Int) -> Song? {
   for typed in tune.notes {
     pitch = typed.note.pitch else continue
     moved = move_pitch(pitch, semitones, fifths - song.key.fifths)
+    word = notes.with_pitch(song.text[typed.span.start..typed.span.end], moved, song.clef.octave)
+      else fail Refusal.too_far
     text.add(song.text[copied..typed.span.start])
-    text.add(
-      try notes.with_pitch(song.text[typed.span.start..typed.span.end], moved, song.clef.octave)
-    )
+    text.add(word)
     copied = typed.span.end
   }
 

@@ -1,8 +1,8 @@
 import ./examples
 import ./music/clef { Clef }
 
-fn moved(text: Str, semitones: Int) -> Text? {
-  song = try transposed(Song { text }, semitones)
+fn moved(text: Str, semitones: Int) -> Text {
+  song = transposed(Song { text }, semitones)
   "{song.key.label()}: {song.text}"
 }
 
@@ -14,12 +14,13 @@ test "letters are respelled for the new key, and all else is kept" {
 test "a note that would need three sharps is respelled" { expect moved("E##", -1) == "B major: E#" }
 
 test "a tune that would leave the range is refused" {
-  expect moved("C B''", 1) is none and moved("C,,", -1) is none
+  expect moved("C B''", 1) fails :too_far
+  expect moved("C,,", -1) fails :too_far
 }
 
 test "going up and then down gives the song back" {
   (example, semitones) = (each(examples.all), each(1..12))
-  up = transposed(example, semitones) else panic("the examples have room to move")
+  up = transposed(example, semitones)
   expect transposed(up, -semitones) == example
 }
 
@@ -42,7 +43,7 @@ test "in any key and clef, the new text has the same tune, moved by just that mu
     ((letter, sign, octave, ticks)) => "{letter.name}{sign.symbol}{octave.mark}{ticks}/24"
   )
   song = Song { text: words.map(word => "R {word}\nlà").join("\n"), key: signature, clef }
-  new_song = transposed(song, semitones) else panic("these notes have room to move")
+  new_song = transposed(song, semitones)
   (before, after) = (read_tune(song).notes, read_tune(new_song).notes)
   expect before.size == 2 * typed.size and after.size == before.size
   for i, was in before {
@@ -57,7 +58,7 @@ test "in any key and clef, the new text has the same tune, moved by just that mu
 }
 
 test "a mistyped note isn't left behind in the old key" {
-  expect moved(each("C D/5 E", "C H E", "G A\nCDEF GABC"), 2) is none
+  expect moved(each("C D/5 E", "C H E", "G A\nCDEF GABC"), 2) fails :unread_note
 }
 
 test "a miscounted bar or a spare syllable doesn't stop a transposition" {
@@ -90,10 +91,12 @@ test "slips can be mended before or after a transposition, with the same result"
     text: typed.map(((letter, slip)) => "{slip.before}{letter.label}{slip.after}").join(" "),
   }
 
-  match transposed(song, semitones) {
-    some(new_song) => expect mended(new_song) == transposed(mended(song), semitones)
-    none => expect mended(song) != song
+  new_song = transposed(song, semitones) catch refusal {
+    expect refusal is :unread_note and mended(song) != song
+    return
   }
+
+  expect mended(new_song) == transposed(mended(song), semitones)
 }
 
 test "transposing leaves repeat symbols alone" {

@@ -2,12 +2,10 @@
 // transpose it.
 import icons { Icon }
 import widgets/toasts
-import ../limits { too_long_message }
 import ../music/clef { Clef }
 import ../music/key { Key, Mode }
 import ../music/meter { Meter }
 import ../music/value { Value }
-import ../reading/tune { read_tune }
 import ../song { Song, pickups }
 import ../transpose { transposed }
 import ./desk
@@ -84,17 +82,8 @@ view Transposer() {
 }
 
 fn transpose_by(semitones: Int) {
-  moved = transposed(desk.song, semitones) else {
-    reason = if desk.tune.has_unread_note {
-      "Correct the marked notes first, so that they move with the rest."
-    } else if read_tune(desk.song).has_unread_note {
-      // The text is too long for its mistakes to be marked.
-      too_long_message
-    } else {
-      "That would take a note too far from the staff."
-    }
-
-    toasts.show(reason, kind: :warning)
+  moved = transposed(desk.song, semitones) catch refusal {
+    toasts.show(refusal.message, kind: :warning)
     return
   }
 
