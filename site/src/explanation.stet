@@ -11,8 +11,7 @@ pub data Explanation { name: Text, details: Text }
 pub fn explain(score: Score, index: Int) -> Explanation? {
   note = try score.tune.notes.get(index)?.note
   first_bar = try score.bars.find_where(bar => bar.any(signed => signed.piece.note == index))
-  number = score.song.bar_number(first_bar)
-  place = if number == 0 { "Pickup" } else { "Bar {number}" }
+  place = score.song.bar_number(first_bar).map(number => "Bar {number}") else "Pickup"
   pitch = note.pitch
     else return Explanation { name: "Rest", details: "{place}: {in_quarters(note.ticks)}." }
 

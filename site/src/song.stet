@@ -56,7 +56,8 @@ pub fn Song.first_bar(self) -> Ticks {
   if is_pickup(@meter, @pickup) { @pickup } else { @meter.bar_ticks() }
 }
 
-// Bars are numbered from the first full one, so a pickup is bar 0.
-pub fn Song.bar_number(self, index: Int) -> Int {
-  if @first_bar() < @meter.bar_ticks() { index } else { index + 1 }
+// Bars are numbered from the first full one, and a pickup has no number.
+pub fn Song.bar_number(self, index: Int) -> Int? {
+  if @first_bar() == @meter.bar_ticks() { return index + 1 }
+  if index == 0 { none } else { index }
 }

@@ -60,7 +60,8 @@ pub fn opening(song: Song, first_bar: Int) -> Opening {
   }
 
   if first_bar > 0 {
-    text = "{song.bar_number(first_bar)}"
+    number = song.bar_number(first_bar) else panic("only a tune's first bar can be a pickup")
+    text = "{number}"
     drawn.labels.push(Label { lettering: :bar_number, text, x: 32 * text.size, y: -340 })
     return Opening { ink: drawn, width: x + signature_gap }
   }

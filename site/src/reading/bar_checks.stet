@@ -17,11 +17,9 @@ pub fn miscounts(song: Song, checks: [BarCheck], tune_ticks: Int) -> List<Proble
     time = check.time + bar_ticks - song.first_bar()
     excess = if check.time == 0 { 0 } else { time % bar_ticks }
     if excess != 0 and excess != last_excess {
-      number = song.bar_number(time / bar_ticks)
-      place = if number == 0 {
-        "{in_quarters(check.time)} into the pickup"
-      } else {
-        "{in_quarters(excess)} into bar {number}"
+      place = match song.bar_number(time / bar_ticks) {
+        some(number) => "{in_quarters(excess)} into bar {number}"
+        none => "{in_quarters(check.time)} into the pickup"
       }
 
       message = "This bar line falls {place}. Check the lengths before it, the time and the pickup."
