@@ -20,6 +20,7 @@ pub data Stem { is_up: Bool, x: Int, tip: Int, flags: Int }
 pub data Column {
   piece: Piece,
   symbol: Glyph,
+  // A sharp, a flat or a natural. A repeat sign is never called just a sign.
   sign: Glyph?,
   place: Int,
   // Whether a tie, and whether a slur, leads on from this to the next column.

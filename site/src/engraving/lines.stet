@@ -48,13 +48,13 @@ fn place(opening: Opening, chosen: [Measure], meter: Meter, width: Int, is_last:
   for measure in chosen {
     var columns = measure.columns
     for i, edit column in columns {
-      if i > 0 and column.post.has_sign() {
+      if i > 0 and column.post.has_repeat_sign() {
         x += widths[gap]
         gap += 1
       }
 
       column.x = x + widths[gap]
-      follows_line = i == 0 or column.post.has_sign()
+      follows_line = i == 0 or column.post.has_repeat_sign()
       column.post_x = if follows_line { x } else { column.x - measures.reach_left(column) }
       x = column.x
       gap += 1

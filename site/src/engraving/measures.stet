@@ -24,7 +24,7 @@ pub data Measure { columns: List<Column>, gaps: List<Gap>, closes_repeat: Bool }
 
 pub fn Measure.new(score: Score, index: Int) -> Measure {
   columns = score.bars[index].map(signed => Column(score, signed))
-  closes_repeat = ends_with_closing_sign(score, index)
+  closes_repeat = ends_with_closing_repeat_sign(score, index)
   if is_one_rest(columns, score.song.meter.bar_ticks()) {
     return silent_measure(columns[0], closes_repeat)
   }
@@ -32,32 +32,35 @@ pub fn Measure.new(score: Score, index: Int) -> Measure {
   beams = beams_of(columns, score.song.meter)
   var gaps = List<Gap>()
   for i, column in columns {
-    if i == 0 or column.post.has_sign() { gaps.push(Gap { ideal: 0, least: room_before(column) }) }
+    if i == 0 or column.post.has_repeat_sign() {
+      gaps.push(Gap { ideal: 0, least: room_before(column) })
+    }
 
     // A repeat sign keeps its neighbors apart as a bar line does.
-    next = if columns.get(i + 1) is some(other) and not other.post.has_sign() {
+    next = if columns.get(i + 1) is some(other) and not other.post.has_repeat_sign() {
       some(other)
     } else {
       none
     }
 
     is_beamed = beams.any(group => group.first <= i <= group.last)
-    for_sign = room_for_sign(columns.get(i + 1)?.post.closes else closes_repeat)
-    least = max(room_for_symbols(column, next, is_beamed) + for_sign, room_for_words(column, next))
+    for_repeat_sign = room_for_repeat_sign(columns.get(i + 1)?.post.closes else closes_repeat)
+    least =
+      max(room_for_symbols(column, next, is_beamed) + for_repeat_sign, room_for_words(column, next))
     gaps.push(Gap { ideal: ideal_room(column.piece.value.ticks), least })
   }
 
   Measure { columns, gaps, closes_repeat }
 }
 
-fn ends_with_closing_sign(score: Score, index: Int) -> Bool {
+fn ends_with_closing_repeat_sign(score: Score, index: Int) -> Bool {
   next_bar = score.bars.get(index + 1)
     else return repeats.signpost_at(score.tune.repeats, score.tune.notes.size).closes
   repeats.signpost_before(score.tune.repeats, next_bar[0].piece).closes
 }
 
-fn room_for_sign(has_sign: Bool) -> Int {
-  if has_sign { repeat_sign_width } else { 0 }
+fn room_for_repeat_sign(has_repeat_sign: Bool) -> Int {
+  if has_repeat_sign { repeat_sign_width } else { 0 }
 }
 
 fn is_one_rest(columns: [Column], bar_ticks: Int) -> Bool {
@@ -67,9 +70,9 @@ fn is_one_rest(columns: [Column], bar_ticks: Int) -> Bool {
 
 // In any meter, a bar of silence is shown by a whole rest in its middle.
 fn silent_measure(first: Column, closes_repeat: Bool) -> Measure {
-  gaps = [first.post.opens, closes_repeat].map(has_sign => Gap {
+  gaps = [first.post.opens, closes_repeat].map(has_repeat_sign => Gap {
     ideal: 450,
-    least: 300 + room_for_sign(has_sign),
+    least: 300 + room_for_repeat_sign(has_repeat_sign),
   })
 
   rest = Column { ..first, symbol: :whole_rest, piece: Piece { ..first.piece, value: :whole } }
@@ -82,7 +85,10 @@ fn ideal_room(ticks: Int) -> Int {
 }
 
 fn room_before(first: Column) -> Int {
-  max(room_for_sign(first.post.opens) + bar_margin + reach_left(first), reach_of_words(first))
+  max(
+    room_for_repeat_sign(first.post.opens) + bar_margin + reach_left(first),
+    reach_of_words(first),
+  )
 }
 
 // With no next column, these two give the room up to the bar line.

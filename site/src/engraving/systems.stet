@@ -92,7 +92,7 @@ fn repeat_signs(columns: [Column], begins_line: Bool) -> List<Mark> {
 fn end_of_bar(line: Line, index: Int) -> List<Mark> {
   bar = line.bars[index]
   if line.bars.get(index + 1) is some(next) {
-    return if next.columns[0].post.has_sign() { [] } else { staff.bar_line(bar.end, false) }
+    return if next.columns[0].post.has_repeat_sign() { [] } else { staff.bar_line(bar.end, false) }
   }
 
   if bar.closes_repeat { return staff.repeat_sign(bar.end, true, false) }

@@ -185,13 +185,13 @@ fn cut_and_sign(key: Key, has_courtesy_signs: Bool, pieces: [Piece], repeats: [R
 
 // No jump changes the place in the bar, so a downbeat is a downbeat however it's reached.
 fn begins_bar(piece: Piece, repeats: [Repeat]) -> Bool {
-  spec has_sign = any repeat in repeats {
+  spec has_repeat_sign = any repeat in repeats {
     repeat.end == piece.note or (repeat.has_opening_sign and repeat.start == piece.note)
   }
 
-  claim result == (piece.start == 0 or (has_sign and piece.elapsed <= 0))
+  claim result == (piece.start == 0 or (has_repeat_sign and piece.elapsed <= 0))
 
-  piece.start == 0 or signpost_before(repeats, piece).has_sign()
+  piece.start == 0 or signpost_before(repeats, piece).has_repeat_sign()
 }
 
 fn in_playing_order(pieces: [Piece], played: [Step]) -> List<Piece> {

@@ -40,7 +40,7 @@ pub spec fn have_whole_bars(repeats: [Repeat], notes: [Note], meter: Meter) -> B
 // ending that begins there.
 pub data Signpost { closes: Bool = false, opens: Bool = false, ending: Int? = none }
 
-pub fn Signpost.has_sign(self) -> Bool { @closes or @opens }
+pub fn Signpost.has_repeat_sign(self) -> Bool { @closes or @opens }
 
 pub fn signpost_at(repeats: [Repeat], note: Int) -> Signpost {
   claim result.closes == any repeat in repeats { repeat.end == note }
