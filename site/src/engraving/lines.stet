@@ -22,7 +22,7 @@ pub fn lay_out(score: Score, width: Int) -> List<Line> {
   }
 
   all = List.filled_by(score.bars.size, i => Measure(score, i))
-  widths = all.map(measure => justify.natural_width(measure.gaps))
+  widths = all.map(measure => justify.natural_width(measure.gaps()))
 
   // Every line after the first has an opening of the same width.
   later_room = width - staff.opening(score.song, 1).width
@@ -38,32 +38,31 @@ pub fn lay_out(score: Score, width: Int) -> List<Line> {
 }
 
 fn place(opening: Opening, chosen: [Measure], meter: Meter, width: Int, is_last: Bool) -> Line {
-  gaps = chosen.flat_map(measure => measure.gaps)
+  gaps = chosen.flat_map(measure => measure.gaps())
   natural = opening.width + justify.natural_width(gaps)
   is_full = not is_last or natural * 100 >= width * full_percent
   end = if is_full { max(width, natural) } else { natural }
   widths = justify.stretch_to(gaps, end - opening.width)
 
-  var bars = List<PlacedBar>(), x = opening.width, gap = 0
-  for measure in chosen {
-    var columns = measure.columns
-    for i, edit column in columns {
-      if i > 0 and column.post.has_repeat_sign() {
-        x += widths[gap]
-        gap += 1
+  var bars = List<PlacedBar>(), columns = List<Column>(), x = opening.width
+
+  // This is set while the last thing placed is a bar line, a repeat sign or the line's opening.
+  var edge: Int? = x
+  for i, spaced in chosen.flat_map(measure => measure.items) {
+    x += widths[i]
+    match spaced.item {
+      :column(column) => {
+        post_x = edge.take() else (x - measures.reach_left(column))
+        columns.push(Column { ..column, x, post_x })
       }
-
-      column.x = x + widths[gap]
-      follows_line = i == 0 or column.post.has_repeat_sign()
-      column.post_x = if follows_line { x } else { column.x - measures.reach_left(column) }
-      x = column.x
-      gap += 1
+      :repeat_sign => edge = x
+      :bar_end => {
+        beams = stems.add_stems(edit columns, meter)
+        closes_repeat = chosen[bars.size].closes_repeat
+        bars.push(PlacedBar { columns: replace(edit columns, []), beams, end: x, closes_repeat })
+        edge = x
+      }
     }
-
-    x += widths[gap]
-    gap += 1
-    beams = stems.add_stems(edit columns, meter)
-    bars.push(PlacedBar { columns, beams, end: x, closes_repeat: measure.closes_repeat })
   }
 
   Line { opening, bars, end, is_last }

@@ -18,9 +18,13 @@ const bar_margin = 140
 const word_margin = 70
 const hyphen_margin = 120
 
-// There's a gap before each column, one before each repeat sign inside the bar, and one more before
-// the bar line.
-pub data Measure { columns: List<Column>, gaps: List<Gap>, closes_repeat: Bool }
+// What a bar has along the staff. The repeat signs here are those that stand inside it.
+pub type Item = column(Column) | repeat_sign | bar_end
+
+// An item, and the gap before it.
+pub data Spaced { gap: Gap, item: Item }
+
+pub data Measure { items: List<Spaced>, closes_repeat: Bool }
 
 pub fn Measure.new(score: Score, index: Int) -> Measure {
   columns = score.bars[index].map(signed => Column(score, signed))
@@ -30,27 +34,40 @@ pub fn Measure.new(score: Score, index: Int) -> Measure {
   }
 
   beams = beams_of(columns, score.song.meter)
-  var gaps = List<Gap>()
+  var items: List<Spaced> = [leading(columns[0])]
   for i, column in columns {
-    if i == 0 or column.post.has_repeat_sign() {
-      gaps.push(Gap { ideal: 0, least: room_before(column) })
-    }
-
-    // A repeat sign keeps its neighbors apart as a bar line does.
-    next = if columns.get(i + 1) is some(other) and not other.post.has_repeat_sign() {
-      some(other)
-    } else {
-      none
-    }
-
     is_beamed = beams.any(group => group.first <= i <= group.last)
-    for_repeat_sign = room_for_repeat_sign(columns.get(i + 1)?.post.closes else closes_repeat)
-    least =
-      max(room_for_symbols(column, next, is_beamed) + for_repeat_sign, room_for_words(column, next))
-    gaps.push(Gap { ideal: ideal_room(column.piece.value.ticks), least })
+    match columns.get(i + 1) {
+      none => items.push(Spaced {
+        gap: gap_after(column, is_beamed, none, closes_repeat),
+        item: :bar_end,
+      })
+      // A repeat sign keeps its neighbors apart as a bar line does.
+      some(next) if next.post.has_repeat_sign() => {
+        gap = gap_after(column, is_beamed, none, next.post.closes)
+        items.push(Spaced { gap, item: :repeat_sign })
+        items.push(leading(next))
+      }
+      some(next) =>
+        items.push(Spaced { gap: gap_after(column, is_beamed, next, false), item: :column(next) })
+    }
   }
 
-  Measure { columns, gaps, closes_repeat }
+  Measure { items, closes_repeat }
+}
+
+pub fn Measure.gaps(self) -> List<Gap> { @items.map(spaced => spaced.gap) }
+
+// The first column after a bar line or a repeat sign.
+fn leading(first: Column) -> Spaced {
+  Spaced { gap: Gap { ideal: 0, least: room_before(first) }, item: :column(first) }
+}
+
+// With no next column, this runs up to a bar line or a repeat sign.
+fn gap_after(column: Column, is_beamed: Bool, next: Column?, closes_repeat: Bool) -> Gap {
+  for_symbols = room_for_symbols(column, next, is_beamed) + room_for_repeat_sign(closes_repeat)
+  least = max(for_symbols, room_for_words(column, next))
+  Gap { ideal: ideal_room(column.piece.value.ticks), least }
 }
 
 fn ends_with_closing_repeat_sign(score: Score, index: Int) -> Bool {
@@ -70,13 +87,16 @@ fn is_one_rest(columns: [Column], bar_ticks: Int) -> Bool {
 
 // In any meter, a bar of silence is shown by a whole rest in its middle.
 fn silent_measure(first: Column, closes_repeat: Bool) -> Measure {
-  gaps = [first.post.opens, closes_repeat].map(has_repeat_sign => Gap {
-    ideal: 450,
-    least: 300 + room_for_repeat_sign(has_repeat_sign),
-  })
-
   rest = Column { ..first, symbol: :whole_rest, piece: Piece { ..first.piece, value: :whole } }
-  Measure { columns: [rest], gaps, closes_repeat }
+  items: List<Spaced> = [
+    Spaced { gap: gap_beside_silence(first.post.opens), item: :column(rest) },
+    Spaced { gap: gap_beside_silence(closes_repeat), item: :bar_end },
+  ]
+  Measure { items, closes_repeat }
+}
+
+fn gap_beside_silence(has_repeat_sign: Bool) -> Gap {
+  Gap { ideal: 450, least: 300 + room_for_repeat_sign(has_repeat_sign) }
 }
 
 // As in engraved music, a note that's four times as long gets twice the room.
@@ -91,7 +111,6 @@ fn room_before(first: Column) -> Int {
   )
 }
 
-// With no next column, these two give the room up to the bar line.
 fn room_for_symbols(column: Column, next: Column?, is_beamed: Bool) -> Int {
   reach_right(column, is_beamed)
     + (next.map(other => margin_between(column, other) + reach_left(other)) else bar_margin)
