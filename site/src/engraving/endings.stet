@@ -20,11 +20,11 @@ pub fn draw(line: Line, columns: [Column], repeats: [Repeat], ceiling: Int) -> I
     drawn.add(first_ending(line, columns, start, repeat.end, y))
   }
 
-  for bar in line.bars {
-    first = bar.columns.find_where(column => column.post.ending == 2) else continue
-    end = bar.columns[first + 1..].first_where(column => column.post.has_repeat_sign())?.post_x
-      else bar.end
-    drawn.add(bracket(bar.columns[first], end - inset, y))
+  for column in columns {
+    if column.post.ending != 2 { continue }
+    next = line.dividers().first_where(divider => divider.x > column.x)
+      else panic("a line ends with a divider")
+    drawn.add(bracket(column, next.x - inset, y))
   }
 
   drawn
@@ -33,12 +33,11 @@ pub fn draw(line: Line, columns: [Column], repeats: [Repeat], ceiling: Int) -> I
 // This line's part of the bracket over the notes from `start` to just before `end`.
 fn first_ending(line: Line, columns: [Column], start: Int, end: Int, y: Int) -> Ink {
   first = columns.first_where(column => start <= column.piece.note < end) else return Ink {}
-  repeat_sign_x = columns.first_where(column => column.piece.note == end)?.post_x
-  if repeat_sign_x is none and not line.bars[line.bars.size - 1].closes_repeat {
-    return bracket(first, line.end, y)
-  }
+  close = line.dividers()
+      .first_where(divider => divider.x > first.x and divider.kind is :repeat_sign(true, _))
+    else return bracket(first, line.end, y)
 
-  right = (repeat_sign_x else line.end) - inset
+  right = close.x - inset
   var drawn = bracket(first, right, y)
   drawn.marks.push(ink.vertical("ending_hook", right, y, y + hook, thickness))
   drawn

@@ -24,7 +24,7 @@ pub type Item = column(Column) | repeat_sign | bar_end
 // An item, and the gap before it.
 pub data Spaced { gap: Gap, item: Item }
 
-pub data Measure { items: List<Spaced>, closes_repeat: Bool }
+pub data Measure { items: List<Spaced> }
 
 pub fn Measure.new(score: Score, index: Int) -> Measure {
   columns = score.bars[index].map(signed => Column(score, signed))
@@ -53,7 +53,7 @@ pub fn Measure.new(score: Score, index: Int) -> Measure {
     }
   }
 
-  Measure { items, closes_repeat }
+  Measure { items }
 }
 
 pub fn Measure.gaps(self) -> List<Gap> { @items.map(spaced => spaced.gap) }
@@ -64,13 +64,13 @@ fn leading(first: Column) -> Spaced {
 }
 
 // With no next column, this runs up to a bar line or a repeat sign.
-fn gap_after(column: Column, is_beamed: Bool, next: Column?, closes_repeat: Bool) -> Gap {
+fn gap_after(column: Column, is_beamed: Bool, next: read Column?, closes_repeat: Bool) -> Gap {
   for_symbols = room_for_symbols(column, next, is_beamed) + room_for_repeat_sign(closes_repeat)
   least = max(for_symbols, room_for_words(column, next))
   Gap { ideal: ideal_room(column.piece.value.ticks), least }
 }
 
-fn ends_with_closing_repeat_sign(score: Score, index: Int) -> Bool {
+pub fn ends_with_closing_repeat_sign(score: Score, index: Int) -> Bool {
   next_bar = score.bars.get(index + 1)
     else return repeats.signpost_at(score.tune.repeats, score.tune.notes.size).closes
   repeats.signpost_before(score.tune.repeats, next_bar[0].piece).closes
@@ -88,11 +88,12 @@ fn is_one_rest(columns: [Column], bar_ticks: Int) -> Bool {
 // In any meter, a bar of silence is shown by a whole rest in its middle.
 fn silent_measure(first: Column, closes_repeat: Bool) -> Measure {
   rest = Column { ..first, symbol: :whole_rest, piece: Piece { ..first.piece, value: :whole } }
-  items: List<Spaced> = [
-    Spaced { gap: gap_beside_silence(first.post.opens), item: :column(rest) },
-    Spaced { gap: gap_beside_silence(closes_repeat), item: :bar_end },
-  ]
-  Measure { items, closes_repeat }
+  Measure {
+    items: [
+      Spaced { gap: gap_beside_silence(first.post.opens), item: :column(rest) },
+      Spaced { gap: gap_beside_silence(closes_repeat), item: :bar_end },
+    ],
+  }
 }
 
 fn gap_beside_silence(has_repeat_sign: Bool) -> Gap {
@@ -111,7 +112,7 @@ fn room_before(first: Column) -> Int {
   )
 }
 
-fn room_for_symbols(column: Column, next: Column?, is_beamed: Bool) -> Int {
+fn room_for_symbols(column: Column, next: read Column?, is_beamed: Bool) -> Int {
   reach_right(column, is_beamed)
     + (next.map(other => margin_between(column, other) + reach_left(other)) else bar_margin)
 }
@@ -121,7 +122,7 @@ fn margin_between(column: Column, next: Column) -> Int {
   if have_ledger_lines { 2 * ledger_overhang + ledger_margin } else { note_margin }
 }
 
-fn room_for_words(column: Column, next: Column?) -> Int {
+fn room_for_words(column: Column, next: read Column?) -> Int {
   needs = column.syllables.map(syllable => {
     next_width = next?.syllable(syllable.verse)?.width else 0
     (syllable.width + next_width) / 2 + margin_after(syllable)

@@ -1,4 +1,4 @@
-// Draws the staff itself: its five lines, its bar lines, and the signatures that open it.
+// Draws the staff itself: its five lines, its bar lines and repeat signs, and its signatures.
 import ../music/clef { Clef }
 import ../music/key { Key }
 import ../music/pitch { Pitch }
@@ -18,21 +18,26 @@ pub fn lines(width: Int) -> List<Mark> {
   List.filled_by(5, i => ink.horizontal("staff_line", 0, width, staff_top + i * staff_space, 10))
 }
 
-// A bar line's right edge is at `x`.
-pub fn bar_line(x: Int, is_final: Bool) -> List<Mark> {
-  if not is_final {
-    return [ink.vertical("bar_line", x - 7, staff_top, staff_bottom, 14)]
-  }
+pub type DividerKind = bar_line | final_bar_line | repeat_sign(closes: Bool, opens: Bool)
 
-  [
-    ink.vertical("bar_line", x - 90, staff_top, staff_bottom, 14),
-    ink.vertical("final_line", x - 24, staff_top, staff_bottom, 48),
-  ]
+// What stands across the staff. A bar line's right edge is at `x`.
+pub data Divider { kind: DividerKind, x: Int }
+
+pub fn draw_divider(divider: Divider) -> List<Mark> {
+  x = divider.x
+  match divider.kind {
+    :bar_line => [ink.vertical("bar_line", x - 7, staff_top, staff_bottom, 14)]
+    :final_bar_line => [
+      ink.vertical("bar_line", x - 90, staff_top, staff_bottom, 14),
+      ink.vertical("final_line", x - 24, staff_top, staff_bottom, 48),
+    ]
+    :repeat_sign(closes, opens) => repeat_sign(x, closes, opens)
+  }
 }
 
 // This takes the place of a bar line at `x`. One that only opens a repeat stands a little further
 // on, where it's clear of a signature.
-pub fn repeat_sign(x: Int, closes: Bool, opens: Bool) -> List<Mark> {
+fn repeat_sign(x: Int, closes: Bool, opens: Bool) -> List<Mark> {
   middle = x + if closes and opens { 0 } else if closes { -24 } else { 64 }
   var marks: List<Mark> = [ink.vertical("repeat_thick", middle, staff_top, staff_bottom, 48)]
   if closes { marks.append(repeat_side(middle, -1)) }

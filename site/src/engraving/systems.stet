@@ -4,7 +4,7 @@ import ../score { Score }
 import ./curves { Curve }
 import ./endings
 import ./heads
-import ./ink { Ink, Mark }
+import ./ink { Ink }
 import ./lines { Line }
 import ./columns { Column, Syllable }
 import ./staff
@@ -34,7 +34,7 @@ pub fn engrave(score: Score, width: Int) -> List<System> {
   var engraved = List<System>(), held_over = List<Syllable>()
   for i, line in all {
     columns = line.bars.flat_map(bar => bar.columns)
-    following = if line.is_last { none } else { some(all[i + 1].bars[0].columns[0]) }
+    following = all.get(i + 1).map(next => next.bars[0].columns[0])
     sung = SungLine { columns, end: line.end, held_over, following }
     engraved.push(draw(line, sung, score, width))
     held_over = sung.held_on()
@@ -70,33 +70,10 @@ fn draw_staff(line: Line, arches: [Curve], meter: Meter) -> Ink {
   for i, bar in line.bars {
     drawn.add(triplets.draw(bar.columns, arches, meter))
     drawn.marks.extend(bar.beams)
-    drawn.marks.append(repeat_signs(bar.columns, i == 0) + end_of_bar(line, i))
+    drawn.marks.append(line.dividers_of(i).flat_map(staff.draw_divider))
   }
 
   drawn
-}
-
-// The signs that stand before a bar's columns. At a line break, ":|" is left to the line before.
-fn repeat_signs(columns: [Column], begins_line: Bool) -> List<Mark> {
-  var marks = List<Mark>()
-  for i, column in columns {
-    (closes, opens) = (column.post.closes and not (begins_line and i == 0), column.post.opens)
-    if closes or opens {
-      marks.append(staff.repeat_sign(column.post_x, closes, opens))
-    }
-  }
-
-  marks
-}
-
-fn end_of_bar(line: Line, index: Int) -> List<Mark> {
-  bar = line.bars[index]
-  if line.bars.get(index + 1) is some(next) {
-    return if next.columns[0].post.has_repeat_sign() { [] } else { staff.bar_line(bar.end, false) }
-  }
-
-  if bar.closes_repeat { return staff.repeat_sign(bar.end, true, false) }
-  staff.bar_line(bar.end, line.is_last)
 }
 
 fn framed(take shared: Ink, take pieces: List<DrawnPiece>, width: Int) -> System {
