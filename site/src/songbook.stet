@@ -5,7 +5,7 @@ import ./song { Song }
 pub data Entry { key id: Text, song: Song }
 Entry is Json
 
-// The newest entry is first. Each link that's opened leaves a receipt, which outlasts its tune.
+// The newest entry is first. page/librarian.stet says what the receipts are for.
 pub data Songbook { entries: List<Entry> = [], last_opened: Text = "", receipts: List<Text> = [] }
 Songbook is Json
 
@@ -14,7 +14,8 @@ pub fn Songbook.find(self, id: Str) -> Entry? { @entries.first_where(entry => en
 // The entry to show when the page opens.
 pub fn Songbook.latest(self) -> Entry? { @find(@last_opened) else try @entries.first() }
 
-pub fn Songbook.save(edit self, saved: Entry) {
+// Makes this tune the latest, in place of any that has its id.
+pub fn Songbook.add_or_overwrite(edit self, saved: Entry) {
   claim @entries.has(saved) and @latest() == saved
   claim every other in old @entries { other.id == saved.id or @entries.has(other) }
 
@@ -26,7 +27,7 @@ pub fn Songbook.save(edit self, saved: Entry) {
 }
 
 // Makes this tune the latest, and adds it if it isn't here.
-pub fn Songbook.keep(edit self, opened: Entry) {
+pub fn Songbook.add_if_missing(edit self, opened: Entry) {
   // The caller's copy may be an old one, so no saved tune is changed, not even this one.
   claim every other in old @entries { @entries.has(other) }
   claim @latest() == ((old self).find(opened.id) else opened)
@@ -35,8 +36,8 @@ pub fn Songbook.keep(edit self, opened: Entry) {
   if @find(opened.id) is none { @entries.insert(0, opened) }
 }
 
-// Keeps a tune that came by a link, unless it's here already. Its id is new, and is the receipt.
-pub fn Songbook.receive(edit self, sent: Entry) {
+// Adds a link's tune, unless the same song is here already. Its id is new, and is the receipt.
+pub fn Songbook.add_from_link(edit self, sent: Entry) {
   claim every other in old @entries { @entries.has(other) }
   claim @receipts == old @receipts + [sent.id]
   claim if (old self).find(sent.id) is none {
@@ -45,7 +46,8 @@ pub fn Songbook.receive(edit self, sent: Entry) {
   }
 
   @receipts.push(sent.id)
-  @keep(@entries.first_where(entry => entry.song.with_plain_line_ends() == sent.song) else sent)
+  same = @entries.first_where(entry => entry.song.with_plain_line_ends() == sent.song)
+  @add_if_missing(same else sent)
 }
 
 pub fn Songbook.remove(edit self, id: Str) {

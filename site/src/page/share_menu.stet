@@ -8,6 +8,7 @@ import ../engraving/picture
 import ../limits { too_long_message }
 import ../links
 import ./desk
+import ./librarian
 
 pub view ShareMenu() {
   <Menu class="ghost" aria-label="Share">
@@ -47,7 +48,9 @@ task open_links {
 
   if router.fragment().is_empty() { return }
   match links.from_fragment(router.fragment()) {
-    some(shared) => if not desk.receive(shared) { toasts.show(too_long_message, kind: :error) }
+    some(shared) => if not librarian.store_link_and_open(shared) {
+      toasts.show(too_long_message, kind: :error)
+    }
     none => toasts.show("That link’s tune can’t be read. It may have been cut short.", kind: :error)
   }
 

@@ -5,6 +5,8 @@ import widgets/toasts
 import ../examples
 import ../song { Song }
 import ./desk
+import ./librarian
+import ./shelf
 
 pub view NewButton() {
   <button class="ghost" aria-label="New" on.click={start_new()}>
@@ -17,10 +19,13 @@ pub view TunesMenu() {
     view label() {
       <Icon name={icons.list_music}/><span class="wide-only">"Tunes"</span>
     }
-    if not desk.entries.is_empty() {
+    if not shelf.entries.is_empty() {
       <Section title="Saved in this browser">
-        for entry in desk.entries {
-          <RadioItem checked={entry.id == desk.current.id} on.click={desk.open(entry)}>
+        for entry in shelf.entries {
+          <RadioItem
+            checked={entry.id == desk.current.id}
+            on.click={librarian.store_if_missing_and_open(entry)}
+          >
             {entry.song.name()}
           </RadioItem>
         }
@@ -28,7 +33,7 @@ pub view TunesMenu() {
     }
     <Section title="Examples">
       for example in examples.all key example.title {
-        <MenuItem on.click={desk.open_copy(example)}>{example.title}</MenuItem>
+        <MenuItem on.click={librarian.open_unstored(example)}>{example.title}</MenuItem>
       }
     </Section>
     if desk.is_saved {
@@ -48,7 +53,7 @@ view Section(title: Str, children: view()) {
 }
 
 task report_unreadable_tunes {
-  run while desk.is_unreadable
+  run while shelf.is_unreadable
 
   toasts.show(
     "Your saved tunes can’t be read, so they aren’t listed. They haven’t been erased.",
@@ -58,7 +63,7 @@ task report_unreadable_tunes {
 }
 
 fn start_new() {
-  desk.open_copy(Song {})
+  librarian.open_unstored(Song {})
   Window.focus("text")
 }
 
@@ -66,8 +71,8 @@ action delete_with_undo() {
   overlap if running
 
   deleted = desk.current
-  desk.delete_current()
+  librarian.delete_current()
   if await toasts.show_with_button("Deleted “{deleted.song.name()}”.", "Undo") {
-    desk.open(deleted)
+    librarian.store_if_missing_and_open(deleted)
   }
 }

@@ -1,6 +1,7 @@
 import json
 import test_tabs { open_tab }
 import ../helpers { editor, link_to, open_song, saved_titles }
+import ../songbook { Songbook }
 
 with test_tabs
 
@@ -43,4 +44,29 @@ test "a link's tune isn't brought back when another tab edits it or deletes it" 
   second.click("Tunes")
   second.click("Delete this tune")
   expect saved_titles(first) == [] and saved_titles(second) == []
+}
+
+test "two tabs keep each other's work" {
+  first = open_tab("/")
+  first.type("Title", "One")
+  second = open_tab("/")
+  second.type(editor, "E F")
+  first.type("Clef", "Bass")
+  expect first.value(editor) == "E F" and second.value("Clef") == "bass"
+
+  second.click("New")
+  second.type("Title", "Two")
+  first.type("Title", "Uno")
+  expect second.value("Title") == "Two" and saved_titles(second) == ["Two", "Uno"]
+}
+
+test "undoing a deletion keeps what another tab has typed in that tune since" {
+  first = open_tab("/")
+  first.type(editor, "C")
+  second = open_tab("/")
+  first.click("Tunes")
+  first.click("Delete this tune")
+  second.type(editor, "C D E")
+  first.click("Undo")
+  expect [first.value(editor), second.value(editor)] == ["C D E", "C D E"]
 }
