@@ -34,7 +34,7 @@ pub fn engrave(score: Score, width: Int) -> List<System> {
   var engraved = List<System>(), held_over = List<Syllable>()
   for i, line in all {
     columns = line.bars.flat_map(bar => bar.columns)
-    following = all.get(i + 1).map(next => next.bars[0].columns[0])
+    following = if i + 1 == all.size { none } else { some(all[i + 1].bars[0].columns[0]) }
     sung = SungLine { columns, end: line.end, held_over, following }
     engraved.push(draw(line, sung, score, width))
     held_over = sung.held_on()
