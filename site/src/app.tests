@@ -12,6 +12,19 @@ test "the page opens on an example, and redraws it as it's typed over" {
   ) == [3, 1, 1, 2, 3]
 }
 
+test "README.md's example is a pickup and four bars, with its last note tied" {
+  tab = open_tab("/")
+  tab.click("New")
+  for (field, choice) in [("Key", "G major"), ("Time", "3/4"), ("Pickup", "1 quarter")] {
+    tab.type(field, choice)
+  }
+
+  tab.type(editor, "D G2 B/ G/ B2 A D'5\nthat saved a _ wretch like me!")
+  expect count_marks(tab, "bar_line") == 5 and tab.count(css(".problems button")) == 0
+  expect count_marks(tab, "tie") > 0 and tab.count(css("[data-note='6']")) == 2
+  expect tab.texts(css("text.lyric")) == ["that", "saved", "a", "wretch", "like", "me!"]
+}
+
 test "with no notes, there's an empty staff and an invitation" {
   tab = open_tab("/")
   tab.type(editor, "")
