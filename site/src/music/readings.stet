@@ -77,7 +77,13 @@ pub spec fn Readings.printed(self, bar: [Signed]) -> [Signed] {
 }
 
 // The signs that one reading adds never mislead another.
-pub proof fn Readings.agree_on(self, key: Key, has_courtesy_signs: Bool, reading: Reading, at: Int) {
+pub proof fn Readings.agree_on(
+  self,
+  key: Key,
+  has_courtesy_signs: Bool,
+  reading: Reading,
+  at: Int,
+) {
   require @all().has(reading)
     and has_right_signs(key, has_courtesy_signs, reading)
     and 0 <= at < reading.size

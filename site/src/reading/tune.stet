@@ -47,6 +47,7 @@ pub spec fn Tune.has_valid_repeats(self, meter: Meter) -> Bool {
     and repeats.have_whole_bars(@repeats, @notes.map(typed => typed.note), meter)
 }
 
+// This is none if the text is too long, and is otherwise just what `read_tune` gives.
 pub fn read_tune_within_limit(song: Song) -> Tune? {
   claim (result is none) == (song.text.char_count() > max_characters)
   claim if result is some(found) {
